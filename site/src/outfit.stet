@@ -1,0 +1,88 @@
+// What she has on, and what she has dropped. The rules of the brief are kept here.
+import ./garments { Fabric, Garment, Percent }
+import ./packing { Packing }
+
+// Her width in centimeters with every layer off.
+pub const bare_width = 64
+
+// How she meets the floor and the air.
+pub data Handling { fabric: Fabric, grip: Percent, bounce: Percent }
+
+// Under all thirty layers she has a leotard, which stays on.
+pub const bare_handling = Handling { fabric: :cotton, grip: 72, bounce: 32 }
+
+// `at` is in centimeters from the terminal's entrance.
+pub data Drop { garment: Garment, at: Int }
+
+// `worn` runs from the outermost layer inward, and `dropped` from the first drop to the latest.
+pub type Outfit { pub readonly worn: List<Garment>, pub readonly dropped: List<Drop> }
+  // Every garment is either worn or listed as dropped, and never both or twice.
+  claim every garment: Garment {
+    @worn.count_of(garment) + @dropped.count(drop => drop.garment == garment) == 1
+  }
+
+pub fn Outfit.new(packing: Packing) -> Outfit {
+  claim result.worn == packing.layers and result.dropped.is_empty()
+
+  Outfit { worn: packing.layers, dropped: [] }
+}
+
+pub fn Outfit.outermost(self) -> Garment? { @worn.first() }
+
+pub fn width_of(layers: [Garment]) -> Int { bare_width + layers.sum(garment => garment.bulk) }
+
+// The width isn't stored, so it can't fall out of step with the layers.
+pub fn Outfit.width(self) -> Int {
+  claim result == 64 + @worn.sum(garment => garment.bulk)
+
+  width_of(@worn)
+}
+
+pub fn Outfit.warmth(self) -> Int { @worn.sum(garment => garment.warmth) }
+
+pub fn Outfit.lost_value(self) -> Int { @dropped.sum(drop => drop.garment.price) }
+
+pub fn Outfit.handling(self) -> Handling {
+  claim if @worn.is_empty() {
+    result == bare_handling
+  } else {
+    result.grip == @worn[0].grip
+      and result.bounce == @worn[0].bounce
+      and result.fabric == @worn[0].fabric
+  }
+
+  outer = @outermost() else return bare_handling
+  Handling { fabric: outer.fabric, grip: outer.grip, bounce: outer.bounce }
+}
+
+// Takes off the outermost layer, and returns it. This is the only way that an outfit changes.
+pub fn Outfit.peel(edit self, at: Int) -> Garment? {
+  claim result == (old @worn).first()
+  claim if result is some(garment) {
+    @worn == (old @worn)[1..] and @dropped == old @dropped + [Drop { garment, at }]
+  } else {
+    identical(self, old self)
+  }
+
+  // A layer is never given up for nothing: she gets narrower, and her grip changes.
+  claim if result is not none { @width() < old @width() }
+  claim if result is not none { @handling().grip != old @handling().grip }
+
+  if @worn.is_empty() { return none }
+  garment = @worn.remove(0)
+  @dropped.push(Drop { garment, at })
+  garment
+}
+
+// The fewest layers that have to come off for her to be no wider than `opening`.
+pub fn peels_to_fit(layers: [Garment], opening: Int) -> Size {
+  require opening >= bare_width
+  claim result <= layers.size and width_of(layers[result..]) <= opening
+  claim every fewer in 0..result { width_of(layers[fewer..]) > opening }
+
+  for peels in 0..layers.size {
+    if width_of(layers[peels..]) <= opening { return peels }
+  }
+
+  layers.size
+}

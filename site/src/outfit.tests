@@ -1,0 +1,25 @@
+test "peeling takes the outermost layer, and the next one sets the handling" {
+  var outfit = Outfit(Packing([:raincoat, :puffer]))
+  expect outfit.width() == 260
+  expect outfit.handling() == Handling { fabric: :slick, grip: 6, bounce: 12 }
+
+  expect outfit.peel(1200) == some(:raincoat)
+  expect outfit.width() == 255 and outfit.lost_value() == 18
+  expect outfit.handling() == Handling { fabric: :padded, grip: 46, bounce: 78 }
+  expect outfit.dropped == [Drop { garment: :raincoat, at: 1200 }]
+}
+
+test "there's nothing to peel after thirty layers" {
+  var outfit = Outfit(Packing([]))
+  for at in 0..30 { _ = outfit.peel(at) }
+  expect outfit.peel(99) is none
+  expect outfit.width() == 64 and outfit.warmth() == 0 and outfit.dropped.size == 30
+}
+
+test "an exact fit needs no more peeling" {
+  layers = Packing([:raincoat, :puffer]).layers
+  expect peels_to_fit(layers, 260) == 0
+  expect peels_to_fit(layers, 255) == 1
+  expect peels_to_fit(layers, 254) == 2
+  expect peels_to_fit(layers, 64) == 30
+}
