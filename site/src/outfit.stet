@@ -1,15 +1,13 @@
 // What she has on, and what she has dropped. The rules of the brief are kept here.
-import ./garments { Fabric, Garment, Percent }
+import ./garments { Garment }
+import ./handling { Handling }
 import ./packing { Packing }
 
 // Her width in centimeters with every layer off.
 pub const bare_width = 64
 
-// How she meets the floor and the air.
-pub data Handling { fabric: Fabric, grip: Percent, bounce: Percent }
-
 // Under all thirty layers she has a leotard, which stays on.
-pub const bare_handling = Handling { fabric: :cotton, grip: 72, bounce: 32 }
+const bare_handling = Handling { fabric: :cotton, grip: 72, bounce: 32 }
 
 // `at` is in centimeters from the terminal's entrance.
 pub data Drop { garment: Garment, at: Int }

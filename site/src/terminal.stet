@@ -7,7 +7,7 @@ import ./vector { Vector, point }
 pub table Kind | length: F64 | rise: F64 | belt: F64 | suits: Fabric? | advice: Str {
   check_in     | 1500.0      | 0.0       | 0.0       | none           | "Run! The gate won't wait."
   corridor     | 5200.0      | -300.0    | 0.0       | :slick         | "Something slick slides at twice the speed."
-  escalator    | 2200.0      | 750.0     | -290.0    | :wool          | "It's going the wrong way. Wool grips best."
+  escalator    | 2200.0      | 750.0     | -170.0    | :wool          | "It's going the wrong way. Wool grips best."
   elevator     | 1600.0      | 800.0     | 0.0       | :wool          | "Wait for the ride, or roll up the wall in wool."
   luggage      | 3900.0      | 0.0       | 0.0       | :padded        | "Something padded bounces over the heaps."
   stairs       | 4600.0      | -660.0    | 0.0       | :floaty        | "A skirt or a dress glides over the crowd."
@@ -191,6 +191,9 @@ pub fn Terminal.is_in_crowd(self, feet: Vector) -> Bool {
     and crowd_start <= feet.x - stretch.start.x <= crowd_end
     and feet.y > stretch.end().y - crowd_height
 }
+
+// The air over stairs is enough to hold up a skirt.
+pub fn Terminal.is_drafty(self, x: F64) -> Bool { @stretch_at(x).kind == :stairs }
 
 // Whether `spot` is in the air that rises from a vent, which reaches as high as the top stair.
 pub fn Terminal.is_in_updraft(self, spot: Vector) -> Bool {

@@ -1,0 +1,194 @@
+// How a ball of clothes moves. This sees only her radius and her handling, so no inner layer can
+// affect her grip or her bounce.
+import ./handling { Handling }
+import ./terminal { Doorway, Edge, Terminal }
+import ./vector { Vector, approach, point }
+
+const gravity = 1800.0
+const air_drag = 120.0
+const glide_speed = 680.0
+const glide_fall_speed = 115.0
+const updraft_speed = 260.0
+const crowd_speed = 190.0
+
+// She counts as touching whatever is this close.
+const touch_margin = 4.0
+
+// A softer landing than this doesn't bounce, so that she comes to rest.
+const least_bounce = 150.0
+
+// She can still hop for this long after running off an edge.
+const edge_grace = 0.1
+
+// `steer` runs from -1, back to the entrance, to 1, toward the gate.
+pub data Controls { steer: F64 = 0.0, hop: Bool = false }
+
+// The surface that she's standing on, or clinging to.
+pub data Footing { normal: Vector, belt: F64 }
+
+// What she's wearing, and where and when she is.
+pub data Setting { terminal: read Terminal, handling: Handling, radius: F64, clock: F64 }
+
+// `impact` is the speed of her hardest knock in the latest step.
+pub data Body {
+  position: Vector,
+  velocity: Vector = Vector {},
+  footing: Footing? = none,
+  seconds_aloft: F64 = 0.0,
+  impact: F64 = 0.0,
+}
+
+// Moves her on by `seconds`, which has to be short. Returns true if she hopped.
+pub fn Body.step(edit self, setting: Setting, controls: Controls, seconds: F64) -> Bool {
+  if @footing is some(footing) {
+    @run(footing, setting.handling, controls.steer, seconds)
+  } else {
+    @fly(setting, controls.steer, seconds)
+  }
+
+  hops = controls.hop and @seconds_aloft < edge_grace
+  if hops { @hop(setting.handling) }
+  if setting.terminal.is_in_crowd(@position + point(0.0, setting.radius)) {
+    @velocity.x =
+      approach(@velocity.x, @velocity.x.clamp(-crowd_speed, crowd_speed), 5000.0 * seconds)
+  }
+
+  @position += @velocity * seconds
+  @meet_terminal(setting, controls.steer)
+  @seconds_aloft = if @footing is none { @seconds_aloft + seconds } else { 0.0 }
+  hops
+}
+
+fn Body.run(edit self, footing: Footing, handling: Handling, steer: F64, seconds: F64) {
+  forward = footing.normal.turned_clockwise()
+  speed = @velocity.along(forward) - footing.belt
+  uphill = if handling.clings() { 0.0 } else { max(-forward.y * steer.sign(), 0.0) }
+  top_speed = handling.top_speed() * (1.0 - uphill)
+  next = if steer != 0.0 and speed * steer.sign() <= top_speed {
+    approach(speed, steer * top_speed, handling.traction() * seconds)
+  } else {
+    approach(speed, 0.0, handling.friction() * seconds)
+  }
+
+  // Wool is held against whatever it touches, and feels no slope.
+  @velocity = forward * (next + footing.belt)
+  if not handling.clings() { @velocity.y += gravity * seconds }
+}
+
+fn Body.fly(edit self, setting: Setting, steer: F64, seconds: F64) {
+  glides = setting.handling.glides() and setting.terminal.is_drafty(@position.x)
+  air_speed = if glides { glide_speed } else { setting.handling.air_speed() }
+  if steer != 0.0 and @velocity.x * steer.sign() < air_speed {
+    @velocity.x = approach(@velocity.x, steer * air_speed, 800.0 * seconds)
+  } else {
+    @velocity.x = approach(@velocity.x, 0.0, air_drag * seconds)
+  }
+
+  if glides and setting.terminal.is_in_updraft(@position) {
+    @velocity.y = approach(@velocity.y, -updraft_speed, 3000.0 * seconds)
+  } else if glides {
+    @velocity.y = approach(@velocity.y, glide_fall_speed, gravity * seconds)
+  } else {
+    @velocity.y += gravity * seconds
+  }
+}
+
+fn Body.hop(edit self, handling: Handling) {
+  // A wall or an escalator throws her backward, so hopping is no way to climb one.
+  if @footing is some(footing) and (footing.normal.y > -0.6 or footing.belt != 0.0) {
+    @velocity.x += footing.normal.x * 400.0
+  }
+
+  @velocity.y = min(@velocity.y, -handling.hop_speed())
+  @footing = none
+  @seconds_aloft = edge_grace
+}
+
+fn Body.meet_terminal(edit self, setting: Setting, steer: F64) {
+  @impact = 0.0
+  for doorway in setting.terminal.doorways() { @meet_doorway(doorway, setting) }
+  if @position.x < setting.radius {
+    @push_out(point(1.0, 0.0), setting.radius - @position.x, setting)
+  }
+
+  was_clinging = setting.handling.clings() and @footing is not none
+  edges = setting.terminal.edges_near(@position.x, setting.radius + touch_margin, setting.clock)
+  @meet_floor(edges, setting)
+  @footing = none
+  touch = @find_footing(edges, setting, steer) else return
+
+  // She hasn't landed if she's about to hit the floor, or is on her way up from it.
+  if was_clinging or @velocity.along(touch.normal).abs() < least_bounce {
+    @footing = Footing { normal: touch.normal, belt: touch.belt }
+    @position -= touch.normal * touch.gap
+  }
+}
+
+// How she lies against an edge. `gap` is negative if she overlaps it.
+data Touch { normal: Vector, gap: F64, belt: F64 }
+
+fn Body.touch(self, edge: Edge, radius: F64) -> Touch {
+  span = edge.to - edge.from
+  share = (@position - edge.from).along(span) / max(span.along(span), 0.001)
+  away = @position - (edge.from + span * share.clamp(0.0, 1.0))
+  Touch { normal: away / max(away.length(), 0.001), gap: away.length() - radius, belt: edge.belt }
+}
+
+// The deepest overlap goes first, so that the seam between two level edges can't trip her.
+fn Body.meet_floor(edit self, edges: [Edge], setting: Setting) {
+  for _ in 0..3 {
+    deepest = edges.map(edge => @touch(edge, setting.radius)).min_by(touch => touch.gap) else return
+    if deepest.gap >= 0.0 { return }
+    @push_out(deepest.normal, -deepest.gap, setting)
+  }
+}
+
+// In a corner, wool takes the surface that it's heading into, and so turns up a wall.
+fn Body.find_footing(self, edges: [Edge], setting: Setting, steer: F64) -> Touch? {
+  clings = setting.handling.clings()
+  edges
+    .map(edge => @touch(edge, setting.radius))
+    .filter(touch => touch.gap <= reach(touch, clings))
+    .min_by(
+      touch => touch.gap
+        + (if clings and is_wall(touch) { touch.normal.x * steer * 5.0 } else { 0.0 })
+    )
+}
+
+// Wool follows a surface round any corner. The rest only follow a level floor, such as a sinking
+// elevator, and fly off the top of a slope.
+fn reach(touch: Touch, clings: Bool) -> F64 {
+  if clings or touch.normal.y < -0.9999 { return touch_margin }
+  if is_wall(touch) { -1.0 } else { 0.05 }
+}
+
+fn is_wall(touch: Touch) -> Bool { touch.normal.y > -0.6 }
+
+fn Body.push_out(edit self, normal: Vector, depth: F64, setting: Setting) {
+  @position += normal * depth
+  speed = -@velocity.along(normal)
+  if speed <= 0.0 { return }
+
+  // Walls and corners give less back than a floor, so that a bad bounce doesn't cost half the hall.
+  rebound = speed * setting.handling.rebound() * (0.3 + 0.7 * normal.y.powi(8))
+  @velocity += normal * (speed + (if rebound > least_bounce { rebound } else { 0.0 }))
+  @impact = max(@impact, speed)
+}
+
+// The furthest that her center can go while she's too wide for a doorway, or none if she fits.
+pub fn stopping_point(doorway: Doorway, radius: F64) -> F64? {
+  opening = F64(doorway.opening)
+  if radius * 2.0 <= opening { return none }
+  doorway.foot.x - max(2.0 * radius * opening - opening * opening, 900.0).sqrt()
+}
+
+// The wall over a doorway stops anyone, and she can't get a footing on it.
+fn Body.meet_doorway(edit self, doorway: Doorway, setting: Setting) {
+  if stopping_point(doorway, setting.radius) is some(limit) and @position.x > limit {
+    @push_out(point(-1.0, 0.0), @position.x - limit, setting)
+  }
+
+  lintel = doorway.foot - point(0.0, F64(doorway.opening))
+  touch = @touch(Edge { from: lintel, to: lintel - point(0.0, 5000.0) }, setting.radius)
+  if touch.gap < 0.0 { @push_out(touch.normal, -touch.gap, setting) }
+}
