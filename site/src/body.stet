@@ -59,6 +59,11 @@ pub fn Body.step(edit self, setting: Setting, controls: Controls, seconds: F64) 
   hops
 }
 
+// Keeps her against her footing when her radius gets smaller by `loss`.
+pub fn Body.shrink(edit self, loss: F64) {
+  if @footing is some(footing) { @position -= footing.normal * loss }
+}
+
 fn Body.run(edit self, footing: Footing, handling: Handling, steer: F64, seconds: F64) {
   forward = footing.normal.turned_clockwise()
   speed = @velocity.along(forward) - footing.belt

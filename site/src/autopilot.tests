@@ -1,0 +1,29 @@
+// A player for the tests, which shows that the flights can be caught.
+import ./body { Controls }
+import ./flights { Flight }
+import ./packing { Packing }
+import ./trip { Trip }
+
+// It peels for a doorway, and for a stretch whose fabric is among the next few layers.
+pub fn wants_to_peel(trip: Trip) -> Bool {
+  if trip.doorway_in_the_way() is not none { return true }
+  stretch = trip.terminal.stretch_at(trip.body.position.x)
+  fabric = stretch.kind.suits else return false
+  depth = trip.outfit.worn.find_where(garment => garment.fabric == fabric) else return false
+  1 <= depth <= 3 and trip.body.position.x - stretch.start.x < 400.0
+}
+
+pub fn wants_to_hop(trip: Trip) -> Bool {
+  kind = trip.terminal.stretch_at(trip.body.position.x).kind
+  kind == :luggage and not trip.outfit.handling().clings()
+}
+
+pub fn fly(flight: Flight, packing: Packing, peels: fn(Trip) -> Bool) -> Trip {
+  var run = Trip(flight, packing)
+  while run.outcome == :underway {
+    if peels(run) { _ = run.peel() }
+    _ = run.advance(0.05, Controls { steer: 1.0, hop: wants_to_hop(run) })
+  }
+
+  run
+}

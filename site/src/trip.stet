@@ -1,0 +1,118 @@
+// One run for the gate, from check-in until she boards or the gate closes.
+import ./body { Body, Controls, Setting, stopping_point }
+import ./flights { Flight }
+import ./garments { Garment }
+import ./heat { Effort, Heat, heating, hop_heat }
+import ./outfit { Drop, Outfit }
+import ./packing { Packing }
+import ./terminal { Doorway, Terminal }
+import ./vector { point }
+
+pub const start_x = 700.0
+
+// In a step this short she moves much less than her own radius, so she can't pass through a wall.
+const longest_step = 0.01
+
+pub type Outcome = underway | boarded | missed
+
+pub type Trip {
+  pub readonly flight: Flight,
+  pub readonly terminal: Terminal,
+  pub readonly outfit: Outfit,
+  pub readonly body: Body,
+  pub readonly heat: Heat,
+  pub readonly clock: F64 = 0.0,
+  pub readonly outcome: Outcome = :underway,
+}
+
+// What happened during a frame, for the sounds and the picture.
+pub data Happenings { hopped: Bool = false, impact: F64 = 0.0 }
+
+pub fn Trip.new(flight: Flight, packing: Packing) -> Trip {
+  claim result.outfit.worn == packing.layers and result.outfit.dropped.is_empty()
+
+  dressed = Outfit(packing)
+  position = point(start_x, -F64(dressed.width()) / 2.0)
+  Trip {
+    flight,
+    terminal: flight.terminal(),
+    outfit: dressed,
+    body: Body { position },
+    heat: Heat(),
+  }
+}
+
+pub fn Trip.radius(self) -> F64 { F64(@outfit.width()) / 2.0 }
+
+pub fn Trip.seconds_left(self) -> F64 { max(F64(@flight.seconds) - @clock, 0.0) }
+
+// Where she is, in whole centimeters from the entrance.
+pub fn Trip.spot(self) -> Int { @body.position.x.to_int_clamped(0, 1_000_000) }
+
+// The doorway that's just ahead, if she's too wide for it.
+pub fn Trip.doorway_in_the_way(self) -> Doorway? {
+  @terminal.doorways().first_where(
+    doorway => stopping_point(doorway, @radius()) is not none
+      and doorway.foot.x - @body.position.x < 900.0
+  )
+}
+
+// Drops the outermost layer where she is, and returns it.
+pub fn Trip.peel(edit self) -> Garment? {
+  claim result == (if old @outcome == :underway { old @outfit.worn.first() } else { none })
+  claim if result is some(garment) {
+    @outfit.worn == (old @outfit.worn)[1..]
+      and @outfit.dropped == old @outfit.dropped + [Drop { garment, at: old @spot() }]
+  } else {
+    identical(@outfit, old @outfit)
+  }
+
+  if @outcome != :underway { return none }
+  garment = try @outfit.peel(@spot())
+  @heat.vent(garment.warmth)
+  @body.shrink(F64(garment.bulk) / 2.0)
+  garment
+}
+
+pub fn Trip.advance(edit self, seconds: F64, controls: Controls) -> Happenings {
+  // No run, fall or knock can take a garment off her, or put one back.
+  claim identical(@outfit, old @outfit)
+
+  var happenings = Happenings {}
+  steps = (seconds / longest_step).ceil().to_int_clamped(1, 100)
+  for _ in 0..steps {
+    if @outcome != :underway { break }
+    if @step(seconds / F64(steps), controls) { happenings.hopped = true }
+    happenings.impact = max(happenings.impact, @body.impact)
+  }
+
+  happenings
+}
+
+fn Trip.step(edit self, seconds: F64, asked: Controls) -> Bool {
+  controls = if @heat.is_wilted { Controls {} } else { asked }
+  handling = @outfit.handling()
+  setting = Setting { terminal: @terminal, handling, radius: @radius(), clock: @clock }
+  hopped = @body.step(setting, controls, seconds)
+
+  is_chilled = @terminal.is_chilled(@body.position.x)
+  rate = heating(@effort(controls), @outfit.warmth(), handling.fabric == :cotton, is_chilled)
+  @heat.add(rate * seconds + (if hopped { hop_heat(@outfit.warmth()) } else { 0.0 }))
+
+  @clock += seconds
+  if @seconds_left() == 0.0 {
+    @outcome = :missed
+  } else if @body.position.x >= @terminal.finish() {
+    @outcome = :boarded
+  }
+
+  hopped
+}
+
+fn Trip.effort(self, controls: Controls) -> Effort {
+  if @body.footing is none { :aloft } else if controls.steer == 0.0 { :resting } else { :running }
+}
+
+pub fn Trip.stars(self) -> Int {
+  if @outcome == :boarded { @flight.stars(@outfit.lost_value()) } else { 0 }
+}

@@ -1,0 +1,101 @@
+import ./autopilot { fly, wants_to_hop, wants_to_peel }
+
+const run = Controls { steer: 1.0 }
+
+fn hold(edit trip: Trip, controls: Controls, seconds: Int) {
+  for _ in 0..seconds * 20 { _ = trip.advance(0.05, controls) }
+}
+
+test "running heats her until she wilts, and then she can't run" {
+  var trip = Trip(:lisbon, Packing([:sweater]))
+  hold(edit trip, run, 14)
+  expect 90.0 < trip.heat.level < 100.0
+  hold(edit trip, run, 2)
+  expect trip.heat.is_wilted
+  expect not trip.advance(0.05, Controls { hop: true }).hopped
+}
+
+test "standing still doesn't heat her, and the gate closes on time" {
+  var trip = Trip(:lisbon, Packing([]))
+  hold(edit trip, Controls {}, 59)
+  expect trip.outcome == :underway and trip.heat.level == 0.0
+  hold(edit trip, Controls {}, 2)
+  expect trip.outcome == :missed and trip.stars() == 0
+  expect trip.peel() is none
+}
+
+test "a garment is listed where she was, and she stays on the floor" {
+  var trip = Trip(:lisbon, Packing([:duvet]))
+  hold(edit trip, Controls {}, 1)
+  expect trip.peel() == some(:duvet)
+  expect trip.outfit.dropped == [Drop { garment: :duvet, at: 700 }]
+  expect trip.body.position == point(700.0, -122.0)
+}
+
+test "the suggested order catches each flight with two stars" (flight: Flight) {
+  expect fly(flight, flight.suggested(), wants_to_peel).stars() == 2
+}
+
+test "each flight can be caught for less than its fee" {
+  lisbon = Packing([:poncho, :reindeer, :vest, :bridesmaid, :hoodie, :tutu])
+  expect fly(:lisbon, lisbon, wants_to_peel).stars() == 3
+
+  reykjavik =
+    Packing([:reindeer, :bridesmaid, :hoodie, :vest, :windbreaker, :scarf, :tutu, :housecoat])
+  expect fly(:reykjavik, reykjavik, wants_to_peel).stars() == 3
+
+  singapore = Packing([
+    :vest, :reindeer, :hoodie, :tee, :poncho, :bridesmaid, :scarf, :puffer, :windbreaker,
+    :housecoat, :tutu, :duvet,
+  ])
+  expect fly(:singapore, singapore, wants_to_peel).stars() == 3
+}
+
+test "she's never stuck for good, since her leotard crosses every stretch" (flight: Flight) {
+  var trip = Trip(flight, Packing([]))
+  for _ in 0..30 { _ = trip.peel() }
+  for _ in 0..3000 {
+    if trip.outcome == :boarded { break }
+
+    // The gate is held open, since this is a slow way to go.
+    if trip.clock >= 56.0 { trip.clock -= 56.0 }
+    _ = trip.advance(0.05, Controls { steer: 1.0, hop: wants_to_hop(trip) })
+  }
+
+  expect trip.outcome == :boarded
+}
+
+data Move { is_backward: Bool, hop: Bool, peel: Bool, frame_ms: u8 }
+
+test "however she's steered, she stays above the floor and behind any doorway that's too narrow" (
+  flight: Flight,
+  outer: List<Garment>,
+  stretch: u8,
+  moves: List<Move>,
+) {
+  set_time_limit(120s)
+  var trip = Trip(flight, Packing(outer))
+  for _ in 0..stretch % 12 { _ = trip.peel() }
+
+  // She starts anywhere before the first doorway that would stop her.
+  reachable = trip.terminal.doorways()
+      .first_where(doorway => doorway.opening < trip.outfit.width())?.foot.x
+    else trip.terminal.finish()
+  starts = trip.terminal.stretches.filter(it => it.start.x < reachable)
+  trip.body.position = starts[Int(stretch) % starts.size].start + point(130.0, -200.0)
+  for move in moves {
+    if move.peel { _ = trip.peel() }
+    for _ in 0..20 {
+      _ = trip.advance(F64(move.frame_ms % 51) / 1000.0, Controls {
+        steer: if move.is_backward { -0.5 } else { 1.0 },
+        hop: move.hop,
+      })
+
+      position = trip.body.position
+      expect position.y + trip.radius() <= trip.terminal.floor_at(position.x, trip.clock) + 3.0
+      expect trip.terminal.doorways()
+        .all(doorway => position.x < doorway.foot.x or trip.outfit.width() <= doorway.opening)
+      expect 0.0 <= trip.heat.level <= 100.0
+    }
+  }
+}
