@@ -1,0 +1,67 @@
+// The first screen, where the player picks a flight and an order.
+import ../art/clothes { FabricTag }
+import ../closet
+import ../flights { Flight }
+import ../garments { total_price }
+import ../outfit { peels_to_fit }
+import ../terminal { Stretch }
+import ./layers { Layers }
+
+pub view Dressing() {
+  <div class="dressing">
+    <header>
+      <hgroup>
+        <h1>"Wearing the " <em>"Whole Suitcase"</em></h1>
+        <p>"She won't pay the baggage fee, so she has put on all thirty things she owns."</p>
+      </hgroup>
+      <div class="flights" role="group" aria-label="Flight">
+        for flight in Flight.all { <FlightTile flight={flight}/> }
+      </div>
+    </header>
+    <Route/>
+    <Layers/>
+  </div>
+}
+
+view FlightTile(flight: Flight) {
+  <button
+    class="plain flight"
+    aria-label={flight.city}
+    aria-pressed={flight == closet.flight}
+    on.click={closet.choose(flight)}
+  >
+    <small>"{flight.number} · {flight.grade}"</small>
+    <b>{flight.city}</b>
+  </button>
+}
+
+view Route() {
+  <section class="panel route">
+    <hgroup>
+      <h2>"The way to {closet.flight.city}"</h2>
+      <p>
+        "Board within {closet.flight.seconds} seconds. For three stars, drop less than the ${closet.flight.fee} fee."
+      </p>
+    </hgroup>
+    <ol>
+      for i, stretch in closet.flight.terminal().stretches[1..] key i { <Stop stretch={stretch}/> }
+    </ol>
+  </section>
+}
+
+view Stop(stretch: Stretch) {
+  <li class.doorway={stretch.opening is not none}>
+    <b>{stretch.name}</b>
+    if stretch.opening is some(opening) {
+      peels = peels_to_fit(closet.packing.layers, opening)
+      <span class="fabric opening">"{opening} cm"</span>
+      layers = if peels == 1 { "layer" } else { "{peels} layers" }
+      <small class="forecast">
+        "To fit, her first {layers} must go: ${total_price(closet.packing.layers[..peels])}."
+      </small>
+    } else {
+      if stretch.kind.suits is some(fabric) { <FabricTag fabric={fabric}/> }
+      <small>{stretch.kind.advice}</small>
+    }
+  </li>
+}

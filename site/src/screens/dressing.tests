@@ -1,0 +1,64 @@
+import test_tabs { BrowserTab, css, open_tab }
+
+with test_tabs
+
+fn outer_three(tab: BrowserTab) -> List<Text> { tab.texts(css(".layer .about b"))[..3] }
+
+test "the list has thirty layers, each with its figures" {
+  tab = open_tab("/")
+  expect Set.of(tab.texts(css(".layer .about b"))).size == 30
+  expect outer_three(tab) == ["Yellow raincoat", "Wool sweater", "Padded jacket"]
+  expect tab.texts(css(".layer .about small"))[2] == "grip 46 · bounce 78"
+  expect tab.texts(css(".layer .figures > *"))[4..6] == ["$26", "12 cm"]
+}
+
+test "each doorway's forecast follows the order" {
+  tab = open_tab("/")
+
+  // She's 260 cm wide, and the doorways are 250 and 225.
+  expect tab.texts(css(".forecast"))
+    == ["To fit, her first 2 layers must go: $40.", "To fit, her first 6 layers must go: $90."]
+  tab.click("Wear outermost: Down parka")
+  expect tab.texts(css(".forecast"))
+    == ["To fit, her first layer must go: $140.", "To fit, her first 4 layers must go: $206."]
+}
+
+test "the keys move a layer" {
+  tab = open_tab("/")
+  tab.press_in(css("li:first-child .sortable-handle"), "space")
+  tab.press("down")
+  tab.press("down")
+  tab.press("space")
+  expect outer_three(tab) == ["Wool sweater", "Padded jacket", "Yellow raincoat"]
+}
+
+test "each flight keeps its own order, even after a reload" {
+  tab = open_tab("/")
+  tab.click("Wear outermost: Tutu")
+  tab.click("Singapore")
+  tab.reload()
+  expect tab.is_visible("The way to Singapore") and outer_three(tab)[0] == "Padded jacket"
+  tab.click("Lisbon")
+  expect outer_three(tab) == ["Tutu", "Yellow raincoat", "Wool sweater"]
+}
+
+test "a shuffle can be undone, even from another flight" {
+  tab = open_tab("/")
+  tab.click("Wear outermost: Tutu")
+  tab.click("Shuffle")
+  expect outer_three(tab) != ["Tutu", "Yellow raincoat", "Wool sweater"]
+  tab.click("Singapore")
+  tab.click("Undo")
+  expect tab.is_visible("The way to Lisbon")
+  expect outer_three(tab) == ["Tutu", "Yellow raincoat", "Wool sweater"]
+  tab.click("Suggest")
+  expect outer_three(tab)[0] == "Yellow raincoat" and tab.is_disabled("Suggest")
+}
+
+test "a saved order with repeats and strangers still has everything once" {
+  tab = open_tab("/")
+  tab.store(:local, "choices", `{"flight":"mars","orders":{"lisbon":["gown","hat","gown"]}}`)
+  tab.reload()
+  expect outer_three(tab) == ["Ball gown", "Yellow raincoat", "Theme park poncho"]
+  expect tab.count(css(".layer")) == 30
+}
