@@ -26,3 +26,7 @@ h1, h2, p { margin: 0; }
 .fabric-padded { background: #d3ccff; }
 .fabric-floaty { background: #ffcbe2; }
 .fabric-cotton { background: #d3ecb8; }
+
+@media (prefers-reduced-motion: reduce) {
+  * { animation: none !important; }
+}

@@ -1,6 +1,6 @@
 .dressing {
   display: grid;
-  grid-template: auto minmax(0, 1fr) / minmax(0, 1.25fr) minmax(0, 1fr) minmax(23rem, 1.1fr);
+  grid-template: auto minmax(0, 1fr) / minmax(0, 1.15fr) minmax(0, 1fr) minmax(25.5rem, 1.1fr);
   gap: 1rem;
   height: 100dvh;
   min-height: 38rem;

@@ -6,6 +6,7 @@ import ../garments { total_price }
 import ../outfit { peels_to_fit }
 import ../terminal { Stretch }
 import ./layers { Layers }
+import ./mirror { Mirror }
 
 pub view Dressing() {
   <div class="dressing">
@@ -18,6 +19,7 @@ pub view Dressing() {
         for flight in Flight.all { <FlightTile flight={flight}/> }
       </div>
     </header>
+    <Mirror layers={closet.packing.layers}></Mirror>
     <Route/>
     <Layers/>
   </div>

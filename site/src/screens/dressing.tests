@@ -62,3 +62,14 @@ test "a saved order with repeats and strangers still has everything once" {
   expect outer_three(tab) == ["Ball gown", "Yellow raincoat", "Theme park poncho"]
   expect tab.count(css(".layer")) == 30
 }
+
+test "the cutaway shows the layers in order and to scale" {
+  tab = open_tab("/")
+  tab.click("Wear outermost: Duvet with sleeves")
+  expect tab.count(css(".ring")) == 30 and tab.is_visible("260 cm")
+  expect tab.attribute(css(".bundle > circle:first-child"), "fill") == "#9cc3f0"
+
+  // The raincoat is next, under 16 cm of duvet.
+  expect tab.attribute(css(".ring:nth-of-type(2)"), "fill") == "#ffc92e"
+  expect tab.attribute(css(".ring:nth-of-type(2)"), "d") == "M0 0H122A122 122 0 0 1 0 122Z"
+}
