@@ -18,6 +18,10 @@ h1, h2, p { margin: 0; }
 .panel h2 { font-size: 1.15rem; font-weight: 800; }
 .panel hgroup p { margin: 0; color: var(--soft-ink); font-size: 0.85rem; }
 
+.go { height: auto; padding: 0.8rem 1.4rem; border: 3px solid var(--ink); border-radius: 0.8rem; background: var(--sign); box-shadow: 0 4px 0 var(--ink); color: var(--ink); font-size: 1.25rem; font-weight: 900; }
+.go:hover { background: #ffdf70; }
+.go:active { translate: 0 3px; box-shadow: 0 1px 0 var(--ink); }
+
 .garment-icon { flex: none; width: 2.3rem; height: 2.3rem; }
 
 .fabric { padding: 0.05rem 0.45rem; border-radius: 1rem; color: var(--ink); font-size: 0.72rem; font-weight: 700; white-space: nowrap; }

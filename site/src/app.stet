@@ -1,10 +1,16 @@
 import widgets/toasts
 
+import ./game
 import ./screens/dressing { Dressing }
+import ./screens/running { Running, key_down }
 
 view Page() {
-  <main class="light">
-    <Dressing/>
-    <toasts.ToastList/>
+  <main class="light" on.keydown={key_down(event)} on.keyup={game.release(event.code)}>
+    if game.stage == :dressing {
+      <Dressing/>
+      <toasts.ToastList/>
+    } else {
+      <Running/>
+    }
   </main>
 }

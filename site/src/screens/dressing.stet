@@ -2,6 +2,7 @@
 import ../art/clothes { FabricTag }
 import ../closet
 import ../flights { Flight }
+import ../game
 import ../garments { total_price }
 import ../outfit { peels_to_fit }
 import ../terminal { Stretch }
@@ -19,7 +20,9 @@ pub view Dressing() {
         for flight in Flight.all { <FlightTile flight={flight}/> }
       </div>
     </header>
-    <Mirror layers={closet.packing.layers}></Mirror>
+    <Mirror layers={closet.packing.layers}>
+      <button class="go" on.click={game.start()}>"Run for the gate"</button>
+    </Mirror>
     <Route/>
     <Layers/>
   </div>

@@ -1,0 +1,71 @@
+// The run that's in progress, and the loop that plays it.
+import ./camera { aim, follow }
+import ./closet
+import ./input { Command, Input }
+import ./trip { Trip }
+
+// The clock waits in `ready` for her first move.
+pub type Stage = dressing | ready | running | paused | over
+
+pub var stage = Stage.dressing
+pub var trip = Trip(closet.flight, closet.packing)
+pub var input = Input()
+pub var camera = aim(@trip)
+
+pub live takes_commands = @stage is :ready | :running
+
+pub fn start() {
+  @trip = Trip(closet.flight, closet.packing)
+  @input = Input()
+  @camera = aim(@trip)
+  @stage = :ready
+}
+
+pub fn repack() { @stage = :dressing }
+
+pub fn press(source: Str, command: Command) {
+  if not @takes_commands { return }
+  @stage = :running
+  if command == :peel { _ = @trip.peel() } else { @input.press(source, command) }
+}
+
+pub fn release(source: Str) { @input.release(source) }
+
+// A key that's let go during a pause is never reported, so they're all let go now.
+pub fn pause() {
+  if not @takes_commands { return }
+  @input = Input()
+  @stage = :paused
+}
+
+pub fn resume() {
+  if @stage == :paused { @stage = :ready }
+}
+
+task pause_when_away {
+  run while @stage == :running
+
+  await Window.wait_for(["blur"])
+  pause()
+}
+
+task play {
+  run while @stage == :running
+
+  var last_frame = await Window.next_frame()
+  while @trip.outcome == :underway {
+    now = await Window.next_frame()
+
+    // A hidden tab gets no frames, so a long gap counts as a short one.
+    play_frame(min(now - last_frame, 100.0) / 1000.0)
+    last_frame = now
+  }
+
+  @stage = :over
+}
+
+fn play_frame(seconds: F64) {
+  controls = @input.use_for(seconds)
+  _ = @trip.advance(seconds, controls)
+  @camera = follow(@camera, @trip, seconds)
+}

@@ -1,0 +1,27 @@
+// Steps and readings that the page tests share.
+import test_tabs { BrowserTab, css, open_tab, wait }
+
+pub fn start_run(outermost: Str = "") -> BrowserTab {
+  tab = open_tab("/")
+  tab.set_frame_rate(20)
+  if not outermost.is_empty() { tab.click("Wear outermost: {outermost}") }
+  tab.click("Run for the gate")
+  tab
+}
+
+// Where an element is drawn. Its transform begins "translate(X Y)".
+pub fn drawn_at(tab: BrowserTab, selector: Str) -> (F64, F64) {
+  transform = tab.attribute(css(selector), "transform") else panic("it has no transform")
+  (inside, _) = (transform.strip_prefix("translate(") else "").cut(')')
+  [x, y] =
+    inside.split(' ').list().filter_map(part => part.to_float()) else panic("it has another form")
+  (x, y)
+}
+
+pub fn her_x(tab: BrowserTab) -> F64 { drawn_at(tab, ".her").0 }
+
+pub fn hold(tab: BrowserTab, key: Str, time: Duration) {
+  tab.key_down(key)
+  wait(time)
+  tab.key_up(key)
+}
