@@ -3,7 +3,10 @@ import ../pose { Pose }
 import ../terminal { Stretch }
 import ../trip { Trip }
 import ../vector { Vector }
+import ./backdrop { Backdrop }
 import ./bundle { Weaves }
+import ./doorway { Arch, Cabin }
+import ./fixtures { Behind, InFront }
 import ./traveler { Traveler }
 
 // The view box is the least that's shown. A window of another shape sees past it, up to this far.
@@ -11,25 +14,49 @@ const sight = 2200.0
 
 pub view Scene(trip: Trip, camera: Vector, pose: Pose) {
   live position = trip.body.position
+  live worn = trip.outfit.worn
+  live doorways = trip.terminal.doorways()
   live in_sight = trip.terminal.stretches.filter(
     stretch => stretch.start.x < camera.x + sight and stretch.end().x > camera.x - sight
   )
 
-  <svg class="scene" viewBox="-400 -720 1200 1060" role="img" aria-label="The terminal">
+  <svg class="scene" viewBox="-400 -750 1200 1040" role="img" aria-label="The terminal">
     <Weaves/>
+    <Backdrop flight={trip.flight} camera={camera}/>
     <g transform="translate({-camera.x} {-camera.y})">
+      for stretch in @in_sight key "{stretch.start.x}" {
+        <g transform={placement(stretch)}><Behind kind={stretch.kind} name={stretch.name}/></g>
+      }
+      if @doorways.last() is some(door) { <Cabin doorway={door}/> }
       <g class="her" transform="translate({@position.x} {@position.y})">
-        <Traveler worn={trip.outfit.worn} pose={pose}/>
+        <Traveler worn={@worn} pose={pose}/>
       </g>
       for stretch in @in_sight key "{stretch.start.x}" {
         <Floor stretch={stretch} clock={if stretch.kind == :elevator { trip.clock } else { 0.0 }}/>
+      }
+      for i, doorway in @doorways key i {
+        <Arch doorway={doorway} fits={trip.outfit.width() <= doorway.opening}/>
       }
     </g>
   </svg>
 }
 
-view Floor(stretch: Stretch, clock: F64) {
-  live top = stretch.outline(clock).map(corner => "{corner.x} {corner.y}").join(" ")
+fn placement(stretch: Stretch) -> Text { "translate({stretch.start.x} {stretch.start.y})" }
 
-  <path d="M{@top}h2v4000H{stretch.start.x}Z" fill="#303a66"/>
+view Floor(stretch: Stretch, clock: F64) {
+  // The floor runs on past each end of the terminal, and otherwise overlaps the next one a little.
+  live left = stretch.start.x - (if stretch.kind == :check_in { sight } else { 0.0 })
+  live right = stretch.end().x + (if stretch.kind == :gate { sight } else { 3.0 })
+  live corners = stretch.outline(clock).map(corner => "{corner.x} {corner.y}").join(" ")
+  live top = "M{@left} {stretch.start.y} {@corners}H{@right}"
+
+  <path d="{@top}v4000H{@left}Z" fill="#303a66"/>
+  <path
+    d={@top}
+    transform="translate(0 6)"
+    fill="none"
+    stroke={if stretch.kind == :corridor { "#9fe3f5" } else { "#6976ad" }}
+    stroke-width="12"
+  />
+  <g transform={placement(stretch)}><InFront kind={stretch.kind} clock={clock}/></g>
 }

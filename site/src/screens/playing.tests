@@ -1,10 +1,17 @@
 // Steps and readings that the page tests share.
 import test_tabs { BrowserTab, css, open_tab, wait }
 
-pub fn start_run(outermost: Str = "") -> BrowserTab {
+import ../garments { Garment }
+
+// Starts the flight to Lisbon, with `outer` on the outside if it's given.
+pub fn start_run(outer: List<Garment> = []) -> BrowserTab {
   tab = open_tab("/")
   tab.set_frame_rate(20)
-  if not outermost.is_empty() { tab.click("Wear outermost: {outermost}") }
+  if not outer.is_empty() {
+    names = outer.map(garment => "\"{garment.name}\"").join(",")
+    tab.store(:local, "choices", `{"orders":{"lisbon":[` + names + "]}}")
+  }
+
   tab.click("Run for the gate")
   tab
 }

@@ -1,18 +1,19 @@
 import test_tabs { css, wait }
 
+import ../garments { Garment }
 import ./playing { drawn_at, her_x, hold, start_run }
 
 with test_tabs
 
 test "she stops dead in wool, and slides on in a raincoat" {
-  outer = each("Wool sweater", "Theme park poncho")
-  tab = start_run(outermost: outer)
+  outer = each(Garment.sweater, Garment.raincoat)
+  tab = start_run(outer: [outer])
   hold(tab, "right", 1s)
   wait(1s)
   stopped_at = her_x(tab)
   wait(1s)
   expect stopped_at > 900.0
-  expect (her_x(tab) == stopped_at) == (outer == "Wool sweater")
+  expect (her_x(tab) == stopped_at) == (outer == :sweater)
 }
 
 test "Space hops, and she lands again" {
@@ -36,7 +37,7 @@ test "a held key peels one layer, and she's drawn smaller in the next" {
 }
 
 test "a pause stops her, takes no peeling, and lets go of the keys" {
-  tab = start_run(outermost: "Wool sweater")
+  tab = start_run(outer: [:sweater])
   tab.key_down("right")
   wait(1s)
   tab.press("escape")
@@ -58,4 +59,13 @@ test "starting over puts everything back on" {
   tab.press("escape")
   tab.click("Start over")
   expect her_x(tab) == 700.0 and tab.count(css(".her .collar")) == 30
+}
+
+test "a doorway's lamp turns green once she fits it" {
+  tab = start_run()
+  expect tab.texts(css(".arch")) == ["250 cm", "225 cm"]
+  tab.press("down")
+  expect tab.count(css(".arch.fits")) == 0
+  tab.press("down")
+  expect tab.texts(css(".arch.fits")) == ["250 cm"]
 }
