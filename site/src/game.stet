@@ -2,6 +2,7 @@
 import ./camera { aim, follow }
 import ./closet
 import ./input { Command, Input }
+import ./pose { Pose }
 import ./trip { Trip }
 
 // The clock waits in `ready` for her first move.
@@ -10,6 +11,7 @@ pub type Stage = dressing | ready | running | paused | over
 pub var stage = Stage.dressing
 pub var trip = Trip(closet.flight, closet.packing)
 pub var input = Input()
+pub var pose = Pose {}
 pub var camera = aim(@trip)
 
 pub live takes_commands = @stage is :ready | :running
@@ -17,6 +19,7 @@ pub live takes_commands = @stage is :ready | :running
 pub fn start() {
   @trip = Trip(closet.flight, closet.packing)
   @input = Input()
+  @pose = Pose {}
   @camera = aim(@trip)
   @stage = :ready
 }
@@ -66,6 +69,7 @@ task play {
 
 fn play_frame(seconds: F64) {
   controls = @input.use_for(seconds)
-  _ = @trip.advance(seconds, controls)
+  happenings = @trip.advance(seconds, controls)
+  @pose.follow(@trip, happenings.impact, seconds)
   @camera = follow(@camera, @trip, seconds)
 }

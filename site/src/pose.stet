@@ -1,4 +1,6 @@
 // How she holds herself. This only changes the picture, and never how she moves.
+import ./trip { Trip }
+import ./vector { approach }
 
 pub type Mood = keen | strained | wilted | delighted
 
@@ -12,4 +14,63 @@ pub data Pose {
   facing: F64 = 1.0,
   flush: F64 = 0.0,
   mood: Mood = :keen,
+}
+
+pub type Gait = waddling | sliding | rolling | gliding
+
+pub fn gait_of(trip: Trip) -> Gait {
+  (body, handling) = (trip.body, trip.outfit.handling())
+  speed = body.velocity.length()
+  is_on_wall = (body.footing?.normal.y else -1.0) > -0.6
+  match handling.fabric {
+    :slick if body.velocity.x.abs() > 420.0 => :sliding
+    :wool if speed > 220.0 or is_on_wall => :rolling
+    :padded if body.footing is none and body.velocity.x.abs() > 200.0 => :rolling
+    :floaty if body.footing is none and trip.terminal.is_drafty(body.position.x) => :gliding
+    else => :waddling
+  }
+}
+
+// `impact` is the speed of any knock that she has just taken.
+pub fn Pose.follow(edit self, trip: Trip, impact: F64, seconds: F64) {
+  speed = ground_speed(trip)
+  gait = gait_of(trip)
+  if speed.abs() > 60.0 { @facing = speed.sign() }
+  if gait == :waddling and speed.abs() > 20.0 {
+    @stride += (7.0 + speed.abs() / 60.0) * seconds
+  } else {
+    @stride = 0.0
+  }
+
+  match gait {
+    :rolling => @angle += (speed / trip.radius() * seconds).to_degrees()
+    :sliding => @lean(72.0 * @facing, seconds)
+    :gliding => @lean(7.0 * (trip.clock * 3.0).sin(), seconds)
+    :waddling => @lean(speed / 70.0 + 16.0 * @stride.sin(), seconds)
+  }
+
+  @squash = max(approach(@squash, 0.0, 1.6 * seconds), min(impact / 5000.0, 0.26))
+  @billow = approach(@billow, if gait == :gliding { 1.0 } else { 0.0 }, 5.0 * seconds)
+  @flush = trip.heat.level / 100.0
+  @mood = if trip.heat.is_wilted {
+    :wilted
+  } else if @flush > 0.7 {
+    :strained
+  } else if gait is :sliding | :gliding {
+    :delighted
+  } else {
+    :keen
+  }
+}
+
+// A belt that carries her doesn't make her walk.
+fn ground_speed(trip: Trip) -> F64 {
+  footing = trip.body.footing else return trip.body.velocity.x
+  trip.body.velocity.along(footing.normal.turned_clockwise()) - footing.belt
+}
+
+// She turns the short way round, however many times she has rolled.
+fn Pose.lean(edit self, angle: F64, seconds: F64) {
+  turn = (angle - @angle + 180.0).floor_mod(360.0) - 180.0
+  @angle += turn * (1.0 - (-9.0 * seconds).exp())
 }

@@ -1,10 +1,12 @@
 // The terminal from the side, in centimeters, with the camera at the origin.
+import ../outfit { Drop }
 import ../pose { Pose }
 import ../terminal { Stretch }
 import ../trip { Trip }
 import ../vector { Vector }
 import ./backdrop { Backdrop }
 import ./bundle { Weaves }
+import ./clothes { Flat }
 import ./doorway { Arch, Cabin }
 import ./fixtures { Behind, InFront }
 import ./traveler { Traveler }
@@ -28,6 +30,9 @@ pub view Scene(trip: Trip, camera: Vector, pose: Pose) {
         <g transform={placement(stretch)}><Behind kind={stretch.kind} name={stretch.name}/></g>
       }
       if @doorways.last() is some(door) { <Cabin doorway={door}/> }
+      for drop in trip.outfit.dropped key drop.garment {
+        <Litter drop={drop} floor={trip.terminal.floor_at(F64(drop.at), trip.clock)}/>
+      }
       <g class="her" transform="translate({@position.x} {@position.y})">
         <Traveler worn={@worn} pose={pose}/>
       </g>
@@ -39,6 +44,17 @@ pub view Scene(trip: Trip, camera: Vector, pose: Pose) {
       }
     </g>
   </svg>
+}
+
+view Litter(drop: Drop, floor: F64) {
+  <g class="litter" transform="translate({drop.at} {floor})">
+    <g class="falling">
+      <g transform="translate(0 -20) scale(3.6 1.5) rotate({drop.at % 50 - 25})">
+        <Flat garment={drop.garment}/>
+      </g>
+    </g>
+    <text class="price" text-anchor="middle">"−${drop.garment.price}"</text>
+  </g>
 }
 
 fn placement(stretch: Stretch) -> Text { "translate({stretch.start.x} {stretch.start.y})" }

@@ -22,7 +22,7 @@ pub view Traveler(worn: [Garment], pose: Pose, inside: view() = view() {}) {
   <g
     class="traveler"
     stroke-linejoin="round"
-    transform="rotate({pose.angle}) scale({pose.facing} 1)"
+    transform="{squashed(@radius, pose.squash)} rotate({pose.angle}) scale({pose.facing} 1)"
   >
     <Leg
       x={-8.0 - @radius * 0.16 + @swing * 12.0}
@@ -49,6 +49,11 @@ pub view Traveler(worn: [Garment], pose: Pose, inside: view() = view() {}) {
       <g transform="translate(0 -20) scale(1.1)"><Head pose={pose}/></g>
     </g>
   </g>
+}
+
+// A landing flattens her toward the floor, and leaves her width alone.
+fn squashed(radius: F64, squash: F64) -> Text {
+  "translate(0 {radius * squash}) scale(1 {1.0 - squash})"
 }
 
 // Every layer shows at the neck, with the outermost widest.

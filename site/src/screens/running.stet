@@ -4,7 +4,6 @@ import widgets/dialog
 import ../art/scene { Scene }
 import ../game
 import ../input { command_for }
-import ../pose { Pose }
 
 pub fn key_down(event: KeyEvent) {
   if not game.takes_commands or event.ctrl or event.meta or event.alt { return }
@@ -23,7 +22,7 @@ pub fn key_down(event: KeyEvent) {
 
 pub view Running() {
   <div class="running" tabindex="-1" autofocus>
-    <Scene trip={game.trip} camera={game.camera} pose={Pose {}}/>
+    <Scene trip={game.trip} camera={game.camera} pose={game.pose}/>
     if game.stage == :paused { <Paused/> }
   </div>
 }

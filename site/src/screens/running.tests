@@ -69,3 +69,13 @@ test "a doorway's lamp turns green once she fits it" {
   tab.press("down")
   expect tab.texts(css(".arch.fits")) == ["250 cm"]
 }
+
+test "a garment stays on the floor where she dropped it" {
+  tab = start_run(outer: [:scarf, :sweater])
+  hold(tab, "right", 1s)
+  dropped_at = her_x(tab)
+  tab.press("down")
+  hold(tab, "right", 1s)
+  expect drawn_at(tab, ".litter") == (dropped_at.floor(), 0.0)
+  expect her_x(tab) > dropped_at + 300.0
+}
