@@ -8,7 +8,7 @@ pub fn aim(trip: Trip) -> Vector {
   floor = trip.terminal.floor_at(body.position.x, trip.clock)
   point(
     body.position.x + body.velocity.x * 0.33,
-    0.25 * floor + 0.75 * (body.position.y + trip.radius()),
+    0.4 * floor + 0.6 * (body.position.y + trip.radius()),
   )
 }
 

@@ -9,7 +9,7 @@ pub table Kind | length: F64 | rise: F64 | belt: F64 | suits: Fabric? | advice: 
   corridor     | 5200.0      | -300.0    | 0.0       | :slick         | "Something slick slides at twice the speed."
   escalator    | 2200.0      | 750.0     | -170.0    | :wool          | "It's going the wrong way. Wool grips best."
   elevator     | 1600.0      | 800.0     | 0.0       | :wool          | "Wait for the ride, or roll up the wall in wool."
-  luggage      | 3900.0      | 0.0       | 0.0       | :padded        | "Something padded bounces over the heaps."
+  luggage      | 3900.0      | 0.0       | 0.0       | :padded        | "Hold Hop. Something padded bounces highest."
   stairs       | 4600.0      | -660.0    | 0.0       | :floaty        | "A skirt or a dress glides over the crowd."
   walkway      | 2200.0      | 0.0       | 260.0     | none           | "Stand still in the cold air to cool off."
   security     | 1500.0      | 0.0       | 0.0       | none           | "She has to fit through the scanner."

@@ -1,3 +1,14 @@
 .running { position: fixed; inset: 0; overflow: hidden; outline: none; background: #bfe4f5; user-select: none; -webkit-user-select: none; }
 .running :global(.scene) { position: absolute; width: 100%; height: 100%; }
 footer { display: flex; flex-wrap: wrap; gap: 0.5rem; justify-content: flex-end; margin-top: 1rem; }
+
+.overlay { position: absolute; inset: 0; display: flex; flex-direction: column; gap: 0.5rem; align-items: center; padding: 0.6rem 0.6rem 1rem; }
+.icon { color: #fff; }
+.icon:hover { background: #3a477d; }
+.tip { padding: 0.4rem 1rem; border: 2px solid var(--ink); border-radius: 1.2rem; background: var(--paper); font-size: 1.05rem; font-weight: 700; text-align: center; }
+.tip.urgent { background: var(--sign); }
+
+@media (max-height: 30rem) {
+  .overlay { gap: 0.25rem; padding: 0.3rem 0.6rem; }
+  .tip { padding-block: 0.1rem; font-size: 0.85rem; }
+}

@@ -1,9 +1,13 @@
 // The screen on which she runs for the gate.
+import icons { Icon }
 import widgets/dialog
 
 import ../art/scene { Scene }
+import ../coach { Tip, tip_for }
 import ../game
 import ../input { command_for }
+import ./gauges { Gauges }
+import ./pad { Pad }
 
 pub fn key_down(event: KeyEvent) {
   if not game.takes_commands or event.ctrl or event.meta or event.alt { return }
@@ -21,8 +25,25 @@ pub fn key_down(event: KeyEvent) {
 }
 
 pub view Running() {
+  live tip = if game.trip.clock == 0.0 {
+    Tip { text: "Hold Run to set off. The clock starts when she does." }
+  } else {
+    tip_for(game.trip)
+  }
+
+  live worn = game.trip.outfit.worn
+
   <div class="running" tabindex="-1" autofocus>
     <Scene trip={game.trip} camera={game.camera} pose={game.pose}/>
+    <div class="overlay">
+      <Gauges trip={game.trip}>
+        <button class="icon ghost" aria-label="Pause" on.click={game.pause()}>
+          <Icon name={icons.pause}/>
+        </button>
+      </Gauges>
+      <p class="tip" class.urgent={@tip.says_peel} role="status">{@tip.text}</p>
+      <Pad worn={@worn} says_peel={@tip.says_peel}/>
+    </div>
     if game.stage == :paused { <Paused/> }
   </div>
 }

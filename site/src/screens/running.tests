@@ -1,4 +1,4 @@
-import test_tabs { css, wait }
+import test_tabs { BrowserTab, css, wait }
 
 import ../garments { Garment }
 import ./playing { drawn_at, her_x, hold, start_run }
@@ -78,4 +78,66 @@ test "a garment stays on the floor where she dropped it" {
   hold(tab, "right", 1s)
   expect drawn_at(tab, ".litter") == (dropped_at.floor(), 0.0)
   expect her_x(tab) > dropped_at + 300.0
+}
+
+fn gauges(tab: BrowserTab) -> List<Text> { tab.texts(css(".gauges dt + dd")) }
+
+test "the clock waits for her first move, and the gauges follow her" {
+  tab = start_run()
+  wait(3s)
+  expect gauges(tab) == ["1:00", "194 m", "0%", "260 cm", "$0 vs $50 fee"]
+
+  tab.click("Peel")
+  tab.click("Peel")
+  wait(2500ms)
+  expect gauges(tab) == ["0:58", "194 m", "0%", "248 cm", "$40 vs $50 fee"]
+  expect tab.texts(css(".outermost b")) == ["Padded jacket"]
+  expect tab.texts(css(".stack-card li")) == ["glides", "breathes", "glides"]
+
+  // What's left has a warmth of 125, which heats her by 6.5 a second.
+  hold(tab, "right", 2s)
+  expect gauges(tab)[2] is "12%" | "13%"
+  expect gauges(tab)[1] == "{((20050.0 - her_x(tab)) / 100.0).ceil()} m"
+}
+
+test "the leotard stays on" {
+  tab = start_run()
+  for _ in 0..31 { tab.press("down") }
+  expect tab.is_visible("Just her leotard") and tab.is_disabled("Peel")
+  expect gauges(tab)[3..] == ["64 cm", "$1320 vs $50 fee"] and tab.count(css(".litter")) == 30
+}
+
+test "one finger runs while another peels, and an interrupted touch lets go" {
+  tab = start_run(outer: [:scarf, :sweater])
+  tab.finger_down("Run", 10.0, 10.0)
+  tab.finger_down("Peel", 10.0, 10.0, finger: 2)
+  tab.finger_up(finger: 2)
+  wait(1s)
+  expect her_x(tab) > 1000.0 and tab.count(css(".litter")) == 1
+
+  tab.cancel_touch()
+  wait(1s)
+  stopped_at = her_x(tab)
+  wait(1s)
+  expect her_x(tab) == stopped_at
+}
+
+test "a mouse that slides off Run still lets go of it" {
+  tab = start_run()
+  tab.point_at("Run", 10.0, 10.0)
+  tab.pointer_down()
+  expect tab.count(css(".key.held")) == 1
+  tab.point_at(css(".tip"), 5.0, 5.0)
+  tab.pointer_up()
+  expect tab.count(css(".key.held")) == 0
+}
+
+test "leaving the tab pauses the run" {
+  tab = start_run()
+  tab.key_down("right")
+  wait(1s)
+  tab.hide()
+  wait(2m)
+  tab.show()
+  expect tab.is_visible("Keep going") and gauges(tab)[0] is "0:59" | "1:00"
 }

@@ -1,0 +1,48 @@
+// The one thing that's most worth telling the player now.
+import ./garments { Fabric }
+import ./trip { Trip }
+
+// `says_peel` lights up the Peel button.
+pub data Tip { text: Text, says_peel: Bool = false }
+
+// A fabric that's buried deeper than this costs too much to be worth suggesting.
+const deepest_worth_reaching = 3
+
+pub fn tip_for(trip: Trip) -> Tip {
+  if trip.doorway_in_the_way() is some(doorway) {
+    excess = trip.outfit.width() - doorway.opening
+    return Tip { text: "She's {excess} cm too wide for {doorway.name}. Peel!", says_peel: true }
+  }
+
+  if trip.heat.is_wilted {
+    return Tip { text: "Too hot to move! Wait it out, or peel.", says_peel: true }
+  }
+
+  x = trip.body.position.x
+  stretch = trip.terminal.stretch_at(x)
+  if stretch.opening is some(opening) and trip.outfit.width() <= opening {
+    return Tip { text: "She fits. Keep going!" }
+  }
+
+  has_far_to_go = x - stretch.start.x < 0.65 * stretch.kind.length
+  if has_far_to_go
+      and stretch.kind.suits is some(fabric)
+      and peel_toward(trip, fabric) is some(tip) {
+    return tip
+  }
+
+  if stretch.kind == :escalator and trip.outfit.handling().fabric == :slick and has_far_to_go {
+    return Tip { text: "She's too slippery to climb this. Peel!", says_peel: true }
+  }
+
+  Tip { text: stretch.kind.advice }
+}
+
+fn peel_toward(trip: Trip, fabric: Fabric) -> Tip? {
+  depth = try trip.outfit.worn.find_where(garment => garment.fabric == fabric)
+  if depth == 0 or depth > deepest_worth_reaching { return none }
+  Tip {
+    text: "Peel {depth.with_noun("layer", "layers")} to reach something that {fabric.knack}!",
+    says_peel: true,
+  }
+}

@@ -1,0 +1,27 @@
+.gauges { display: flex; gap: 0.5rem; align-items: center; width: min(100%, 60rem); padding: 0.5rem 0.6rem 0.5rem 1.1rem; border-radius: 0.9rem; background: var(--ink); color: #fff; }
+dl { display: flex; flex: 1; flex-wrap: wrap; gap: 0.3rem 1.4rem; margin: 0; }
+dt { color: #aab4dc; font-size: 0.68rem; font-weight: 700; letter-spacing: 0.06em; text-transform: uppercase; }
+dd { margin: 0; font-size: 1.35rem; font-weight: 800; font-variant-numeric: tabular-nums; line-height: 1.15; white-space: nowrap; }
+dd small { color: #aab4dc; font-size: 0.8rem; }
+.clock dd { color: var(--sign); }
+.lost { min-width: 8rem; }
+
+.barred { display: grid; flex: 1; grid-template-columns: 4.2rem 1fr; align-items: center; min-width: 7rem; }
+.barred dt { grid-column: 1 / -1; }
+.bar { height: 0.7rem; overflow: hidden; border-radius: 1rem; background: #3a477d; }
+.bar i { display: block; height: 100%; border-radius: inherit; background: #6fd3f5; }
+.heat i { background: #ffa53d; }
+.alarming dd { color: #ff8377; }
+.alarming i { background: #ff5a4a; }
+
+@media (max-width: 40rem) {
+  dl { justify-content: space-between; column-gap: 0.7rem; }
+  dd { font-size: 1.05rem; }
+  .barred { flex-basis: 45%; grid-template-columns: 3.2rem 1fr; order: 1; }
+  .lost { min-width: 0; }
+}
+
+@media (max-height: 30rem) {
+  .gauges { padding-block: 0.2rem; }
+  dd { font-size: 1rem; }
+}
