@@ -14,7 +14,7 @@ html, body, main { background: var(--ink); }
 main { color: var(--ink); }
 h1, h2, p { margin: 0; }
 
-.panel { display: flex; flex-direction: column; gap: 0.75rem; min-height: 0; padding: 1rem; overflow: hidden; border-radius: 1rem; background: var(--paper); }
+.panel { --background: var(--paper); --row-background: var(--paper); display: flex; flex-direction: column; gap: 0.75rem; min-height: 0; padding: 1rem; overflow: hidden; border-radius: 1rem; background: var(--paper); }
 .panel h2 { font-size: 1.15rem; font-weight: 800; }
 .panel hgroup p { margin: 0; color: var(--soft-ink); font-size: 0.85rem; }
 

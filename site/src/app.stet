@@ -2,6 +2,7 @@ import widgets/toasts
 
 import ./game
 import ./screens/dressing { Dressing }
+import ./screens/report { Report }
 import ./screens/running { Running, key_down }
 
 view Page() {
@@ -9,6 +10,8 @@ view Page() {
     if game.stage == :dressing {
       <Dressing/>
       <toasts.ToastList/>
+    } else if game.stage == :over {
+      <Report trip={game.trip}/>
     } else {
       <Running/>
     }

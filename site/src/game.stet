@@ -5,8 +5,9 @@ import ./input { Command, Input }
 import ./pose { Pose }
 import ./trip { Trip }
 
-// The clock waits in `ready` for her first move.
-pub type Stage = dressing | ready | running | paused | over
+// The clock waits in `ready` for her first move. `ending` is a moment's wait before the report, so
+// that a last tap on Peel doesn't land on one of the report's buttons.
+pub type Stage = dressing | ready | running | paused | ending | over
 
 pub var stage = Stage.dressing
 pub var trip = Trip(closet.flight, closet.packing)
@@ -64,6 +65,13 @@ task play {
     last_frame = now
   }
 
+  @stage = :ending
+}
+
+task show_report {
+  run while @stage == :ending
+
+  await sleep(1200ms)
   @stage = :over
 }
 

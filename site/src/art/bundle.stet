@@ -47,13 +47,13 @@ pub view Bundle(garment: Garment, billow: F64) {
     <circle r="100" fill={garment.color}/>
     <g fill="none" stroke="none"><Weave fabric={garment.fabric}/></g>
     <path d="M-96 28A100 100 0 0 0 96 28Q0 118-96 28Z" fill="#1c2444" opacity="0.14" stroke="none"/>
+    if garment.fabric == :floaty { <Hem color={garment.color} billow={billow}/> }
     <path d={seams(garment.cut)} fill="none" stroke-opacity="0.45"/>
     if garment.cut == :coat {
       for y in [-22, 10, 42, 72] {
         <circle cx="-4" cy={y} r="4.5" fill="#fffaf0" stroke-width="2"/>
       }
     }
-    if garment.fabric == :floaty { <Hem color={garment.color} billow={billow}/> }
   </g>
 }
 
@@ -95,14 +95,14 @@ view Weave(fabric: Fabric) {
 // A ruffle that hangs round her, and opens like a parasol as it fills.
 view Hem(color: Literal, billow: F64) {
   live reach = 100.0 + 72.0 * billow
-  live edge = 66.0 - 26.0 * billow
+  live edge = 70.0 - 14.0 * billow
   live scallop = " q{-@reach / 6.0} 26 {-@reach / 3.0} 0"
 
   <path
-    d="M-100 0Q0 30 100 0Q{@reach} 14 {@reach} {@edge}{@scallop.repeat(6)}Q{-@reach} 14-100 0Z"
+    d="M-96-26Q0 6 96-26Q{@reach} -12 {@reach} {@edge}{@scallop.repeat(6)}Q{-@reach} -12-96-26Z"
     fill={color}
   />
   for pleat in -2..=2 {
-    <path d="M{F64(pleat) * 33.0} 16L{F64(pleat) * @reach / 3.0} {@edge}" stroke-opacity="0.3"/>
+    <path d="M{F64(pleat) * 33.0} -6L{F64(pleat) * @reach / 3.0} {@edge}" stroke-opacity="0.3"/>
   }
 }

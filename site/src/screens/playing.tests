@@ -32,3 +32,20 @@ pub fn hold(tab: BrowserTab, key: Str, time: Duration) {
   wait(time)
   tab.key_up(key)
 }
+
+// Holds Run, and does whatever the tip says, until the report appears.
+pub fn follow_the_tips(tab: BrowserTab) {
+  tab.set_frame_rate(10)
+  tab.key_down("right")
+  while tab.texts(css(".tip")) is [tip] {
+    if tip.contains("Peel") {
+      tab.press("down")
+    } else if tip.contains("Hold Hop") {
+      hold(tab, "up", 1s)
+    } else {
+      wait(500ms)
+    }
+  }
+
+  tab.key_up("right")
+}

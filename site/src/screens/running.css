@@ -8,6 +8,12 @@ footer { display: flex; flex-wrap: wrap; gap: 0.5rem; justify-content: flex-end;
 .tip { padding: 0.4rem 1rem; border: 2px solid var(--ink); border-radius: 1.2rem; background: var(--paper); font-size: 1.05rem; font-weight: 700; text-align: center; }
 .tip.urgent { background: var(--sign); }
 
+.ending { position: absolute; inset: 0; display: grid; place-content: center; background: #1c2444b0; color: var(--sign); font-size: clamp(2.5rem, 9vw, 6rem); font-weight: 900; animation: appear 0.3s; }
+
+@keyframes appear {
+  from { opacity: 0; }
+}
+
 @media (max-height: 30rem) {
   .overlay { gap: 0.25rem; padding: 0.3rem 0.6rem; }
   .tip { padding-block: 0.1rem; font-size: 0.85rem; }

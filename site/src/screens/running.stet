@@ -44,6 +44,11 @@ pub view Running() {
       <p class="tip" class.urgent={@tip.says_peel} role="status">{@tip.text}</p>
       <Pad worn={@worn} says_peel={@tip.says_peel}/>
     </div>
+    if game.stage == :ending {
+      <p class="ending">
+        if game.trip.outcome == :boarded { "Say cheese!" } else { "Gate closed" }
+      </p>
+    }
     if game.stage == :paused { <Paused/> }
   </div>
 }

@@ -1,0 +1,67 @@
+import test_tabs { BrowserTab, css, wait }
+
+import ./playing { follow_the_tips, her_x, hold, start_run }
+
+with test_tabs
+
+fn column(tab: BrowserTab, number: Int) -> List<Text> {
+  tab.texts(css(".lost-property tbody td:nth-child({number})"))
+}
+
+test "the report accounts for every garment, and the photo shows those that boarded" {
+  set_time_limit(120s)
+  tab = start_run()
+  follow_the_tips(tab)
+  expect tab.texts(css(".reckoning")) == [
+    "She dodged a $50 fee, and left $90 of clothes in the terminal. The fee would have been $40 cheaper.",
+  ]
+  expect tab.attribute(css(".stars"), "aria-label") == "2 of 3 stars"
+
+  dropped: List<Text> = [
+    "Yellow raincoat", "Wool sweater", "Padded jacket", "Pleated skirt", "Her ex's hoodie", "Tutu",
+  ]
+  expect column(tab, 1) == dropped
+  expect column(tab, 2) == ["Down escalator", "Security", "Duty-free", "Gate 7", "Gate 7", "Gate 7"]
+  expect column(tab, 4) == ["$18", "$22", "$26", "$13", "$3", "$8"]
+  expect tab.is_visible("6 garments, worth $90") and tab.is_visible("24 garments, worth $1,230")
+
+  kept = tab.texts(css(".kept li"))
+  expect kept.size == 24 and Set.of(kept + dropped).size == 30
+  expect tab.count(css(".photo .collar")) == 24 and tab.count(css(".stickers svg")) == 24
+  expect tab.attribute(css(".photo .bundle > circle:first-child"), "fill") == "#f4f1e8"
+  expect tab.has_text(css("figcaption"), "Off to Lisbon in 24 layers!")
+    and tab.has_text(css("figcaption"), "217 cm wide")
+}
+
+test "a missed flight has an empty seat, and still lists what she dropped and where" {
+  set_time_limit(120s)
+  tab = start_run(outer: [:scarf, :sweater])
+  hold(tab, "right", 3s)
+  wait(1s)
+  x = her_x(tab)
+  tab.press("down")
+  tab.set_frame_rate(10)
+  wait(60s)
+
+  expect tab.has_text(css("h1"), "The plane left without her")
+    and tab.count(css(".photo .traveler")) == 0
+  expect tab.has_text(css(".reckoning"), "when she was {((20050.0 - x) / 100.0).ceil()} m away")
+  expect column(tab, 2) == ["Polished corridor"] and column(tab, 3) == ["{(x / 100.0).floor()} m"]
+  expect (tab.attribute(css(".pin"), "transform") else "").starts_with(
+    "translate({(x / 20.05).round()} "
+  )
+  expect tab.is_visible("Still wearing") and tab.count(css(".kept li")) == 29
+
+  tab.click("Run it again")
+  expect her_x(tab) == 700.0 and tab.count(css(".litter")) == 0
+}
+
+test "all thirty are listed if she drops them all" {
+  set_time_limit(120s)
+  tab = start_run()
+  for _ in 0..30 { tab.press("down") }
+  tab.set_frame_rate(10)
+  wait(62s)
+  expect Set.of(column(tab, 1)).size == 30 and tab.count(css(".pin")) == 30
+  expect tab.is_visible("30 garments, worth $1,320") and tab.is_visible("Just the leotard.")
+}
