@@ -10,6 +10,8 @@ pub table Flight | city: Str   | number: Str | grade: Str  | seconds: Int | fee:
   singapore      | "Singapore" | "WS 930"    | "Last gate" | 85           | 135
 }
 
+pub fn Flight.next(self) -> Flight? { Flight.all.get(Int(self) + 1) }
+
 pub fn Flight.terminal(self) -> Terminal {
   Terminal(match self {
     :lisbon => [

@@ -3,6 +3,7 @@ import ./camera { aim, follow }
 import ./closet
 import ./input { Command, Input }
 import ./pose { Pose }
+import ./records { Record }
 import ./trip { Trip }
 
 // The clock waits in `ready` for her first move. `ending` is a moment's wait before the report, so
@@ -14,6 +15,7 @@ pub var trip = Trip(closet.flight, closet.packing)
 pub var input = Input()
 pub var pose = Pose {}
 pub var camera = aim(@trip)
+pub var is_new_best = false
 
 pub live takes_commands = @stage is :ready | :running
 
@@ -65,6 +67,12 @@ task play {
     last_frame = now
   }
 
+  finish()
+}
+
+fn finish() {
+  record = Record { lost_value: @trip.outfit.lost_value(), seconds: @trip.clock }
+  @is_new_best = @trip.outcome == :boarded and records.enter(@trip.flight, record)
   @stage = :ending
 }
 

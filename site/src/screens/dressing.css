@@ -17,7 +17,8 @@ header p { color: #c5cdea; }
 .flights { display: flex; gap: 0.5rem; }
 .flight { display: grid; flex: 1; padding: 0.5rem 0.85rem; border-radius: 0.6rem; background: #2c3763; color: #fff; line-height: 1.3; text-align: left; white-space: nowrap; }
 .flight:hover { background: #3a477d; }
-.flight[aria-pressed="true"] { background: var(--sign); color: var(--ink); }
+.flight[aria-pressed="true"] { --star: var(--ink); --no-star: #cda521; background: var(--sign); color: var(--ink); }
+.route .best { color: var(--ink); font-weight: 700; }
 .flight small { color: inherit; font-size: 0.7rem; opacity: 0.85; }
 .flight b { font-size: 1.15rem; }
 

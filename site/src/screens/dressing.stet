@@ -5,9 +5,11 @@ import ../flights { Flight }
 import ../game
 import ../garments { total_price }
 import ../outfit { peels_to_fit }
+import ../records
 import ../terminal { Stretch }
 import ./layers { Layers }
 import ./mirror { Mirror }
+import ./stars { Stars }
 
 pub view Dressing() {
   <div class="dressing">
@@ -37,6 +39,7 @@ view FlightTile(flight: Flight) {
   >
     <small>"{flight.number} · {flight.grade}"</small>
     <b>{flight.city}</b>
+    <Stars count={records.best(flight).map(best => flight.stars(best.lost_value)) else 0}/>
   </button>
 }
 
@@ -47,6 +50,11 @@ view Route() {
       <p>
         "Board within {closet.flight.seconds} seconds. For three stars, drop less than the ${closet.flight.fee} fee."
       </p>
+      if records.best(closet.flight) is some(best) {
+        <p class="best">
+          "Your best: ${best.lost_value} dropped, in {best.seconds.to_fixed(1)} s."
+        </p>
+      }
     </hgroup>
     <ol>
       for i, stretch in closet.flight.terminal().stretches[1..] key i { <Stop stretch={stretch}/> }

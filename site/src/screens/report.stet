@@ -1,6 +1,7 @@
 // The boarding photo, and where everything ended up.
 import ../art/clothes { GarmentIcon }
 import ../art/photo { Photo }
+import ../closet
 import ../game
 import ../garments { total_price }
 import ../trip { Trip }
@@ -19,6 +20,17 @@ pub view Report(trip: Trip) {
         <div class="row">
           <button class="go" on.click={game.repack()}>"Change the order"</button>
           <button class="other" on.click={game.start()}>"Run it again"</button>
+          if trip.outcome == :boarded and trip.flight.next() is some(next) {
+            <button
+              class="other"
+              on.click={
+                closet.choose(next)
+                game.repack()
+              }
+            >
+              "On to {next.city}"
+            </button>
+          }
         </div>
       </header>
       <LostProperty terminal={trip.terminal} dropped={trip.outfit.dropped}/>
@@ -32,6 +44,7 @@ view Polaroid(trip: Trip) {
   live layers = @worn.size.with_noun("layer", "layers")
 
   <figure>
+    if game.is_new_best { <p class="stamp">"Your best yet"</p> }
     if trip.outcome == :boarded {
       <Photo worn={@worn} label="Boarding photo: the traveler in {@layers}"/>
       <div class="stickers">

@@ -33,6 +33,25 @@ test "the report accounts for every garment, and the photo shows those that boar
     and tab.has_text(css("figcaption"), "217 cm wide")
 }
 
+test "a boarding is kept as the best, and a worse one doesn't replace it" {
+  set_time_limit(120s)
+  tab = start_run(outer: [:poncho, :reindeer, :vest, :bridesmaid, :hoodie, :tutu])
+  follow_the_tips(tab)
+  expect tab.is_visible("Your best yet")
+
+  tab.click("Change the order")
+  tab.click("Suggest")
+  tab.click("Run for the gate")
+  follow_the_tips(tab)
+  expect not tab.is_visible("Your best yet")
+  tab.click("On to Reykjavík")
+  expect tab.is_visible("The way to Reykjavík") and tab.count(css(".best")) == 0
+
+  tab.reload()
+  tab.click("Lisbon")
+  expect tab.has_text(css(".best"), "Your best: $35 dropped") and tab.count(css(".earned")) == 3
+}
+
 test "a missed flight has an empty seat, and still lists what she dropped and where" {
   set_time_limit(120s)
   tab = start_run(outer: [:scarf, :sweater])
@@ -52,6 +71,7 @@ test "a missed flight has an empty seat, and still lists what she dropped and wh
   )
   expect tab.is_visible("Still wearing") and tab.count(css(".kept li")) == 29
 
+  expect not tab.is_visible("Your best yet")
   tab.click("Run it again")
   expect her_x(tab) == 700.0 and tab.count(css(".litter")) == 0
 }

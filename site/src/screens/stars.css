@@ -1,2 +1,2 @@
-.stars { color: #8089b3; white-space: nowrap; }
+.stars { color: var(--no-star, #5d679a); white-space: nowrap; }
 .earned { color: var(--star, var(--sign)); }
