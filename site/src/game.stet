@@ -4,7 +4,8 @@ import ./closet
 import ./input { Command, Input }
 import ./pose { Pose }
 import ./records { Record }
-import ./trip { Trip }
+import ./sound
+import ./trip { Happenings, Trip }
 
 // The clock waits in `ready` for her first move. `ending` is a moment's wait before the report, so
 // that a last tap on Peel doesn't land on one of the report's buttons.
@@ -32,7 +33,11 @@ pub fn repack() { @stage = :dressing }
 pub fn press(source: Str, command: Command) {
   if not @takes_commands { return }
   @stage = :running
-  if command == :peel { _ = @trip.peel() } else { @input.press(source, command) }
+  if command == :peel { peel() } else { @input.press(source, command) }
+}
+
+fn peel() {
+  if @trip.peel() is not none { sound.play(:peel) }
 }
 
 pub fn release(source: Str) { @input.release(source) }
@@ -74,6 +79,7 @@ fn finish() {
   record = Record { lost_value: @trip.outfit.lost_value(), seconds: @trip.clock }
   @is_new_best = @trip.outcome == :boarded and records.enter(@trip.flight, record)
   @stage = :ending
+  sound.play(if @trip.outcome == :boarded { :boarded } else { :missed })
 }
 
 task show_report {
@@ -85,7 +91,19 @@ task show_report {
 
 fn play_frame(seconds: F64) {
   controls = @input.use_for(seconds)
+  was_wilted = @trip.heat.is_wilted
   happenings = @trip.advance(seconds, controls)
   @pose.follow(@trip, happenings.impact, seconds)
   @camera = follow(@camera, @trip, seconds)
+  make_noise(happenings)
+  if @trip.heat.is_wilted and not was_wilted { sound.play(:wilt) }
+}
+
+fn make_noise(happenings: Happenings) {
+  bounce = @trip.outfit.handling().bounce
+  if happenings.hopped {
+    sound.play(:hop(bounce))
+  } else if happenings.impact > 250.0 {
+    sound.play(:bump(bounce))
+  }
 }

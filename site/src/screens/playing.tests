@@ -4,9 +4,12 @@ import test_tabs { BrowserTab, css, open_tab, wait }
 import ../garments { Garment }
 
 // Starts the flight to Lisbon, with `outer` on the outside if it's given.
-pub fn start_run(outer: List<Garment> = []) -> BrowserTab {
+pub fn start_run(outer: List<Garment> = [], has_sound: Bool = false) -> BrowserTab {
   tab = open_tab("/")
   tab.set_frame_rate(20)
+
+  // Sound needs a real browser, which is slower.
+  if not has_sound { tab.store(:local, "muted", "true") }
   if not outer.is_empty() {
     names = outer.map(garment => "\"{garment.name}\"").join(",")
     tab.store(:local, "choices", `{"orders":{"lisbon":[` + names + "]}}")

@@ -6,6 +6,7 @@ import ../art/scene { Scene }
 import ../coach { Tip, tip_for }
 import ../game
 import ../input { command_for }
+import ../sound
 import ./gauges { Gauges }
 import ./pad { Pad }
 
@@ -37,6 +38,13 @@ pub view Running() {
     <Scene trip={game.trip} camera={game.camera} pose={game.pose}/>
     <div class="overlay">
       <Gauges trip={game.trip}>
+        <button
+          class="icon ghost"
+          aria-label={if sound.is_muted { "Turn sound on" } else { "Turn sound off" }}
+          on.click={sound.toggle()}
+        >
+          <Icon name={if sound.is_muted { icons.volume_x } else { icons.volume_2 }}/>
+        </button>
         <button class="icon ghost" aria-label="Pause" on.click={game.pause()}>
           <Icon name={icons.pause}/>
         </button>

@@ -141,3 +141,15 @@ test "leaving the tab pauses the run" {
   tab.show()
   expect tab.is_visible("Keep going") and gauges(tab)[0] is "0:59" | "1:00"
 }
+
+test "the sound stays off after a reload, and Space on its button hops and doesn't press it" {
+  tab = start_run(has_sound: true)
+  tab.press("down")
+  tab.click("Turn sound off")
+  tab.press("space")
+  wait(300ms)
+  expect drawn_at(tab, ".her").1 < -200.0
+  tab.reload()
+  tab.click("Run for the gate")
+  expect tab.is_visible("Turn sound on")
+}
