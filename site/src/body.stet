@@ -40,7 +40,7 @@ pub data Body {
 
 // Moves her on by `seconds`, which has to be short. Returns true if she hopped.
 pub fn Body.step(edit self, setting: Setting, controls: Controls, seconds: F64) -> Bool {
-  if @footing is some(footing) {
+  if @footing is some(footing) and not @is_lifted(setting) {
     @run(footing, setting.handling, controls.steer, seconds)
   } else {
     @fly(setting, controls.steer, seconds)
@@ -48,7 +48,7 @@ pub fn Body.step(edit self, setting: Setting, controls: Controls, seconds: F64) 
 
   hops = controls.hop and @seconds_aloft < edge_grace
   if hops { @hop(setting.handling) }
-  if setting.terminal.is_in_crowd(@position + point(0.0, setting.radius)) {
+  if setting.terminal.is_in_crowd(@feet(setting)) {
     @velocity.x =
       approach(@velocity.x, @velocity.x.clamp(-crowd_speed, crowd_speed), 5000.0 * seconds)
   }
@@ -62,6 +62,13 @@ pub fn Body.step(edit self, setting: Setting, controls: Controls, seconds: F64) 
 // Keeps her against her footing when her radius gets smaller by `loss`.
 pub fn Body.shrink(edit self, loss: F64) {
   if @footing is some(footing) { @position -= footing.normal * loss }
+}
+
+fn Body.feet(self, setting: Setting) -> Vector { @position + point(0.0, setting.radius) }
+
+// Rising air picks a skirt up, even off the floor.
+fn Body.is_lifted(self, setting: Setting) -> Bool {
+  setting.handling.glides() and setting.terminal.is_in_updraft(@feet(setting))
 }
 
 fn Body.run(edit self, footing: Footing, handling: Handling, steer: F64, seconds: F64) {
@@ -89,7 +96,7 @@ fn Body.fly(edit self, setting: Setting, steer: F64, seconds: F64) {
     @velocity.x = approach(@velocity.x, 0.0, air_drag * seconds)
   }
 
-  if glides and setting.terminal.is_in_updraft(@position) {
+  if @is_lifted(setting) {
     @velocity.y = approach(@velocity.y, -updraft_speed, 3000.0 * seconds)
   } else if glides {
     @velocity.y = approach(@velocity.y, glide_fall_speed, gravity * seconds)

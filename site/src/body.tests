@@ -91,3 +91,11 @@ test "a doorway lets her through just when she's no wider than it" (outer: Garme
   expect path(hall(:security, 200), outer, point(200.0, -100.0), run, 9)
     .any(spot => spot.x > 2700.0)
 }
+
+test "a skirt catches the air however gently she comes to the stairs, and even partway down" {
+  from = each(point(1890.0, -100.0), point(2300.0, 175.0))
+  terminal = hall(:stairs)
+  spots = path(terminal, :skirt, from, run, 8)
+  expect spots.any(spot => spot.x > 5700.0)
+  expect not spots.any(spot => terminal.is_in_crowd(spot + point(0.0, 100.0)))
+}

@@ -47,9 +47,10 @@ pub const stairs_start = 400.0
 pub const crowd_start = 1400.0
 pub const crowd_end = 4200.0
 pub const crowd_height = 170.0
-pub const vents = [2100.0, 3200.0]
-pub const vent_width = 300.0
 pub const doorway_start = 1000.0
+
+// Air rises over the stairs themselves, and from two vents in the crowd.
+pub const updrafts = [(stairs_start, 1200.0), (2200.0, 2500.0), (3300.0, 3600.0)]
 
 const stair_count = 12
 const elevator_period = 14.0
@@ -195,12 +196,12 @@ pub fn Terminal.is_in_crowd(self, feet: Vector) -> Bool {
 // The air over stairs is enough to hold up a skirt.
 pub fn Terminal.is_drafty(self, x: F64) -> Bool { @stretch_at(x).kind == :stairs }
 
-// Whether `spot` is in the air that rises from a vent, which reaches as high as the top stair.
-pub fn Terminal.is_in_updraft(self, spot: Vector) -> Bool {
-  stretch = @stretch_at(spot.x)
+// Whether `feet` is in rising air, which reaches as high as the top stair.
+pub fn Terminal.is_in_updraft(self, feet: Vector) -> Bool {
+  stretch = @stretch_at(feet.x)
   stretch.kind == :stairs
-    and spot.y > stretch.start.y - 100.0
-    and vents.any(vent => vent <= spot.x - stretch.start.x <= vent + vent_width)
+    and feet.y > stretch.start.y - 10.0
+    and updrafts.any(((from, to)) => from <= feet.x - stretch.start.x <= to)
 }
 
 pub fn Terminal.is_chilled(self, x: F64) -> Bool {

@@ -160,28 +160,30 @@ view Shops(y: F64) {
       </text>
     </g>
   }
-  for i, vent in terminal.vents key i {
-    <rect
-      x={vent}
-      y="-100"
-      width={terminal.vent_width}
-      height={y + 100.0}
-      rx="40"
-      fill="#fff"
-      opacity="0.3"
-    />
-    for gust in 0..3 {
-      <path
-        class="gust"
-        d="M{vent + 50.0 + F64(gust) * 100.0} {y - F64(gust) * 60.0}V-100"
-        stroke="#fff"
-        stroke-width="10"
-        stroke-linecap="round"
-        stroke-dasharray="50 100"
-      />
-    }
-  }
+  for i, span in terminal.updrafts key i { <Updraft from={span.0} to={span.1} floor={y}/> }
   <Crowd y={y} offset={0.0} gap={95.0}/>
+}
+
+view Updraft(from: F64, to: F64, floor: F64) {
+  <rect
+    x={from}
+    y="-100"
+    width={to - from}
+    height={floor + 100.0}
+    rx="40"
+    fill="#bfe6ee"
+    opacity="0.35"
+  />
+  for gust in 0..((to - from) / 100.0).to_int_clamped(0, 20) {
+    <path
+      class="gust"
+      d="M{from + 50.0 + F64(gust) * 100.0} {floor - F64(gust % 3) * 50.0}V-100"
+      stroke="#fff"
+      stroke-width="10"
+      stroke-linecap="round"
+      stroke-dasharray="50 100"
+    />
+  }
 }
 
 view Crowd(y: F64, offset: F64, gap: F64) {
