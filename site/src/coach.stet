@@ -1,5 +1,5 @@
 // The one thing that's most worth telling the player now.
-import ./garments { Fabric }
+import ./garments { Fabric, total_price }
 import ./trip { Trip }
 
 // `says_peel` lights up the Peel button.
@@ -41,8 +41,9 @@ pub fn tip_for(trip: Trip) -> Tip {
 fn peel_toward(trip: Trip, fabric: Fabric) -> Tip? {
   depth = try trip.outfit.worn.find_where(garment => garment.fabric == fabric)
   if depth == 0 or depth > deepest_worth_reaching { return none }
+  cost = total_price(trip.outfit.worn[..depth])
   Tip {
-    text: "Peel {depth.with_noun("layer", "layers")} to reach something that {fabric.knack}!",
+    text: "Peel {depth.with_noun("layer", "layers")} (${cost}) to reach something that {fabric.knack}!",
     says_peel: true,
   }
 }

@@ -11,7 +11,8 @@ fn tip_after(outer: List<Garment>, seconds: Int) -> Text {
 }
 
 test "the tip counts the layers down to the right fabric" {
-  expect tip_after([:tee, :tutu, :poncho], 3) == "Peel 2 layers to reach something that slides!"
+  expect tip_after([:tee, :tutu, :poncho], 3)
+    == "Peel 2 layers ($9) to reach something that slides!"
   expect tip_after([:poncho], 3) == "Something slick slides at twice the speed."
 }
 

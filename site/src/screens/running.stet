@@ -26,7 +26,7 @@ pub fn key_down(event: KeyEvent) {
 }
 
 pub view Running() {
-  live tip = if game.trip.clock == 0.0 {
+  live tip = if game.stage == :ready {
     Tip { text: "Hold Run to set off. The clock starts when she does." }
   } else {
     tip_for(game.trip)

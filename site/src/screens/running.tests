@@ -47,6 +47,7 @@ test "a pause stops her, takes no peeling, and lets go of the keys" {
   expect her_x(tab) == paused_at and tab.count(css(".her .collar")) == 30
 
   tab.click("Keep going")
+  expect tab.has_text(css(".tip"), "The clock starts when she does.")
   tab.press("up")
   wait(4s)
   expect paused_at < her_x(tab) < paused_at + 600.0
