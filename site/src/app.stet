@@ -1,4 +1,5 @@
 import widgets/toasts
+import widgets/tooltips
 
 import ./game
 import ./screens/dressing { Dressing }
@@ -10,6 +11,7 @@ view Page() {
     if game.stage == :dressing {
       <Dressing/>
       <toasts.ToastList/>
+      <tooltips.Tooltips/>
     } else if game.stage == :over {
       <Report trip={game.trip}/>
     } else {

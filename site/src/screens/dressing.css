@@ -1,6 +1,6 @@
 .dressing {
   display: grid;
-  grid-template: auto minmax(0, 1fr) / minmax(0, 1.15fr) minmax(0, 1fr) minmax(25.5rem, 1.1fr);
+  grid-template: auto minmax(0, 1fr) / minmax(0, 1fr);
   gap: 1rem;
   height: 100dvh;
   min-height: 38rem;
@@ -9,15 +9,18 @@
   padding: 1.25rem;
 }
 
-header { grid-column: 1 / -1; display: flex; flex-wrap: wrap; gap: 1rem; align-items: center; justify-content: space-between; color: #fff; }
+.plan { display: grid; grid-template: minmax(0, 1fr) / minmax(0, 1.15fr) minmax(0, 1fr) minmax(25.5rem, 1.1fr); gap: 1rem; margin: 0; padding: 0; }
+
+header { display: flex; flex-wrap: wrap; gap: 1rem; align-items: center; justify-content: space-between; color: #fff; }
 h1 { font-size: clamp(1.7rem, 3.2vw, 2.7rem); font-weight: 900; letter-spacing: -0.03em; line-height: 1.05; }
 h1 em { color: var(--sign); font-style: normal; }
 header p { color: #c5cdea; }
 
-.flights { display: flex; gap: 0.5rem; }
-.flight { display: grid; flex: 1; padding: 0.5rem 0.85rem; border-radius: 0.6rem; background: #2c3763; color: #fff; line-height: 1.3; text-align: left; white-space: nowrap; }
-.flight:hover { background: #3a477d; }
-.flight[aria-pressed="true"] { --star: var(--ink); --no-star: #cda521; background: var(--sign); color: var(--ink); }
+.flights { display: flex; gap: 0.5rem; margin: 0; padding: 0; overflow: visible; border: 0; box-shadow: none; }
+.flights :global([role="tab"]) { flex: 1; justify-content: start; height: auto; margin: 0; padding: 0.45rem 0.85rem; border: 0; border-radius: 0.6rem; background: #2c3763; color: #fff; box-shadow: none; }
+.flights :global([role="tab"]:hover) { background: #3a477d; }
+.flights :global([role="tab"][aria-selected="true"]) { --star: var(--ink); --no-star: #cda521; background: var(--sign); color: var(--ink); }
+.flight { display: grid; line-height: 1.25; text-align: left; white-space: nowrap; }
 .route .best { color: var(--ink); font-weight: 700; }
 .flight small { color: inherit; font-size: 0.7rem; opacity: 0.85; }
 .flight b { font-size: 1.15rem; }
@@ -33,8 +36,11 @@ li:not(:last-child)::after { content: ""; position: absolute; top: 0.6rem; botto
 li .forecast { color: var(--alarm); }
 
 @media (max-width: 62rem) {
-  .dressing { display: flex; flex-direction: column; height: auto; max-width: 38rem; padding: 1rem 0.75rem; }
+  .dressing { grid-template-rows: none; height: auto; max-width: 38rem; padding: 1rem 0.75rem 6rem; }
+  .plan { grid-template: none / minmax(0, 1fr); }
   .flights { flex: 1 0 100%; }
-  .flight { padding-inline: 0.6rem; white-space: normal; }
   .flight b { font-size: 1rem; }
+
+  /* The list is long, so the way out of it stays in reach. */
+  .go { position: fixed; z-index: 2; inset: auto 0 1rem; width: min(100% - 3rem, 30rem); margin: auto; }
 }

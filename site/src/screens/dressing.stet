@@ -1,4 +1,6 @@
 // The first screen, where the player picks a flight and an order.
+import widgets/tabs
+
 import ../art/clothes { FabricTag }
 import ../closet
 import ../flights { Flight }
@@ -18,29 +20,33 @@ pub view Dressing() {
         <h1>"Wearing the " <em>"Whole Suitcase"</em></h1>
         <p>"She won't pay the baggage fee, so she has put on all thirty things she owns."</p>
       </hgroup>
-      <div class="flights" role="group" aria-label="Flight">
-        for flight in Flight.all { <FlightTile flight={flight}/> }
-      </div>
+      <tabs.Tabs
+        id="flights"
+        class="flights"
+        aria-label="Flight"
+        items={Flight.all}
+        selected={closet.flight}
+        on.select={closet.choose(value)}
+      >
+        view label(flight) { <FlightTile flight={flight}/> }
+      </tabs.Tabs>
     </header>
-    <Mirror layers={closet.packing.layers}>
-      <button class="go" on.click={game.start()}>"Run for the gate"</button>
-    </Mirror>
-    <Route/>
-    <Layers/>
+    <tabs.Panel id="flights" class="plan">
+      <Mirror layers={closet.packing.layers}>
+        <button class="go" on.click={game.start()}>"Run for the gate"</button>
+      </Mirror>
+      <Route/>
+      <Layers/>
+    </tabs.Panel>
   </div>
 }
 
 view FlightTile(flight: Flight) {
-  <button
-    class="plain flight"
-    aria-label={flight.city}
-    aria-pressed={flight == closet.flight}
-    on.click={closet.choose(flight)}
-  >
-    <small>"{flight.number} · {flight.grade}"</small>
+  <span class="flight">
+    <small><span class="wide-only">"{flight.number} · "</span>{flight.grade}</small>
     <b>{flight.city}</b>
     <Stars count={records.best(flight).map(best => flight.stars(best.lost_value)) else 0}/>
-  </button>
+  </span>
 }
 
 view Route() {

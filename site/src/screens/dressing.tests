@@ -35,10 +35,10 @@ test "the keys move a layer" {
 test "each flight keeps its own order, even after a reload" {
   tab = open_tab("/")
   tab.click("Wear outermost: Tutu")
-  tab.click("Singapore")
+  tab.click(css(".flight b", text: "Singapore"))
   tab.reload()
   expect tab.is_visible("The way to Singapore") and outer_three(tab)[0] == "Padded jacket"
-  tab.click("Lisbon")
+  tab.click(css(".flight b", text: "Lisbon"))
   expect outer_three(tab) == ["Tutu", "Yellow raincoat", "Wool sweater"]
 }
 
@@ -47,7 +47,7 @@ test "a shuffle can be undone, even from another flight" {
   tab.click("Wear outermost: Tutu")
   tab.click("Shuffle")
   expect outer_three(tab) != ["Tutu", "Yellow raincoat", "Wool sweater"]
-  tab.click("Singapore")
+  tab.click(css(".flight b", text: "Singapore"))
   tab.click("Undo")
   expect tab.is_visible("The way to Lisbon")
   expect outer_three(tab) == ["Tutu", "Yellow raincoat", "Wool sweater"]

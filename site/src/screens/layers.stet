@@ -69,6 +69,7 @@ view Layer(garment: Garment) {
     <div class="figures"><b>"${garment.price}"</b><small>"{garment.bulk} cm"</small></div>
     <button
       class="icon ghost small"
+      data-tip="Wear outermost"
       aria-label="Wear outermost: {garment.label}"
       disabled={closet.packing.layers[0] == garment}
       on.click={closet.move_layer(garment, 0)}

@@ -23,8 +23,7 @@ pub view LostProperty(terminal: Terminal, dropped: [Drop]) {
 
   live columns = [
     data_table.column("garment", "Garment"),
-    data_table.column("place", "Dropped at"),
-    data_table.column("meters", "From the entrance", numeric: true),
+    data_table.column("meters", "Dropped at"),
     data_table.column("price", "Worth", numeric: true),
   ]
   live table =
@@ -46,7 +45,7 @@ pub view LostProperty(terminal: Terminal, dropped: [Drop]) {
     >
       view cell(item, field) {
         match field {
-          "meters" => "{item.meters} m"
+          "meters" => "{item.place}, {item.meters} m"
           "price" => "${item.price}"
           else => "{@table.cell_text(item, field)}"
         }

@@ -21,8 +21,9 @@ test "the report accounts for every garment, and the photo shows those that boar
     "Yellow raincoat", "Wool sweater", "Padded jacket", "Pleated skirt", "Her ex's hoodie", "Tutu",
   ]
   expect column(tab, 1) == dropped
-  expect column(tab, 2) == ["Down escalator", "Security", "Duty-free", "Gate 7", "Gate 7", "Gate 7"]
-  expect column(tab, 4) == ["$18", "$22", "$26", "$13", "$3", "$8"]
+  expect column(tab, 2).map(spot => "{spot.cut(',').0}")
+    == ["Down escalator", "Security", "Duty-free", "Gate 7", "Gate 7", "Gate 7"]
+  expect column(tab, 3) == ["$18", "$22", "$26", "$13", "$3", "$8"]
   expect tab.is_visible("6 garments, worth $90") and tab.is_visible("24 garments, worth $1,230")
 
   kept = tab.texts(css(".kept li"))
@@ -48,7 +49,7 @@ test "a boarding is kept as the best, and a worse one doesn't replace it" {
   expect tab.is_visible("The way to Reykjavík") and tab.count(css(".best")) == 0
 
   tab.reload()
-  tab.click("Lisbon")
+  tab.click(css(".flight b", text: "Lisbon"))
   expect tab.has_text(css(".best"), "Your best: $35 dropped") and tab.count(css(".earned")) == 3
 }
 
@@ -65,7 +66,7 @@ test "a missed flight has an empty seat, and still lists what she dropped and wh
   expect tab.has_text(css("h1"), "The plane left without her")
     and tab.count(css(".photo .traveler")) == 0
   expect tab.has_text(css(".reckoning"), "when she was {((20050.0 - x) / 100.0).ceil()} m away")
-  expect column(tab, 2) == ["Polished corridor"] and column(tab, 3) == ["{(x / 100.0).floor()} m"]
+  expect column(tab, 2) == ["Polished corridor, {(x / 100.0).floor()} m"]
   expect (tab.attribute(css(".pin"), "transform") else "").starts_with(
     "translate({(x / 20.05).round()} "
   )
