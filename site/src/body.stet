@@ -9,6 +9,7 @@ const air_drag = 120.0
 const glide_speed = 680.0
 const glide_fall_speed = 115.0
 const updraft_speed = 260.0
+const scrape_speed = 320.0
 const crowd_speed = 190.0
 
 // She counts as touching whatever is this close.
@@ -46,7 +47,7 @@ pub fn Body.step(edit self, setting: Setting, controls: Controls, seconds: F64) 
     @fly(setting, controls.steer, seconds)
   }
 
-  hops = controls.hop and @seconds_aloft < edge_grace
+  hops = controls.hop and @seconds_aloft < edge_grace and @has_headroom(setting)
   if hops { @hop(setting.handling) }
   if setting.terminal.is_in_crowd(@feet(setting)) {
     @velocity.x =
@@ -65,6 +66,11 @@ pub fn Body.shrink(edit self, loss: F64) {
 }
 
 fn Body.feet(self, setting: Setting) -> Vector { @position + point(0.0, setting.radius) }
+
+fn Body.has_headroom(self, setting: Setting) -> Bool {
+  setting.terminal.doorways()
+    .all(doorway => (doorway.foot.x - @position.x).abs() > setting.radius + touch_margin)
+}
 
 // Rising air picks a skirt up, even off the floor.
 fn Body.is_lifted(self, setting: Setting) -> Bool {
@@ -161,10 +167,12 @@ fn Body.find_footing(self, edges: [Edge], setting: Setting, steer: F64) -> Touch
   edges
     .map(edge => @touch(edge, setting.radius))
     .filter(touch => touch.gap <= reach(touch, clings))
-    .min_by(
-      touch => touch.gap
-        + (if clings and is_wall(touch) { touch.normal.x * steer * 5.0 } else { 0.0 })
-    )
+    .min_by(touch => touch.gap - head_start(touch, steer))
+}
+
+// A wall that she's steering into counts as nearer than the floor, and one behind her as further.
+fn head_start(touch: Touch, steer: F64) -> F64 {
+  if is_wall(touch) { -touch.normal.x * steer * (touch_margin + 1.0) } else { 0.0 }
 }
 
 // Wool follows a surface round any corner. The rest only follow a level floor, such as a sinking
@@ -202,5 +210,9 @@ fn Body.meet_doorway(edit self, doorway: Doorway, setting: Setting) {
 
   lintel = doorway.foot - point(0.0, F64(doorway.opening))
   touch = @touch(Edge { from: lintel, to: lintel - point(0.0, 5000.0) }, setting.radius)
-  if touch.gap < 0.0 { @push_out(touch.normal, -touch.gap, setting) }
+  if touch.gap >= 0.0 { return }
+  @push_out(touch.normal, -touch.gap, setting)
+
+  // She scrapes down the wall, or a padded jacket would bounce outside the door for ages.
+  @velocity.y = @velocity.y.clamp(0.0, scrape_speed)
 }

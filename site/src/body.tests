@@ -99,3 +99,8 @@ test "a skirt catches the air however gently she comes to the stairs, and even p
   expect spots.any(spot => spot.x > 5700.0)
   expect not spots.any(spot => terminal.is_in_crowd(spot + point(0.0, 100.0)))
 }
+
+test "someone who only just fits isn't kept out of a doorway by her own hopping" (outer: Garment) {
+  spots = path(hall(:security, 200), outer, point(2000.0, -500.0), run_and_hop, 6)
+  expect spots.any(spot => spot.x > 2650.0)
+}

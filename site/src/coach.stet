@@ -35,6 +35,10 @@ pub fn tip_for(trip: Trip) -> Tip {
     return Tip { text: "She's too slippery to climb this. Peel!", says_peel: true }
   }
 
+  if stretch.kind == :luggage and trip.outfit.handling().clings() {
+    return Tip { text: "Wool rolls up and over the heaps without a hop." }
+  }
+
   Tip { text: stretch.kind.advice }
 }
 

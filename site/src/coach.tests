@@ -25,3 +25,9 @@ test "someone who's stuck is told why" {
 test "a player who peels whenever they're told to catches the flight" (flight: Flight) {
   expect fly(flight, flight.suggested(), trip => tip_for(trip).says_peel).stars() == 2
 }
+
+test "wool isn't told to hop the luggage, since a hop only throws it off" {
+  var trip = Trip(:singapore, Packing([:sweater]))
+  for _ in 0..3 { _ = trip.advance(1.0, Controls { steer: 1.0 }) }
+  expect tip_for(trip).text == "Wool rolls up and over the heaps without a hop."
+}
