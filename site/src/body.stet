@@ -21,6 +21,9 @@ const least_bounce = 150.0
 // She can still hop for this long after running off an edge.
 const edge_grace = 0.1
 
+// She won't hop this close to a doorway, where she'd only hit her head.
+const doorway_margin = 100.0
+
 // `steer` runs from -1, back to the entrance, to 1, toward the gate.
 pub data Controls { steer: F64 = 0.0, hop: Bool = false }
 
@@ -30,11 +33,13 @@ pub data Footing { normal: Vector, belt: F64 }
 // What she's wearing, and where and when she is.
 pub data Setting { terminal: read Terminal, handling: Handling, radius: F64, clock: F64 }
 
+// `springboard` is the last surface that she stood on or bounced off, `seconds_aloft` ago.
 // `impact` is the speed of her hardest knock in the latest step.
 pub data Body {
   position: Vector,
   velocity: Vector = Vector {},
   footing: Footing? = none,
+  springboard: Footing = Footing { normal: Vector { y: -1.0 }, belt: 0.0 },
   seconds_aloft: F64 = 0.0,
   impact: F64 = 0.0,
 }
@@ -48,15 +53,15 @@ pub fn Body.step(edit self, setting: Setting, controls: Controls, seconds: F64) 
   }
 
   hops = controls.hop and @seconds_aloft < edge_grace and @has_headroom(setting)
-  if hops { @hop(setting.handling) }
+  if hops { @hop(setting.handling, controls.steer) }
   if setting.terminal.is_in_crowd(@feet(setting)) {
     @velocity.x =
       approach(@velocity.x, @velocity.x.clamp(-crowd_speed, crowd_speed), 5000.0 * seconds)
   }
 
   @position += @velocity * seconds
+  @seconds_aloft += seconds
   @meet_terminal(setting, controls.steer)
-  @seconds_aloft = if @footing is none { @seconds_aloft + seconds } else { 0.0 }
   hops
 }
 
@@ -69,7 +74,7 @@ fn Body.feet(self, setting: Setting) -> Vector { @position + point(0.0, setting.
 
 fn Body.has_headroom(self, setting: Setting) -> Bool {
   setting.terminal.doorways()
-    .all(doorway => (doorway.foot.x - @position.x).abs() > setting.radius + touch_margin)
+    .all(doorway => (doorway.foot.x - @position.x).abs() > setting.radius + doorway_margin)
 }
 
 // Rising air picks a skirt up, even off the floor.
@@ -111,10 +116,14 @@ fn Body.fly(edit self, setting: Setting, steer: F64, seconds: F64) {
   }
 }
 
-fn Body.hop(edit self, handling: Handling) {
-  // A wall or an escalator throws her backward, so hopping is no way to climb one.
-  if @footing is some(footing) and (footing.normal.y > -0.6 or footing.belt != 0.0) {
-    @velocity.x += footing.normal.x * 400.0
+fn Body.hop(edit self, handling: Handling, steer: F64) {
+  least = 0.4 * handling.air_speed()
+  if is_wall(@springboard.normal) or @springboard.belt != 0.0 {
+    // A wall or a belt throws her off, so hopping is a poor way to climb one.
+    @velocity.x += @springboard.normal.x * 400.0
+  } else if steer != 0.0 and @velocity.x * steer.sign() < least {
+    // She pushes off the way that she's steering, even if a corner has just knocked her back.
+    @velocity.x = steer * least
   }
 
   @velocity.y = min(@velocity.y, -handling.hop_speed())
@@ -137,7 +146,8 @@ fn Body.meet_terminal(edit self, setting: Setting, steer: F64) {
 
   // She hasn't landed if she's about to hit the floor, or is on her way up from it.
   if was_clinging or @velocity.along(touch.normal).abs() < least_bounce {
-    @footing = Footing { normal: touch.normal, belt: touch.belt }
+    @touch_down(touch)
+    @footing = @springboard
     @position -= touch.normal * touch.gap
   }
 }
@@ -152,12 +162,20 @@ fn Body.touch(self, edge: Edge, radius: F64) -> Touch {
   Touch { normal: away / max(away.length(), 0.001), gap: away.length() - radius, belt: edge.belt }
 }
 
+fn Body.touch_down(edit self, touch: Touch) {
+  @springboard = Footing { normal: touch.normal, belt: touch.belt }
+  @seconds_aloft = 0.0
+}
+
 // The deepest overlap goes first, so that the seam between two level edges can't trip her.
 fn Body.meet_floor(edit self, edges: [Edge], setting: Setting) {
   for _ in 0..3 {
     deepest = edges.map(edge => @touch(edge, setting.radius)).min_by(touch => touch.gap) else return
     if deepest.gap >= 0.0 { return }
     @push_out(deepest.normal, -deepest.gap, setting)
+
+    // A bounce is too brief to be a footing, but she can hop off it.
+    if not is_wall(deepest.normal) { @touch_down(deepest) }
   }
 }
 
@@ -172,17 +190,17 @@ fn Body.find_footing(self, edges: [Edge], setting: Setting, steer: F64) -> Touch
 
 // A wall that she's steering into counts as nearer than the floor, and one behind her as further.
 fn head_start(touch: Touch, steer: F64) -> F64 {
-  if is_wall(touch) { -touch.normal.x * steer * (touch_margin + 1.0) } else { 0.0 }
+  if is_wall(touch.normal) { -touch.normal.x * steer * (touch_margin + 1.0) } else { 0.0 }
 }
 
 // Wool follows a surface round any corner. The rest only follow a level floor, such as a sinking
 // elevator, and fly off the top of a slope.
 fn reach(touch: Touch, clings: Bool) -> F64 {
   if clings or touch.normal.y < -0.9999 { return touch_margin }
-  if is_wall(touch) { -1.0 } else { 0.05 }
+  if is_wall(touch.normal) { -1.0 } else { 0.05 }
 }
 
-fn is_wall(touch: Touch) -> Bool { touch.normal.y > -0.6 }
+fn is_wall(normal: Vector) -> Bool { normal.y > -0.6 }
 
 fn Body.push_out(edit self, normal: Vector, depth: F64, setting: Setting) {
   @position += normal * depth

@@ -60,8 +60,8 @@ test "only wool rolls over the luggage without a hop" (outer: Garment) {
 }
 
 test "a padded jacket hops the luggage sooner than a hoodie" {
-  expect seconds_to_cross(:luggage, :puffer, run_and_hop) == 8
-  expect seconds_to_cross(:luggage, :hoodie, run_and_hop) == 12
+  expect seconds_to_cross(:luggage, :puffer, run_and_hop) == 6
+  expect seconds_to_cross(:luggage, :hoodie, run_and_hop) == 10
 }
 
 test "wool climbs the elevator's wall, whatever the elevator is doing" (late: u8) {
@@ -103,4 +103,9 @@ test "a skirt catches the air however gently she comes to the stairs, and even p
 test "someone who only just fits isn't kept out of a doorway by her own hopping" (outer: Garment) {
   spots = path(hall(:security, 200), outer, point(2000.0, -500.0), run_and_hop, 6)
   expect spots.any(spot => spot.x > 2650.0)
+}
+
+test "holding Hop keeps a padded jacket bouncing at its full height" {
+  spots = path(hall(:security), :puffer, point(500.0, -100.0), Controls { hop: true }, 4)
+  expect spots[280..].any(spot => spot.y < -500.0)
 }
