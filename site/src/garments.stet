@@ -1,11 +1,11 @@
 // Everything that the traveler owns.
 
-pub table Fabric | label: Str | knack: Str {
-  slick          | "Slick"    | "slides"
-  wool           | "Wool"     | "clings"
-  padded         | "Padded"   | "bounces"
-  floaty         | "Floaty"   | "glides"
-  cotton         | "Cotton"   | "breathes"
+pub table Fabric | label: Str | knack: Str | effect: Str {
+  slick          | "Slick"    | "slides"   | "Slow to start and to stop, but very fast. No use uphill."
+  wool           | "Wool"     | "clings"   | "Stops dead, and rolls straight up slopes and walls."
+  padded         | "Padded"   | "bounces"  | "Hops about three times as high, and keeps bouncing."
+  floaty         | "Floaty"   | "glides"   | "Catches the air over stairs."
+  cotton         | "Cotton"   | "breathes" | "Running heats her half as fast."
 }
 
 // The outline that a garment is drawn with.

@@ -14,7 +14,7 @@ pub fn heating(effort: Effort, warmth: Int, breathes: Bool, is_chilled: Bool) ->
   own = match effort {
     :resting => -9.0
     :aloft => -1.0
-    :running => 0.5 + F64(warmth) * (if breathes { 0.022 } else { 0.048 })
+    :running => 0.5 + F64(warmth) * (if breathes { 0.024 } else { 0.048 })
   }
 
   if is_chilled { own - 9.0 } else { own }

@@ -15,6 +15,24 @@ test "running heats her until she wilts, and then she can't run" {
   expect not trip.advance(0.05, Controls { hop: true }).hopped
 }
 
+test "cotton on the outside about halves the heat of a run" {
+  var cotton = Trip(:lisbon, Packing([:tee])), wool = Trip(:lisbon, Packing([:sweater]))
+  hold(edit cotton, run, 1)
+  hold(edit wool, run, 1)
+  expect 0.5 < cotton.heat.level / wool.heat.level < 0.55
+}
+
+test "standing on the walkway carries her, and cools her twice as fast as a rest elsewhere" {
+  // The walkway is past security, so she has to be narrow enough to have got there.
+  var trip = Trip(:reykjavik, Packing([:duvet, :parka, :sweater]))
+  for _ in 0..2 { _ = trip.peel() }
+  start = trip.terminal.stretches[5].start + point(400.0, -trip.radius())
+  trip.body.position = start
+  trip.heat.add(90.0)
+  hold(edit trip, Controls {}, 2)
+  expect trip.heat.level.is_near(54.0, 0.1) and trip.body.position.x > start.x + 450.0
+}
+
 test "standing still doesn't heat her, and the gate closes on time" {
   var trip = Trip(:lisbon, Packing([]))
   hold(edit trip, Controls {}, 59)

@@ -46,5 +46,7 @@ pub view GarmentIcon(garment: Garment) {
 }
 
 pub view FabricTag(fabric: Fabric) {
-  <span class="fabric fabric-{fabric.name}">"{fabric.label} {fabric.knack}"</span>
+  <span class="fabric fabric-{fabric.name}" data-tip={fabric.effect}>
+    "{fabric.label} {fabric.knack}"
+  </span>
 }

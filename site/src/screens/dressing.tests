@@ -1,4 +1,4 @@
-import test_tabs { BrowserTab, css, open_tab }
+import test_tabs { BrowserTab, css, open_tab, wait }
 
 with test_tabs
 
@@ -21,6 +21,13 @@ test "each doorway's forecast follows the order" {
   tab.click("Wear outermost: Down parka")
   expect tab.texts(css(".forecast"))
     == ["To fit, her first layer must go: $140.", "To fit, her first 4 layers must go: $206."]
+}
+
+test "resting on a fabric's tag says what it does" {
+  tab = open_tab("/")
+  tab.hover(css(".route .fabric-floaty"))
+  wait(1s)
+  expect tab.is_visible("Catches the air over stairs.")
 }
 
 test "the keys move a layer" {

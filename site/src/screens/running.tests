@@ -57,7 +57,7 @@ test "starting over puts everything back on" {
   tab = start_run()
   tab.press("down")
   hold(tab, "right", 1s)
-  tab.press("escape")
+  tab.click("Pause")
   tab.click("Start over")
   expect her_x(tab) == 700.0 and tab.count(css(".her .collar")) == 30
 }
