@@ -81,6 +81,12 @@ test "a garment stays on the floor where she dropped it" {
   expect her_x(tab) > dropped_at + 300.0
 }
 
+test "an exact fit counts as a fit" {
+  tab = start_run(outer: [:ski_pants])
+  tab.press("down")
+  expect tab.texts(css(".width dd")) == ["250 cm"] and tab.texts(css(".arch.fits")) == ["250 cm"]
+}
+
 fn gauges(tab: BrowserTab) -> List<Text> { tab.texts(css(".gauges dt + dd")) }
 
 test "the clock waits for her first move, and the gauges follow her" {
