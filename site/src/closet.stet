@@ -15,7 +15,7 @@ live choices = storage.slot("choices", Choices {})
 pub live flight = Flight.from_name(@choices.value.flight) else Flight.lisbon
 
 pub live packing = if @choices.value.orders.get(@flight.name) is some(names) {
-  Packing(names.filter_map(name => Garment.from_name(name)))
+  Packing.from_names(names)
 } else {
   @flight.suggested()
 }
@@ -36,5 +36,5 @@ pub fn shuffle() {
 
 pub fn repack(order: Packing) {
   name = @flight.name
-  @choices.change(it => it.orders[name] = order.layers.map(garment => "{garment.name}"))
+  @choices.change(it => it.orders[name] = order.names())
 }

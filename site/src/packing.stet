@@ -7,7 +7,13 @@ pub type Packing { pub readonly layers: List<Garment> }
   claim every garment: Garment { @layers.count_of(garment) == 1 }
 
 spec fn is_distinct(garments: [Garment]) -> Bool {
-  every later in 0..garments.size { not garments[..later].has(garments[later]) }
+  every later in 0..garments.size {
+    every earlier in 0..later { garments[earlier] != garments[later] }
+  }
+}
+
+spec fn has_everything(garments: [Garment]) -> Bool {
+  every owned: Garment { garments.has(owned) }
 }
 
 spec fn first_mentions(garments: [Garment]) -> [Garment] {
@@ -21,6 +27,7 @@ spec fn first_mentions(garments: [Garment]) -> [Garment] {
 pub fn Packing.new(outer: [Garment]) -> Packing {
   // A list with no repeats is worn just as it's given.
   claim if is_distinct(outer) { result.layers.starts_with(outer) }
+  claim if is_distinct(outer) and has_everything(outer) { result.layers == outer }
 
   // In any list, a garment's first mention decides its place, and those that are left out follow.
   claim result.layers == first_mentions(outer + Garment.all)
@@ -35,6 +42,10 @@ pub fn Packing.new(outer: [Garment]) -> Packing {
     invariant layers == first_mentions(candidates[..at])
     invariant if is_distinct(outer) {
       if at <= outer.size { layers == outer[..at] } else { layers.starts_with(outer) }
+    }
+
+    invariant if is_distinct(outer) and has_everything(outer) and at >= outer.size {
+      layers == outer
     }
 
     if not layers.has(garment) { layers.push(garment) }
@@ -55,4 +66,43 @@ pub fn Packing.move(edit self, from: Size, to: Size) {
 
   garment = @layers.remove(from)
   @layers.insert(to, garment)
+}
+
+spec fn are_names_of(names: [Text], garments: [Garment]) -> Bool {
+  names.size == garments.size and every i, name in names { Garment.from_name(name) == garments[i] }
+}
+
+// An order is saved by name, so that a garment which has since gone is just skipped.
+pub fn Packing.names(self) -> List<Text> {
+  claim are_names_of(result, @layers)
+
+  @layers.map(garment => "{garment.name}")
+}
+
+pub fn Packing.from_names(names: [Text]) -> Packing {
+  // An order that was saved comes back as it was.
+  claim every saved: Packing {
+    if are_names_of(names, saved.layers) { result.layers == saved.layers }
+  }
+
+  garments = names.filter_map(name => Garment.from_name(name))
+  prove if names.all(name => Garment.from_name(name) is not none) { are_names_of(names, garments) }
+  prove every saved: Packing {
+    if are_names_of(names, saved.layers) { garments == saved.layers }
+  }
+
+  prove every saved: Packing { is_distinct(saved.layers) } by { has_no_repeats(saved) }
+  Packing(garments)
+}
+
+proof fn has_no_repeats(order: Packing) {
+  claim is_distinct(order.layers)
+
+  prove every later in 0..order.layers.size {
+    every earlier in 0..later { order.layers[earlier] != order.layers[later] }
+  } by {
+    if order.layers[earlier] == order.layers[later] {
+      count_of_repeated(order.layers, earlier, later)
+    }
+  }
 }

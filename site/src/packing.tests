@@ -16,3 +16,8 @@ test "a full order is kept as it is" (outer: List<Garment>) {
   layers = Packing(outer).layers
   expect Packing(layers).layers == layers
 }
+
+test "an order reads back from its names" (outer: List<Garment>) {
+  order = Packing(outer)
+  expect Packing.from_names(order.names()) == order
+}

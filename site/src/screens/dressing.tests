@@ -1,5 +1,8 @@
 import test_tabs { BrowserTab, css, open_tab, wait }
 
+import ../garments { Garment }
+import ./playing { collars, colors_of }
+
 with test_tabs
 
 fn outer_three(tab: BrowserTab) -> List<Text> { tab.texts(css(".layer .about b"))[..3] }
@@ -79,4 +82,18 @@ test "the cutaway shows the layers in order and to scale" {
   // The raincoat is next, under 16 cm of duvet.
   expect tab.attribute(css(".ring:nth-of-type(2)"), "fill") == "#ffc92e"
   expect tab.attribute(css(".ring:nth-of-type(2)"), "d") == "M0 0H122A122 122 0 0 1 0 122Z"
+}
+
+test "she sets off in the order that's listed, all thirty layers deep" {
+  tab = open_tab("/")
+  tab.click(css(".flight b", text: "Singapore"))
+  tab.click("Shuffle")
+  tab.click("Wear outermost: Ball gown")
+  listed = tab.texts(css(".layer .about b"))
+    .filter_map(label => Garment.all.first_where(garment => garment.label == label))
+  expect listed.size == 30 and listed[0] == :gown
+
+  tab.click("Run for the gate")
+  expect collars(tab, ".her") == colors_of(listed)
+  expect tab.texts(css(".lost dd")) == ["$0 vs $135 fee"]
 }

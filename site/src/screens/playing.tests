@@ -30,6 +30,16 @@ pub fn drawn_at(tab: BrowserTab, selector: Str) -> (F64, F64) {
 
 pub fn her_x(tab: BrowserTab) -> F64 { drawn_at(tab, ".her").0 }
 
+// The colors of the collars that are drawn `inside` a picture, from the outermost inward.
+pub fn collars(tab: BrowserTab, inside: Str) -> List<Text> {
+  List.filled_by(
+    tab.count(css("{inside} .collar")),
+    depth => tab.attribute(css("{inside} .collar:nth-of-type({depth + 1})"), "fill") else "",
+  )
+}
+
+pub fn colors_of(garments: [Garment]) -> List<Text> { garments.map(garment => "{garment.color}") }
+
 pub fn hold(tab: BrowserTab, key: Str, time: Duration) {
   tab.key_down(key)
   wait(time)
