@@ -19,6 +19,13 @@ pub type Outfit { pub readonly worn: List<Garment>, pub readonly dropped: List<D
     @worn.count_of(garment) + @dropped.count(drop => drop.garment == garment) == 1
   }
 
+  // A garment only ever goes from the outside of what she's wearing to the end of the list, and an
+  // entry in the list never changes.
+  claim every method {
+    @dropped.starts_with(old @dropped)
+      and (old @worn) == @dropped[(old @dropped).size..].map(drop => drop.garment) + @worn
+  }
+
 pub fn Outfit.new(packing: Packing) -> Outfit {
   claim result.worn == packing.layers and result.dropped.is_empty()
 
@@ -27,7 +34,11 @@ pub fn Outfit.new(packing: Packing) -> Outfit {
 
 pub fn Outfit.outermost(self) -> Garment? { @worn.first() }
 
-pub fn width_of(layers: [Garment]) -> Int { bare_width + layers.sum(garment => garment.bulk) }
+pub fn width_of(layers: [Garment]) -> Int {
+  claim result == 64 + layers.sum(garment => garment.bulk)
+
+  bare_width + layers.sum(garment => garment.bulk)
+}
 
 // The width isn't stored, so it can't fall out of step with the layers.
 pub fn Outfit.width(self) -> Int {

@@ -24,12 +24,22 @@ pub type Trip {
   pub readonly clock: F64 = 0.0,
   pub readonly outcome: Outcome = :underway,
 }
+  // Nothing but a peel changes what she's wearing, or what's listed.
+  claim every method except [peel] { identical(@outfit, old @outfit) }
 
 // What happened during a frame, for the sounds and the picture.
 pub data Happenings { hopped: Bool = false, impact: F64 = 0.0 }
 
+spec fn half_width(worn: [Garment]) -> F64 { F64(64 + worn.sum(garment => garment.bulk)) / 2.0 }
+
+// Whether `at` is `x` in whole centimeters. No terminal comes near to being 10 km long.
+spec fn is_spot_of(at: Int, x: F64) -> Bool {
+  if 0.0 <= x < 1_000_000.0 { F64(at) == x.floor() }
+}
+
 pub fn Trip.new(flight: Flight, packing: Packing) -> Trip {
   claim result.outfit.worn == packing.layers and result.outfit.dropped.is_empty()
+  claim result.flight == flight and result.outcome == :underway
 
   dressed = Outfit(packing)
   position = point(start_x, -F64(dressed.width()) / 2.0)
@@ -42,12 +52,20 @@ pub fn Trip.new(flight: Flight, packing: Packing) -> Trip {
   }
 }
 
-pub fn Trip.radius(self) -> F64 { F64(@outfit.width()) / 2.0 }
+pub fn Trip.radius(self) -> F64 {
+  claim result == half_width(@outfit.worn)
+
+  F64(@outfit.width()) / 2.0
+}
 
 pub fn Trip.seconds_left(self) -> F64 { max(F64(@flight.seconds) - @clock, 0.0) }
 
 // Where she is, in whole centimeters from the entrance.
-pub fn Trip.spot(self) -> Int { @body.position.x.to_int_clamped(0, 1_000_000) }
+pub fn Trip.spot(self) -> Int {
+  claim is_spot_of(result, @body.position.x)
+
+  @body.position.x.to_int_clamped(0, 1_000_000)
+}
 
 // The doorway that's just ahead, if she's too wide for it.
 pub fn Trip.doorway_in_the_way(self) -> Doorway? {
@@ -65,6 +83,11 @@ pub fn Trip.peel(edit self) -> Garment? {
       and @outfit.dropped == old @outfit.dropped + [Drop { garment, at: old @spot() }]
   } else {
     identical(@outfit, old @outfit)
+  }
+
+  // It's listed where her body was before it shrank.
+  claim if result is not none {
+    is_spot_of(@outfit.dropped[@outfit.dropped.size - 1].at, old @body.position.x)
   }
 
   if @outcome != :underway { return none }

@@ -1,4 +1,5 @@
 import ./autopilot { fly, wants_to_hop, wants_to_peel }
+import ./body { Footing }
 
 const run = Controls { steer: 1.0 }
 
@@ -48,6 +49,15 @@ test "a garment is listed where she was, and she stays on the floor" {
   expect trip.peel() == some(:duvet)
   expect trip.outfit.dropped == [Drop { garment: :duvet, at: 700 }]
   expect trip.body.position == point(700.0, -122.0)
+}
+
+test "a garment that's peeled on a slope is listed where she was before she shrank" {
+  var trip = Trip(:singapore, Packing([:duvet, :sweater]))
+  trip.body.position = point(6400.9, -500.0)
+  trip.body.footing = Footing { normal: point(-0.6, -0.8), belt: 0.0 }
+  _ = trip.peel()
+  expect trip.outfit.dropped == [Drop { garment: :duvet, at: 6400 }]
+  expect (trip.body.position - point(6405.7, -493.6)).length() < 0.001
 }
 
 test "the suggested order catches each flight with two stars" (flight: Flight) {
@@ -110,6 +120,7 @@ test "however she's steered, she stays above the floor and behind any doorway th
       })
 
       position = trip.body.position
+      expect 0.0 <= position.x < trip.terminal.finish() + 100.0
       expect position.y + trip.radius() <= trip.terminal.floor_at(position.x, trip.clock) + 3.0
       expect trip.terminal.doorways()
         .all(doorway => position.x < doorway.foot.x or trip.outfit.width() <= doorway.opening)
