@@ -65,6 +65,13 @@ pub fn Body.step(edit self, setting: Setting, controls: Controls, seconds: F64) 
   hops
 }
 
+// What `step` leaves, for claims to name.
+pub spec fn Body.after_step(self, setting: Setting, controls: Controls, seconds: F64) -> Body {
+  var moved = self
+  _ = moved.step(setting, controls, seconds)
+  moved
+}
+
 // Keeps her against her footing when her radius gets smaller by `loss`.
 pub fn Body.shrink(edit self, loss: F64) {
   if @footing is some(footing) { @position -= footing.normal * loss }

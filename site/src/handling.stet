@@ -21,6 +21,19 @@ pub fn Handling.hop_speed(self) -> F64 { 690.0 + 0.09 * F64(@bounce * @bounce) }
 // The share of her speed that she keeps when she hits something.
 pub fn Handling.rebound(self) -> F64 { F64(@bounce) / 100.0 }
 
+// Grip alone decides how hard she can start and stop, and more of it is always more.
+pub proof fn grip_holds_her(a: Handling, b: Handling) {
+  claim (a.traction() < b.traction()) == (a.grip < b.grip)
+  claim (a.friction() < b.friction()) == (a.grip < b.grip)
+}
+
+// Bounce alone decides how fast she leaves the floor, and a knock never speeds her up.
+pub proof fn bounce_lifts_her(a: Handling, b: Handling) {
+  claim (a.hop_speed() < b.hop_speed()) == (a.bounce < b.bounce)
+  claim (a.rebound() < b.rebound()) == (a.bounce < b.bounce)
+  claim 0.0 <= a.rebound() <= 1.0
+}
+
 pub fn Handling.clings(self) -> Bool { @grip >= 80 }
 
 pub fn Handling.glides(self) -> Bool { @fabric == :floaty }

@@ -51,14 +51,18 @@ pub fn Outfit.warmth(self) -> Int { @worn.sum(garment => garment.warmth) }
 
 pub fn Outfit.lost_value(self) -> Int { @dropped.sum(drop => drop.garment.price) }
 
-pub fn Outfit.handling(self) -> Handling {
-  claim if @worn.is_empty() {
-    result == bare_handling
+pub spec fn is_handling_of(handling: Handling, worn: [Garment]) -> Bool {
+  if worn.is_empty() {
+    handling == bare_handling
   } else {
-    result.grip == @worn[0].grip
-      and result.bounce == @worn[0].bounce
-      and result.fabric == @worn[0].fabric
+    handling.grip == worn[0].grip
+      and handling.bounce == worn[0].bounce
+      and handling.fabric == worn[0].fabric
   }
+}
+
+pub fn Outfit.handling(self) -> Handling {
+  claim is_handling_of(result, @worn)
 
   outer = @outermost() else return bare_handling
   Handling { fabric: outer.fabric, grip: outer.grip, bounce: outer.bounce }

@@ -3,7 +3,7 @@ import ./body { Body, Controls, Setting, stopping_point }
 import ./flights { Flight }
 import ./garments { Garment }
 import ./heat { Effort, Heat, heating, hop_heat }
-import ./outfit { Drop, Outfit }
+import ./outfit { Drop, Outfit, is_handling_of }
 import ./packing { Packing }
 import ./terminal { Doorway, Terminal }
 import ./vector { point }
@@ -101,6 +101,12 @@ pub fn Trip.advance(edit self, seconds: F64, controls: Controls) -> Happenings {
   // No run, fall or knock can take a garment off her, or put one back.
   claim identical(@outfit, old @outfit)
 
+  // Her body is only ever moved with the outermost garment's handling, and at her own width.
+  claim before Body.step(_, setting) {
+    is_handling_of(setting.handling, old @outfit.worn)
+      and setting.radius == half_width(old @outfit.worn)
+  }
+
   var happenings = Happenings {}
   steps = (seconds / longest_step).ceil().to_int_clamped(1, 100)
   for _ in 0..steps {
@@ -113,6 +119,21 @@ pub fn Trip.advance(edit self, seconds: F64, controls: Controls) -> Happenings {
 }
 
 fn Trip.step(edit self, seconds: F64, asked: Controls) -> Bool {
+  // Nothing else that she's wearing has a say in where she ends up.
+  claim identical(
+    @body,
+    (old @body).after_step(
+      Setting {
+        terminal: @terminal,
+        handling: @outfit.handling(),
+        radius: @radius(),
+        clock: old @clock,
+      },
+      if old @heat.is_wilted { Controls {} } else { asked },
+      seconds,
+    ),
+  )
+
   controls = if @heat.is_wilted { Controls {} } else { asked }
   handling = @outfit.handling()
   setting = Setting { terminal: @terminal, handling, radius: @radius(), clock: @clock }

@@ -128,3 +128,71 @@ test "however she's steered, she stays above the floor and behind any doorway th
     }
   }
 }
+
+// She's in the check-in hall, which is level, with `outer` over `inner`.
+fn dressed_in(outer: Garment, inner: Garment) -> Trip { Trip(:lisbon, Packing([outer, inner])) }
+
+// One of these is always of another fabric, with more or less grip and bounce than the layer on
+// top.
+const extremes: List<Garment> = [:duvet, :scarf, :poncho]
+
+test "she comes off the floor with the share of her speed that the outermost garment's bounce says" {
+  for outer in Garment.all {
+    for inner in extremes {
+      var trip = dressed_in(outer, inner)
+      trip.body.position.y -= 1.0
+      trip.body.velocity.y = 1982.0  // Gravity makes this 2,000.
+      _ = trip.advance(0.01, Controls {})
+
+      // Less than 150 cm a second isn't a bounce.
+      expected = if outer.bounce > 7 { 20.0 * F64(outer.bounce) } else { 0.0 }
+      expect trip.body.velocity.y.is_near(-expected, 0.001)
+    }
+  }
+}
+
+test "she gets going and stops as the outermost garment's grip says" {
+  for outer in Garment.all {
+    for inner in extremes {
+      var trip = dressed_in(outer, inner)
+      _ = trip.advance(0.1, Controls {})
+      _ = trip.advance(0.2, run)
+      speed = 112.0 + 2.2 * F64(outer.grip)
+      expect trip.body.velocity.x.is_near(speed, 0.001)
+      _ = trip.advance(0.1, Controls {})
+      expect trip.body.velocity.x.is_near(speed - 1.2 * F64(outer.grip), 0.001)
+    }
+  }
+}
+
+test "a hop is as high as the outermost garment's bounce says" {
+  for outer in Garment.all {
+    for inner in extremes {
+      var trip = dressed_in(outer, inner)
+      _ = trip.advance(0.1, Controls {})
+      expect trip.advance(0.01, Controls { hop: true }).hopped
+      expect trip.body.velocity.y.is_near(-690.0 - 0.09 * F64(outer.bounce * outer.bounce), 0.001)
+    }
+  }
+}
+
+test "the order of the layers that never come outermost makes no difference to a run" (
+  flight: Flight,
+  outer: List<Garment>,
+  stretch: u8,
+  moves: List<Move>,
+) {
+  set_time_limit(120s)
+  layers = Packing(outer).layers
+  var one = Trip(flight, Packing(layers))
+  var other = Trip(flight, Packing(layers[..4] + layers[4..].reversed()))
+  start = one.terminal.stretches[stretch % 3].start + point(130.0, -400.0)
+  one.body.position = start
+  other.body.position = start
+  for move in moves {
+    if move.peel and one.outfit.dropped.size < 3 { expect one.peel() == other.peel() }
+    controls = Controls { steer: if move.is_backward { -1.0 } else { 1.0 }, hop: move.hop }
+    expect one.advance(0.5, controls) == other.advance(0.5, controls)
+    expect one.body == other.body and one.heat == other.heat
+  }
+}
