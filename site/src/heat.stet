@@ -11,6 +11,9 @@ pub fn Heat.new() -> Heat { Heat {} }
 
 // The change in a second, for the total `warmth` of what she has on.
 pub fn heating(effort: Effort, warmth: Int, breathes: Bool, is_chilled: Bool) -> F64 {
+  claim if warmth >= 0 { -18.0 <= result <= 1e20 }
+  claim if warmth >= 0 and effort == :running and not is_chilled { result >= 0.5 }
+
   own = match effort {
     :resting => -9.0
     :aloft => -1.0
@@ -20,15 +23,44 @@ pub fn heating(effort: Effort, warmth: Int, breathes: Bool, is_chilled: Bool) ->
   if is_chilled { own - 9.0 } else { own }
 }
 
-pub fn hop_heat(warmth: Int) -> F64 { 1.0 + F64(warmth) * 0.035 }
+pub fn hop_heat(warmth: Int) -> F64 {
+  claim if warmth >= 0 { 1.0 <= result <= 1e20 }
+
+  1.0 + F64(warmth) * 0.035
+}
+
+// The change in one step, from a `rate` for each second and a `burst` that comes all at once.
+pub fn gain(rate: F64, seconds: F64, burst: F64) -> F64 {
+  spec is_in_range = -18.0 <= rate <= 1e20 and 0.001 <= seconds <= 0.05 and 0.0 <= burst <= 1e20
+  claim if is_in_range and (burst >= 1.0 or rate >= 0.5) { result >= 0.0001 }
+
+  rate * seconds + burst
+}
+
+// More clothes never heat her less.
+pub proof fn warmth_heats_her(less: u16, more: u16, breathes: Bool, is_chilled: Bool) {
+  require less < more
+
+  claim heating(:running, less, breathes, is_chilled)
+    < heating(:running, more, breathes, is_chilled)
+  claim hop_heat(less) < hop_heat(more)
+}
 
 pub fn Heat.add(edit self, change: F64) {
+  claim if 0.0 <= old @level <= 100.0 and change == change { 0.0 <= @level <= 100.0 }
+  claim if 0.0 <= old @level < 100.0 and change >= 0.0001 { @level > old @level }
+
+  // She wilts at 100, and stays so down to 60.
+  claim @is_wilted == (if old @is_wilted { @level > 60.0 } else { @level == 100.0 })
+
   @level = (@level + change).clamp(0.0, 100.0)
   @is_wilted = @level >= 100.0 or (@is_wilted and @level > recovered)
 }
 
 // A layer of this `warmth` has come off.
 pub fn Heat.vent(edit self, warmth: Int) {
+  claim if warmth >= 0 and 0.0 < old @level <= 100.0 { @level < old @level and not @is_wilted }
+
   @is_wilted = false
   @add(-5.0 - 2.0 * F64(warmth))
 }

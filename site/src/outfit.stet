@@ -47,7 +47,11 @@ pub fn Outfit.width(self) -> Int {
   width_of(@worn)
 }
 
-pub fn Outfit.warmth(self) -> Int { @worn.sum(garment => garment.warmth) }
+pub fn Outfit.warmth(self) -> Int {
+  claim result == @worn.sum(garment => garment.warmth) and result >= 0
+
+  @worn.sum(garment => garment.warmth)
+}
 
 pub fn Outfit.lost_value(self) -> Int { @dropped.sum(drop => drop.garment.price) }
 

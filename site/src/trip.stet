@@ -2,7 +2,7 @@
 import ./body { Body, Controls, Setting, stopping_point }
 import ./flights { Flight }
 import ./garments { Garment }
-import ./heat { Effort, Heat, heating, hop_heat }
+import ./heat { Effort, Heat, gain, heating, hop_heat }
 import ./outfit { Drop, Outfit, is_handling_of }
 import ./packing { Packing }
 import ./terminal { Doorway, Terminal }
@@ -85,6 +85,11 @@ pub fn Trip.peel(edit self) -> Garment? {
     identical(@outfit, old @outfit)
   }
 
+  // A peel cools her, and revives her at once.
+  claim if result is not none and 0.0 < old @heat.level <= 100.0 {
+    @heat.level < old @heat.level and not @heat.is_wilted
+  }
+
   // It's listed where her body was before it shrank.
   claim if result is not none {
     is_spot_of(@outfit.dropped[@outfit.dropped.size - 1].at, old @body.position.x)
@@ -134,6 +139,15 @@ fn Trip.step(edit self, seconds: F64, asked: Controls) -> Bool {
     ),
   )
 
+  // Every hop heats her, and so does running anywhere but in the cold air.
+  spec is_brief = 0.001 <= seconds <= 0.05
+  claim if is_brief and 0.0 <= old @heat.level < 100.0 {
+    is_running = @body.footing is not none and asked.steer != 0.0 and not old @heat.is_wilted
+    if result or (is_running and not @terminal.is_chilled(@body.position.x)) {
+      @heat.level > old @heat.level
+    }
+  }
+
   controls = if @heat.is_wilted { Controls {} } else { asked }
   handling = @outfit.handling()
   setting = Setting { terminal: @terminal, handling, radius: @radius(), clock: @clock }
@@ -141,7 +155,7 @@ fn Trip.step(edit self, seconds: F64, asked: Controls) -> Bool {
 
   is_chilled = @terminal.is_chilled(@body.position.x)
   rate = heating(@effort(controls), @outfit.warmth(), handling.fabric == :cotton, is_chilled)
-  @heat.add(rate * seconds + (if hopped { hop_heat(@outfit.warmth()) } else { 0.0 }))
+  @heat.add(gain(rate, seconds, if hopped { hop_heat(@outfit.warmth()) } else { 0.0 }))
 
   @clock += seconds
   if @seconds_left() == 0.0 {

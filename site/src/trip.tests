@@ -23,6 +23,47 @@ test "cotton on the outside about halves the heat of a run" {
   expect 0.5 < cotton.heat.level / wool.heat.level < 0.55
 }
 
+fn heat_of_a_hop(peels: Int) -> F64 {
+  var trip = Trip(:lisbon, Packing([:duvet, :parka]))
+  for _ in 0..peels { _ = trip.peel() }
+  hold(edit trip, Controls {}, 1)
+  expect trip.advance(0.01, Controls { hop: true }).hopped
+  trip.heat.level
+}
+
+test "a hop heats her, and by more the more she has on" {
+  // She has a warmth of 129, 109 and 0, and the air takes 0.01 off in that hundredth of a second.
+  expect heat_of_a_hop(0).is_near(5.505, 0.001)
+  expect heat_of_a_hop(2).is_near(4.805, 0.001)
+  expect heat_of_a_hop(30).is_near(0.99, 0.001)
+}
+
+test "hopping on the spot is enough to wilt her, and a rest gets her going again at 60%" {
+  var trip = Trip(:lisbon, Packing([:sweater]))
+  while not trip.heat.is_wilted and trip.outcome == :underway {
+    _ = trip.advance(0.01, Controls { hop: true })
+  }
+
+  expect trip.heat.level == 100.0 and trip.clock < 20.0
+
+  while trip.heat.level > 60.0 {
+    expect not trip.advance(0.01, Controls { steer: 1.0, hop: true }).hopped
+    expect trip.body.position.x == start_x
+  }
+
+  hold(edit trip, run, 1)
+  expect trip.body.position.x > start_x + 100.0
+}
+
+test "a peel cools her by that garment's warmth, and lets her run at once" {
+  var trip = Trip(:lisbon, Packing([:tweed, :tee]))
+  trip.heat.add(100.0)
+  _ = trip.peel()
+  expect trip.heat.level == 79.0
+  hold(edit trip, run, 1)
+  expect trip.body.position.x > start_x + 100.0
+}
+
 test "standing on the walkway carries her, and cools her twice as fast as a rest elsewhere" {
   // The walkway is past security, so she has to be narrow enough to have got there.
   var trip = Trip(:reykjavik, Packing([:duvet, :parka, :sweater]))

@@ -101,7 +101,7 @@ test "the clock waits for her first move, and the gauges follow her" {
   expect tab.texts(css(".outermost b")) == ["Padded jacket"]
   expect tab.texts(css(".stack-card li")) == ["glides", "breathes", "glides"]
 
-  // What's left has a warmth of 125, which heats her by 6.5 a second.
+  // What's left has a warmth of 118, which heats her by 6.2 a second.
   hold(tab, "right", 2s)
   expect gauges(tab)[2] is "12%" | "13%"
   expect gauges(tab)[1] == "{((20050.0 - her_x(tab)) / 100.0).ceil()} m"
