@@ -67,6 +67,7 @@ pub fn Flight.suggested(self) -> Packing {
 pub fn Flight.stars(self, lost_value: Int) -> Int {
   claim 1 <= result <= 3
   claim (result == 3) == (lost_value < @fee)
+  claim (result >= 2) == (lost_value < 2 * @fee)
 
   if lost_value < @fee { 3 } else if lost_value < 2 * @fee { 2 } else { 1 }
 }

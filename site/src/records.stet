@@ -20,6 +20,23 @@ fn Record.beats(self, other: Record) -> Bool {
 }
 
 fn Records.enter(edit self, flight: Flight, record: Record) -> Bool {
+  spec before = (old @best).get(flight.name)
+  claim result
+    == (before is none
+      or (before is some(best)
+        and (record.lost_value < best.lost_value
+          or (record.lost_value == best.lost_value and record.seconds < best.seconds))))
+  claim if result {
+    identical(@best.get(flight.name), some(record))
+  } else {
+    identical(self, old self)
+  }
+
+  // No flight ever loses its best, or gets a dearer one.
+  claim every name, best in old @best {
+    @best.get(name) is some(now) and now.lost_value <= best.lost_value
+  }
+
   if @best.get(flight.name) is some(known) and not record.beats(known) { return false }
   @best[flight.name] = record
   true

@@ -27,6 +27,11 @@ pub type Trip {
   // Nothing but a peel changes what she's wearing, or what's listed.
   claim every method except [peel] { identical(@outfit, old @outfit) }
 
+  // A trip that's over stays as it ended, so the photo and the list can't drift from its stars.
+  claim every method except [step] {
+    if old @outcome != :underway { identical(self, old self) }
+  }
+
 // What happened during a frame, for the sounds and the picture.
 pub data Happenings { hopped: Bool = false, impact: F64 = 0.0 }
 
@@ -148,6 +153,15 @@ fn Trip.step(edit self, seconds: F64, asked: Controls) -> Bool {
     }
   }
 
+  claim identical(@clock, old @clock + seconds)
+
+  // She boards just when she reaches the plane while the gate is still open.
+  claim if old @outcome == :underway {
+    is_closed = @clock >= F64(@flight.seconds)
+    (@outcome == :missed) == is_closed
+      and (@outcome == :boarded) == (not is_closed and @body.position.x >= @terminal.finish())
+  }
+
   controls = if @heat.is_wilted { Controls {} } else { asked }
   handling = @outfit.handling()
   setting = Setting { terminal: @terminal, handling, radius: @radius(), clock: @clock }
@@ -158,7 +172,7 @@ fn Trip.step(edit self, seconds: F64, asked: Controls) -> Bool {
   @heat.add(gain(rate, seconds, if hopped { hop_heat(@outfit.warmth()) } else { 0.0 }))
 
   @clock += seconds
-  if @seconds_left() == 0.0 {
+  if @clock >= F64(@flight.seconds) {
     @outcome = :missed
   } else if @body.position.x >= @terminal.finish() {
     @outcome = :boarded
@@ -172,5 +186,11 @@ fn Trip.effort(self, controls: Controls) -> Effort {
 }
 
 pub fn Trip.stars(self) -> Int {
+  spec lost = @outfit.dropped.sum(drop => drop.garment.price)
+  claim 0 <= result <= 3
+  claim (result >= 1) == (@outcome == :boarded)
+  claim (result >= 2) == (@outcome == :boarded and lost < 2 * @flight.fee)
+  claim (result == 3) == (@outcome == :boarded and lost < @flight.fee)
+
   if @outcome == :boarded { @flight.stars(@outfit.lost_value()) } else { 0 }
 }

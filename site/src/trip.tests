@@ -237,3 +237,25 @@ test "the order of the layers that never come outermost makes no difference to a
     expect one.body == other.body and one.heat == other.heat
   }
 }
+
+test "a boarding's stars go by the worth of what she dropped, right up to each line" {
+  (dropped, stars) = each(
+    ([Garment.overalls, :waders], 3),    // $49
+    ([Garment.denim, :bridesmaid], 2),   // $50
+    ([Garment.tweed, :housecoat], 2),    // $99
+    ([Garment.trench, :bridesmaid], 1),  // $100
+    ([Garment.gown, :cardigan], 1),
+  )
+  var trip = Trip(:lisbon, Packing(dropped))
+  for _ in dropped { _ = trip.peel() }
+  expect trip.stars() == 0
+  trip.outcome = :boarded
+  expect trip.stars() == stars
+}
+
+test "no flight can be caught without dropping something" (flight: Flight) {
+  terminal = flight.terminal()
+  expect terminal.doorways()
+    .all(doorway => doorway.opening < Trip(flight, Packing([])).outfit.width())
+  expect terminal.doorways().last()?.foot.x == terminal.finish() - 150.0
+}

@@ -1,4 +1,5 @@
 import ./autopilot { fly, wants_to_peel }
+import ./flights { Flight }
 import ./packing { Packing }
 
 test "dropping less than the fee leaves her ahead" {
@@ -14,4 +15,22 @@ test "dropping just the fee's worth doesn't beat the airline" {
     fly(:lisbon, Packing([:waders, :reindeer, :vest, :tutu, :tee, :windbreaker]), wants_to_peel)
   expect headline(trip) == "She made it!"
   expect reckoning(trip).ends_with("left $50 of clothes in the terminal. She broke even.")
+}
+
+test "dropping twice the fee's worth still boards, with one star" {
+  trip = fly(:lisbon, Packing([:trench, :cardigan, :parka, :gown]), wants_to_peel)
+  expect trip.stars() == 1 and headline(trip) == "Aboard, at a price"
+  expect reckoning(trip)
+    == "She dodged a $50 fee, and left $565 of clothes in the terminal. The fee would have been $515 cheaper."
+}
+
+test "a drop is named for the stretch that it's in, up to the last centimeter" {
+  terminal = Flight.lisbon.terminal()
+  names = [0, 1499, 1500, 6699, 6700, 18899, 18900, 20050].map(
+    at => place_of(Drop { garment: :tee, at }, terminal)
+  )
+  expect names == [
+    "Check-in", "Check-in", "Polished corridor", "Polished corridor", "Down escalator", "Duty-free",
+    "Gate 7", "Gate 7",
+  ]
 }
