@@ -34,12 +34,15 @@ pub view Photo(worn: List<Garment>?, label: Str) {
 
     // The wider she is, the further her neighbors have to lean.
     for side in [-1, 1] {
-      <g transform="scale({side} 1) translate(-130 8) rotate({-max(@radius - 60.0, 0.0) * 0.3})">
+      <g
+        class="neighbor"
+        transform="scale({side} 1) translate(-130 8) rotate({-max(@radius - 60.0, 0.0) * 0.3})"
+      >
         <Person x={0.0} y={0.0} seed={if side < 0 { 1 } else { 7 }}/>
       </g>
     }
     if worn is some(layers) {
-      <g transform="translate(0 {10.0 - @radius})">
+      <g class="seated" transform="translate(0 {10.0 - @radius})">
         <Traveler worn={layers} pose={Pose { mood: :delighted, flush: 0.2 }}/>
       </g>
     } else {

@@ -46,11 +46,12 @@ pub fn hold(tab: BrowserTab, key: Str, time: Duration) {
   tab.key_up(key)
 }
 
-// Holds Run, and does whatever the tip says, until the report appears.
-pub fn follow_the_tips(tab: BrowserTab) {
+// Holds Run, and does whatever the tip says, until the report appears or a tip mentions `until`.
+pub fn follow_the_tips(tab: BrowserTab, until: Str? = none) {
   tab.set_frame_rate(10)
   tab.key_down("right")
   while tab.texts(css(".tip")) is [tip] {
+    if until is some(words) and tip.contains(words) { break }
     if tip.contains("Peel") {
       tab.press("down")
     } else if tip.contains("Hold Hop") {

@@ -1,11 +1,21 @@
 import test_tabs { BrowserTab, css, wait }
 
-import ./playing { follow_the_tips, her_x, hold, start_run }
+import ../flights { Flight }
+import ./playing { collars, colors_of, drawn_at, follow_the_tips, her_x, hold, start_run }
 
 with test_tabs
 
 fn column(tab: BrowserTab, number: Int) -> List<Text> {
   tab.texts(css(".lost-property tbody td:nth-child({number})"))
+}
+
+// How many degrees each of her neighbors in the photo leans away from her.
+fn leans(tab: BrowserTab) -> List<F64> {
+  ["-1", "1"].map(side => {
+    transform = tab.attribute(css(".neighbor[transform^='scale({side} ']"), "transform") else ""
+    angle = (transform.cut_text("rotate(").1 else "").cut(')').0
+    -(angle.to_float() else panic("it has another form")).round_to(2)
+  })
 }
 
 test "the report accounts for every garment, and the photo shows those that boarded" {
@@ -32,6 +42,35 @@ test "the report accounts for every garment, and the photo shows those that boar
   expect tab.attribute(css(".photo .bundle > circle:first-child"), "fill") == "#f4f1e8"
   expect tab.has_text(css("figcaption"), "Off to Lisbon in 24 layers!")
     and tab.has_text(css("figcaption"), "217 cm wide")
+
+  // She's drawn at that width, sitting 10 below the floor's edge, between neighbors who lean away.
+  expect tab.attribute(css(".photo .bulk"), "transform") == "scale(1.085)"
+  expect drawn_at(tab, ".seated") == (0.0, -98.5) and leans(tab) == [14.55, 14.55]
+
+  aboard = Flight.lisbon.suggested().layers[6..]
+  expect collars(tab, ".photo") == colors_of(aboard)
+  expect kept == aboard.map(garment => "{garment.label}")
+}
+
+test "boarding in just the leotard earns one star, and leaves her neighbors upright" {
+  set_time_limit(120s)
+  tab = start_run()
+  follow_the_tips(tab, until: "too wide for Gate 7")
+  for _ in 0..30 { tab.press("down") }
+  follow_the_tips(tab)
+  expect tab.has_text(css("h1"), "Aboard, at a price")
+  expect tab.attribute(css(".stars"), "aria-label") == "1 of 3 stars"
+    and tab.count(css(".earned")) == 1
+
+  expect tab.attribute(css(".photo .bulk"), "transform") == "scale(0.32)"
+  expect drawn_at(tab, ".seated") == (0.0, -22.0) and leans(tab) == [0.0, 0.0]
+  expect tab.count(css(".photo .collar")) == 0 and tab.count(css(".stickers svg")) == 0
+  expect tab.has_text(css("figcaption"), "Off to Lisbon in 0 layers!")
+    and tab.has_text(css("figcaption"), "64 cm wide")
+  expect column(tab, 1) == Flight.lisbon.suggested().layers.map(garment => "{garment.label}")
+
+  tab.click("Change the order")
+  expect tab.has_text(css(".best"), "Your best: $1320 dropped") and tab.count(css(".earned")) == 1
 }
 
 test "a boarding is kept as the best, and a worse one doesn't replace it" {
@@ -65,6 +104,7 @@ test "a missed flight has an empty seat, and still lists what she dropped and wh
 
   expect tab.has_text(css("h1"), "The plane left without her")
     and tab.count(css(".photo .traveler")) == 0
+  expect leans(tab) == [0.0, 0.0] and tab.attribute(css(".stars"), "aria-label") == "0 of 3 stars"
   expect tab.has_text(css(".reckoning"), "when she was {((20050.0 - x) / 100.0).ceil()} m away")
   expect column(tab, 2) == ["Polished corridor, {(x / 100.0).floor()} m"]
   expect (tab.attribute(css(".pin"), "transform") else "").starts_with(
