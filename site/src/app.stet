@@ -2,9 +2,15 @@ import widgets/toasts
 import widgets/tooltips
 
 import ./game
+import ./records
 import ./screens/dressing { Dressing }
 import ./screens/report { Report }
 import ./screens/running { Running, key_down }
+import ./trip { Trip }
+
+// On any screen, only a press takes a layer off, and only the end of a run enters a best.
+claim never uses Trip.peel except [game.press]
+claim never uses records.enter except [game.finish]
 
 view Page() {
   <main class="light" on.keydown={key_down(event)} on.keyup={game.release(event.code)}>

@@ -31,6 +31,10 @@ pub fn start() {
 pub fn repack() { @stage = :dressing }
 
 pub fn press(source: Str, command: Command) {
+  // One press of Peel takes off at most one layer, and no other press takes off any.
+  claim Trip.peel.calls.size <= 1
+  claim before Trip.peel(_) { command == :peel }
+
   if not @takes_commands { return }
   @stage = :running
   if command == :peel { peel() } else { @input.press(source, command) }

@@ -1,4 +1,4 @@
-import test_tabs { BrowserTab, css, wait }
+import test_tabs { BrowserTab, becomes_true, css, open_tab, wait }
 
 import ../flights { Flight }
 import ./playing { collars, colors_of, drawn_at, follow_the_tips, her_x, hold, start_run }
@@ -115,6 +115,49 @@ test "a missed flight has an empty seat, and still lists what she dropped and wh
   expect not tab.is_visible("Your best yet")
   tab.click("Run it again")
   expect her_x(tab) == 700.0 and tab.count(css(".litter")) == 0
+
+  tab.click("Pause")
+  tab.click("Change the order")
+  expect tab.count(css(".best")) == 0 and tab.count(css(".earned")) == 0
+}
+
+test "a late tap on Peel changes nothing, and sorting the list loses nothing" {
+  set_time_limit(120s)
+  tab = start_run()
+  for _ in 0..3 { tab.press("down") }
+  tab.set_frame_rate(10)
+  expect becomes_true(61s, () => tab.is_visible("Gate closed"))
+  tab.press("down")
+  wait(2s)
+  expect column(tab, 1) == ["Yellow raincoat", "Wool sweater", "Padded jacket"]
+
+  tab.click("Garment")
+  expect column(tab, 1) == ["Padded jacket", "Wool sweater", "Yellow raincoat"]
+  expect column(tab, 2).all(spot => spot == "Check-in, 7 m")
+    and column(tab, 3) == ["$26", "$22", "$18"]
+}
+
+test "another tab can't change a run that's under way, or lose its best" {
+  set_time_limit(120s)
+  tab = start_run()
+  tab.press("down")
+  other = open_tab("/")
+  other.click("Wear outermost: Ball gown")
+  other.click(css(".flight b", text: "Singapore"))
+  tab.store(
+    :local,
+    "records",
+    `{"best":{"singapore":{"lost_value":300,"seconds":80.0}}}`,
+    is_heard: false,
+  )
+
+  follow_the_tips(tab)
+  expect tab.has_text(css("figcaption"), "Off to Lisbon")
+    and column(tab, 1)[..2] == ["Yellow raincoat", "Wool sweater"]
+  other.reload()
+  expect other.has_text(css(".best"), "Your best: $300 dropped")
+  other.click(css(".flight b", text: "Lisbon"))
+  expect other.has_text(css(".best"), "Your best: $90 dropped")
 }
 
 test "all thirty are listed if she drops them all" {

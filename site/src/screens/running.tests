@@ -25,6 +25,35 @@ test "Space hops, and she lands again" {
   expect drawn_at(tab, ".her").1.is_near(-130.0, 0.01)
 }
 
+test "every key does what the README says" {
+  (key, right, up, layers) = each(
+    ("right", 1.0, false, 30),
+    ("d", 1.0, false, 30),
+    ("left", -1.0, false, 30),
+    ("a", -1.0, false, 30),
+    ("up", 0.0, true, 30),
+    ("w", 0.0, true, 30),
+    ("space", 0.0, true, 30),
+    ("down", 0.0, false, 29),
+    ("s", 0.0, false, 29),
+  )
+  tab = start_run()
+  hold(tab, key, 400ms)
+  (x, y) = drawn_at(tab, ".her")
+  expect (x - 700.0).clamp(-1.0, 1.0) == right and (y < -200.0) == up
+  expect tab.count(css(".her .collar")) == layers
+}
+
+test "Enter held on the Peel button takes one layer, and a browser's shortcut takes none" {
+  tab = start_run()
+  tab.press("ctrl+s")
+  expect tab.count(css(".her .collar")) == 30
+  tab.focus("Peel")
+  tab.key_down("enter")
+  tab.key_repeat("enter")
+  expect tab.count(css(".her .collar")) == 29
+}
+
 test "a held key peels one layer, and she's drawn smaller in the next" {
   tab = start_run()
   expect tab.attribute(css(".her .bulk"), "transform") == "scale(1.3)"
