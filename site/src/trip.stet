@@ -117,7 +117,12 @@ pub fn Trip.advance(edit self, seconds: F64, controls: Controls) -> Happenings {
       and setting.radius == half_width(old @outfit.worn)
   }
 
+  claim if seconds <= 0.0 { identical(self, old self) }
+
+  // A browser with a coarse clock can give two frames the same time. She wouldn't leave the floor
+  // in such a frame, so a held Hop would fire again and again.
   var happenings = Happenings {}
+  if seconds <= 0.0 { return happenings }
   steps = (seconds / longest_step).ceil().to_int_clamped(1, 100)
   for _ in 0..steps {
     if @outcome != :underway { break }

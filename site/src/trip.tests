@@ -134,17 +134,35 @@ test "she's never stuck for good, since her leotard crosses every stretch" (flig
   expect trip.outcome == :boarded
 }
 
+test "frames that take no time don't pile up hops" {
+  var trip = Trip(:singapore, Packing([]))
+  for _ in 0..30 { _ = trip.peel() }
+
+  // She's on the escalator, where each hop also throws her back.
+  trip.body.position = point(5780.0, -120.0)
+  for tick in 0..50 {
+    _ = trip.advance(0.01, run)
+    var stalled = copy trip
+    for _ in 0..20 { _ = stalled.advance(0.0, Controls { steer: 1.0, hop: true }) }
+    expect stalled.body.velocity == trip.body.velocity and stalled.heat == trip.heat
+    expect tick < 40 or trip.body.footing?.belt == -170.0
+  }
+}
+
 data Move { is_backward: Bool, hop: Bool, peel: Bool, frame_ms: u8 }
 
 test "however she's steered, she stays above the floor and behind any doorway that's too narrow" (
   flight: Flight,
   outer: List<Garment>,
+  peels: u8,
   stretch: u8,
+  clock: u8,
   moves: List<Move>,
 ) {
   set_time_limit(120s)
   var trip = Trip(flight, Packing(outer))
-  for _ in 0..stretch % 12 { _ = trip.peel() }
+  for _ in 0..peels % 31 { _ = trip.peel() }
+  trip.clock = F64(clock) / 16.0  // The elevator could be anywhere.
 
   // She starts anywhere before the first doorway that would stop her.
   reachable = trip.terminal.doorways()
@@ -155,7 +173,7 @@ test "however she's steered, she stays above the floor and behind any doorway th
   for move in moves {
     if move.peel { _ = trip.peel() }
     for _ in 0..20 {
-      _ = trip.advance(F64(move.frame_ms % 51) / 1000.0, Controls {
+      _ = trip.advance(F64(move.frame_ms % 101) / 1000.0, Controls {
         steer: if move.is_backward { -0.5 } else { 1.0 },
         hop: move.hop,
       })
