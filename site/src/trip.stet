@@ -142,7 +142,7 @@ fn Trip.step(edit self, seconds: F64, asked: Controls) -> Bool {
         terminal: @terminal,
         handling: @outfit.handling(),
         radius: @radius(),
-        clock: old @clock,
+        clock: @clock,
       },
       if old @heat.is_wilted { Controls {} } else { asked },
       seconds,
@@ -167,6 +167,8 @@ fn Trip.step(edit self, seconds: F64, asked: Controls) -> Bool {
       and (@outcome == :boarded) == (not is_closed and @body.position.x >= @terminal.finish())
   }
 
+  // The clock goes first, so that she meets the elevator where it's about to be drawn.
+  @clock += seconds
   controls = if @heat.is_wilted { Controls {} } else { asked }
   handling = @outfit.handling()
   setting = Setting { terminal: @terminal, handling, radius: @radius(), clock: @clock }
@@ -176,7 +178,6 @@ fn Trip.step(edit self, seconds: F64, asked: Controls) -> Bool {
   rate = heating(@effort(controls), @outfit.warmth(), handling.fabric == :cotton, is_chilled)
   @heat.add(gain(rate, seconds, if hopped { hop_heat(@outfit.warmth()) } else { 0.0 }))
 
-  @clock += seconds
   if @clock >= F64(@flight.seconds) {
     @outcome = :missed
   } else if @body.position.x >= @terminal.finish() {

@@ -149,6 +149,17 @@ test "frames that take no time don't pile up hops" {
   }
 }
 
+test "a rising elevator carries her on its floor, and not a step behind it" {
+  var trip = Trip(:reykjavik, Packing([]))
+  trip.body.position = point(2300.0, -130.0)
+  for _ in 0..50 {
+    _ = trip.advance(0.1, Controls {})
+    expect (trip.body.position.y + 130.0).is_near(trip.terminal.floor_at(2300.0, trip.clock), 0.001)
+  }
+
+  expect trip.body.position.y < -700.0
+}
+
 data Move { is_backward: Bool, hop: Bool, peel: Bool, frame_ms: u8 }
 
 test "however she's steered, she stays above the floor and behind any doorway that's too narrow" (
