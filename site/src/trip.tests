@@ -1,3 +1,5 @@
+import random
+
 import ./autopilot { fly, wants_to_hop, wants_to_peel }
 import ./body { Footing }
 
@@ -160,6 +162,15 @@ test "a rising elevator carries her on its floor, and not a step behind it" {
   expect trip.body.position.y < -700.0
 }
 
+fn expect_in_bounds(trip: Trip) {
+  position = trip.body.position
+  expect 0.0 <= position.x < trip.terminal.finish() + 100.0
+  expect position.y + trip.radius() <= trip.terminal.floor_at(position.x, trip.clock) + 3.0
+  expect trip.terminal.doorways()
+    .all(doorway => position.x < doorway.foot.x or trip.outfit.width() <= doorway.opening)
+  expect 0.0 <= trip.heat.level <= 100.0
+}
+
 data Move { is_backward: Bool, hop: Bool, peel: Bool, frame_ms: u8 }
 
 test "however she's steered, she stays above the floor and behind any doorway that's too narrow" (
@@ -189,14 +200,47 @@ test "however she's steered, she stays above the floor and behind any doorway th
         hop: move.hop,
       })
 
-      position = trip.body.position
-      expect 0.0 <= position.x < trip.terminal.finish() + 100.0
-      expect position.y + trip.radius() <= trip.terminal.floor_at(position.x, trip.clock) + 3.0
-      expect trip.terminal.doorways()
-        .all(doorway => position.x < doorway.foot.x or trip.outfit.width() <= doorway.opening)
-      expect 0.0 <= trip.heat.level <= 100.0
+      expect_in_bounds(trip)
     }
   }
+}
+
+test "a whole erratic run agrees with a plain list of what she wore and dropped" (
+  flight: Flight,
+  seed: u32,
+) {
+  set_time_limit(120s)
+  var rng = random.new(seed), worn: List<Garment> = copy Garment.all, dropped = List<Drop>()
+  rng.shuffle(edit worn)
+  var trip = Trip(flight, Packing(worn)), width = 260, lost = 0
+  while trip.outcome == :underway {
+    if rng.below(if wants_to_peel(trip) { 2 } else { 12 }) == 0 and not worn.is_empty() {
+      garment = worn.remove(0)
+      dropped.push(Drop {
+        garment,
+        at: trip.body.position.x.floor().to_int() else panic("she's nowhere"),
+      })
+
+      width -= garment.bulk
+      lost += garment.price
+      expect trip.peel() == garment
+    }
+
+    controls = Controls {
+      steer: if rng.below(10) == 0 { -1.0 } else { 1.0 },
+      hop: wants_to_hop(trip) or rng.below(6) == 0,
+    }
+
+    for _ in 0..8 {
+      _ = trip.advance(F64(rng.below(101)) / 1000.0, controls)
+      expect_in_bounds(trip)
+    }
+
+    expect trip.outfit.worn == worn and trip.outfit.dropped == dropped
+    expect trip.radius() * 2.0 == F64(width) and trip.outfit.lost_value() == lost
+  }
+
+  expect (trip.stars() > 0) == (trip.clock < F64(flight.seconds))
 }
 
 // She's in the check-in hall, which is level, with `outer` over `inner`.
