@@ -31,3 +31,16 @@ test "wool isn't told to hop the luggage, since a hop only throws it off" {
   for _ in 0..3 { _ = trip.advance(1.0, Controls { steer: 1.0 }) }
   expect tip_for(trip).text == "Wool rolls up and over the heaps without a hop."
 }
+
+test "the tip at a doorway goes by the width that she has now" {
+  var trip = Trip(:lisbon, Packing([:sweater, :puffer]))
+  while trip.doorway_in_the_way() is none and trip.outcome == :underway {
+    _ = trip.advance(0.1, Controls { steer: 1.0 })
+  }
+
+  expect tip_for(trip).text == "She's 10 cm too wide for Security. Peel!"
+  _ = trip.peel()
+  expect tip_for(trip).text == "She's 3 cm too wide for Security. Peel!"
+  _ = trip.peel()
+  expect tip_for(trip).text == "She fits. Keep going!"
+}

@@ -72,6 +72,15 @@ pub fn Outfit.handling(self) -> Handling {
   Handling { fabric: outer.fabric, grip: outer.grip, bounce: outer.bounce }
 }
 
+// Every garment has its fabric's knack and no other's, and the leotard has none of these.
+pub proof fn knacks_go_by_fabric(handling: Handling, worn: [Garment]) {
+  require is_handling_of(handling, worn)
+
+  claim handling.clings() == (handling.fabric == :wool)
+  claim handling.glides() == (handling.fabric == :floaty)
+  claim (handling.top_speed() > 1000.0) == (handling.fabric == :slick)
+}
+
 // Takes off the outermost layer, and returns it. This is the only way that an outfit changes.
 pub fn Outfit.peel(edit self, at: Int) -> Garment? {
   claim result == (old @worn).first()

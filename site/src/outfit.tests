@@ -14,6 +14,7 @@ test "there's nothing to peel after thirty layers" {
   for at in 0..30 { _ = outfit.peel(at) }
   expect outfit.peel(99) is none
   expect outfit.width() == 64 and outfit.warmth() == 0 and outfit.dropped.size == 30
+  expect outfit.handling() == Handling { fabric: :cotton, grip: 72, bounce: 32 }
 }
 
 test "an exact fit needs no more peeling" {

@@ -25,16 +25,29 @@ test "cotton on the outside about halves the heat of a run" {
   expect 0.5 < cotton.heat.level / wool.heat.level < 0.55
 }
 
-fn heat_of_a_hop(peels: Int) -> F64 {
+// She has a warmth of 129, which is 109 after two peels.
+fn rested_after(peels: Int) -> Trip {
   var trip = Trip(:lisbon, Packing([:duvet, :parka]))
   for _ in 0..peels { _ = trip.peel() }
   hold(edit trip, Controls {}, 1)
+  trip
+}
+
+test "a second's run heats her by more the more she has on" {
+  (peels, heat) = each((0, 6.692), (2, 5.732), (30, 0.5))
+  var trip = rested_after(peels)
+  hold(edit trip, run, 1)
+  expect trip.heat.level.is_near(heat, 0.001)
+}
+
+fn heat_of_a_hop(peels: Int) -> F64 {
+  var trip = rested_after(peels)
   expect trip.advance(0.01, Controls { hop: true }).hopped
   trip.heat.level
 }
 
 test "a hop heats her, and by more the more she has on" {
-  // She has a warmth of 129, 109 and 0, and the air takes 0.01 off in that hundredth of a second.
+  // The air takes 0.01 off in that hundredth of a second.
   expect heat_of_a_hop(0).is_near(5.505, 0.001)
   expect heat_of_a_hop(2).is_near(4.805, 0.001)
   expect heat_of_a_hop(30).is_near(0.99, 0.001)
@@ -78,8 +91,9 @@ test "standing on the walkway carries her, and cools her twice as fast as a rest
 }
 
 test "standing still doesn't heat her, and the gate closes on time" {
-  var trip = Trip(:lisbon, Packing([]))
-  hold(edit trip, Controls {}, 59)
+  (flight, seconds) = each((Flight.lisbon, 60), (Flight.reykjavik, 70), (Flight.singapore, 85))
+  var trip = Trip(flight, Packing([]))
+  hold(edit trip, Controls {}, seconds - 1)
   expect trip.outcome == :underway and trip.heat.level == 0.0
   hold(edit trip, Controls {}, 2)
   expect trip.outcome == :missed and trip.stars() == 0
