@@ -1,7 +1,7 @@
 import test_tabs { BrowserTab, css, open_tab, wait }
 
 import ../garments { Garment }
-import ./playing { collars, colors_of }
+import ./playing { colors_of, fills }
 
 with test_tabs
 
@@ -24,6 +24,14 @@ test "each doorway's forecast follows the order" {
   tab.click("Wear outermost: Down parka")
   expect tab.texts(css(".forecast"))
     == ["To fit, her first layer must go: $140.", "To fit, her first 4 layers must go: $206."]
+
+  // Here they're 235, 205 and 175, and the first two are exact fits.
+  tab.click(css(".flight b", text: "Singapore"))
+  expect tab.texts(css(".forecast")) == [
+    "To fit, her first 3 layers must go: $51.",
+    "To fit, her first 8 layers must go: $111.",
+    "To fit, her first 11 layers must go: $184.",
+  ]
 }
 
 test "resting on a fabric's tag says what it does" {
@@ -94,6 +102,6 @@ test "she sets off in the order that's listed, all thirty layers deep" {
   expect listed.size == 30 and listed[0] == :gown
 
   tab.click("Run for the gate")
-  expect collars(tab, ".her") == colors_of(listed)
+  expect fills(tab, ".her .collar") == colors_of(listed)
   expect tab.texts(css(".lost dd")) == ["$0 vs $135 fee"]
 }

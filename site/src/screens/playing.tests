@@ -30,11 +30,11 @@ pub fn drawn_at(tab: BrowserTab, selector: Str) -> (F64, F64) {
 
 pub fn her_x(tab: BrowserTab) -> F64 { drawn_at(tab, ".her").0 }
 
-// The colors of the collars that are drawn `inside` a picture, from the outermost inward.
-pub fn collars(tab: BrowserTab, inside: Str) -> List<Text> {
+// The color of each of a row of `siblings`, or of the `part` inside each.
+pub fn fills(tab: BrowserTab, siblings: Str, part: Str = "") -> List<Text> {
   List.filled_by(
-    tab.count(css("{inside} .collar")),
-    depth => tab.attribute(css("{inside} .collar:nth-of-type({depth + 1})"), "fill") else "",
+    tab.count(css(siblings)),
+    i => tab.attribute(css("{siblings}:nth-of-type({i + 1}) {part}"), "fill") else "",
   )
 }
 

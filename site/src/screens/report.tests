@@ -1,7 +1,7 @@
 import test_tabs { BrowserTab, becomes_true, css, open_tab, wait }
 
 import ../flights { Flight }
-import ./playing { collars, colors_of, drawn_at, follow_the_tips, her_x, hold, start_run }
+import ./playing { colors_of, drawn_at, fills, follow_the_tips, her_x, hold, start_run }
 
 with test_tabs
 
@@ -31,6 +31,8 @@ test "the report accounts for every garment, and the photo shows those that boar
     "Yellow raincoat", "Wool sweater", "Padded jacket", "Pleated skirt", "Her ex's hoodie", "Tutu",
   ]
   expect column(tab, 1) == dropped
+  expect fills(tab, ".pin", part: "path:nth-child(2)")
+    == colors_of(Flight.lisbon.suggested().layers[..6])
   expect column(tab, 2).map(spot => "{spot.cut(',').0}")
     == ["Down escalator", "Security", "Duty-free", "Gate 7", "Gate 7", "Gate 7"]
   expect column(tab, 3) == ["$18", "$22", "$26", "$13", "$3", "$8"]
@@ -48,7 +50,9 @@ test "the report accounts for every garment, and the photo shows those that boar
   expect drawn_at(tab, ".seated") == (0.0, -98.5) and leans(tab) == [14.55, 14.55]
 
   aboard = Flight.lisbon.suggested().layers[6..]
-  expect collars(tab, ".photo") == colors_of(aboard)
+  expect fills(tab, ".photo .collar") == colors_of(aboard)
+  expect fills(tab, ".stickers svg", part: "path:first-child") == colors_of(aboard)
+  expect tab.texts(css(".kept h2")) == ["On the plane"]
   expect kept == aboard.map(garment => "{garment.label}")
 }
 
@@ -76,8 +80,14 @@ test "boarding in just the leotard earns one star, and leaves her neighbors upri
 test "a boarding is kept as the best, and a worse one doesn't replace it" {
   set_time_limit(120s)
   tab = start_run(outer: [:poncho, :reindeer, :vest, :bridesmaid, :hoodie, :tutu])
+  set_off = Clock.now()
   follow_the_tips(tab)
   expect tab.is_visible("Your best yet")
+
+  // The report comes 1.2 s after she boards, and the tips are read about every half second.
+  seconds = tab.texts(css("figcaption small"))[0].cut_text("boarded in ").1 else ""
+  waited = F64((Clock.now() - set_off).ms()) / 1000.0
+  expect (seconds.strip_suffix(" s")?.to_float() else 0.0).is_near(waited - 1.5, 0.5)
 
   tab.click("Change the order")
   tab.click("Suggest")
@@ -89,7 +99,8 @@ test "a boarding is kept as the best, and a worse one doesn't replace it" {
 
   tab.reload()
   tab.click(css(".flight b", text: "Lisbon"))
-  expect tab.has_text(css(".best"), "Your best: $35 dropped") and tab.count(css(".earned")) == 3
+  expect tab.texts(css(".best")) == ["Your best: $35 dropped, in {seconds}."]
+    and tab.count(css(".earned")) == 3
 }
 
 test "a missed flight has an empty seat, and still lists what she dropped and where" {

@@ -94,6 +94,7 @@ test "starting over puts everything back on" {
 test "a doorway's lamp turns green once she fits it" {
   tab = start_run()
   expect tab.texts(css(".arch")) == ["250 cm", "225 cm"]
+  expect drawn_at(tab, ".arch:last-child") == (19900.0, 210.0 - 225.0)
   tab.press("down")
   expect tab.count(css(".arch.fits")) == 0
   tab.press("down")
@@ -108,6 +109,25 @@ test "a garment stays on the floor where she dropped it" {
   hold(tab, "right", 1s)
   expect drawn_at(tab, ".litter") == (dropped_at.floor(), 0.0)
   expect her_x(tab) > dropped_at + 300.0
+}
+
+test "a garment that's dropped on a slope lies on the slope" {
+  tab = start_run(outer: [:scarf, :sweater])
+  hold(tab, "right", 4s)
+  tab.press("down")
+
+  // The corridor falls by 3 m between 17 m and 33 m.
+  (x, y) = drawn_at(tab, ".litter")
+  expect 2000.0 < x < 3300.0 and y.is_near((x - 1700.0) * 300.0 / 1600.0, 0.01)
+  expect tab.attribute(css(".litter path:first-child"), "fill") == "#2fa58b"
+}
+
+test "a long gap between frames costs her a tenth of a second at most" {
+  tab = start_run()
+  tab.set_frame_rate(2)
+  tab.press("up")
+  wait(13s)
+  expect gauges(tab)[0] == "0:58"
 }
 
 test "an exact fit counts as a fit" {
@@ -134,6 +154,13 @@ test "the clock waits for her first move, and the gauges follow her" {
   hold(tab, "right", 2s)
   expect gauges(tab)[2] is "12%" | "13%"
   expect gauges(tab)[1] == "{((20050.0 - her_x(tab)) / 100.0).ceil()} m"
+}
+
+test "the Dropped gauge turns red once the third star has gone" {
+  (outer, is_red) = each(([Garment.overalls, :waders], false), ([Garment.denim, :bridesmaid], true))
+  tab = start_run(outer: outer)
+  for _ in outer { tab.press("down") }
+  expect (tab.count(css(".lost.alarming")) == 1) == is_red
 }
 
 test "the leotard stays on" {
