@@ -32,30 +32,57 @@ boardings are kept in the browser.
 
 ## The rules, and how they're checked
 
-These are proved, for any order and any play:
+These are proved, for any order and any play. Each says where its proof stops.
 
-- **She sets off in every garment, once each,** in the order that was chosen.
+- **She sets off in every garment, once each,** in the order that the trip is given. Moving a layer
+  leaves the others in order, and an order's saved names read back as that order. That the page hands
+  over the order on the screen, by way of the browser's storage, is only tested.
 - **Only the outermost garment can come off.** A peel leaves the rest in order, and nothing else in
-  a run changes what she's wearing.
+  a run changes what she's wearing. The page peels only on a press of Peel, and then one layer at
+  most. Which keys and buttons are Peel, and that holding one doesn't repeat, is only tested.
 - **Her grip and bounce are those of the outermost garment.** With all thirty off, they're those of
-  her leotard, which stays on. How the two numbers turn into motion is only tested.
-- **Her width is 64 cm plus the bulk of the layers still on.** Every peel makes her narrower and
-  changes her grip.
+  her leotard, which stays on. Each step of her motion is worked out from that garment's grip, bounce
+  and fabric, and sees the other layers only as her width and whether she has wilted. More grip means
+  more traction and friction, and more bounce means a faster hop and rebound. Just wool clings, just
+  floaty things glide, and just slick things have the high top speed. What the physics makes of those
+  figures is only tested.
+- **Her width is 64 cm plus the bulk of the layers still on,** and her body moves as a ball of that
+  width. Every peel makes her narrower and changes her grip. How wide she's drawn is only tested.
 - **Every garment is either worn or listed as dropped,** and never both or twice. It's listed at her
-  distance from the entrance when it came off, and that entry never changes. Naming the place is
-  only tested.
-- The number of layers forecast for a doorway is the fewest that lets her fit.
-- A boarding earns three stars just when the total given for what she dropped is less than the fee.
-  Adding up that total is only tested.
+  body's distance from the entrance when it came off, rounded down to a centimeter, and that entry
+  never changes. The distance is proved for the first 10 km. That she stays inside the terminal, and
+  the naming of the place, are only tested.
+- **She boards just when she reaches the plane before the gate closes,** and a trip that's over never
+  changes. Where the plane is, is only tested.
+- **A boarding earns one star,** two just when the prices of what she dropped add up to less than
+  twice the fee, and three just when they add up to less than the fee. Nothing else earns any.
+- **A best boarding is replaced** just by a cheaper one, or one that's as cheap and quicker. That the
+  page enters the right figures, and none for a missed flight, is only tested.
+- **Every hop heats her,** and so does running outside the cold air, while she's under 100%. That's
+  proved for a step of 1 to 50 ms, and the game's are at most about 10 ms. Both rates rise with the
+  warmth that they're given. A peel cools her and revives her. Otherwise she wilts at 100% and stays
+  so down to 60%, and meanwhile the controls don't move her. The amounts are only tested.
+- A frame that takes no time changes nothing.
+- The number of layers forecast for a doorway is the fewest that lets her fit. That the page asks
+  about the right doorway, and the price that it gives, are only tested.
+
+The claims about presses rest on Stet's experimental model of a page. No rule is left to a check at
+run time.
 
 These are only tested:
 
-- The motion and the heat. Under generated steering she stays above the floor, and never passes a
-  doorway that's narrower than she is.
+- The motion. Every garment's start, stop, hop and bounce is measured over several inner layers, and
+  reordering the inner layers leaves a run exactly the same.
+- Under generated steering, at any width and through whole runs, she stays above the floor to within
+  3 cm, and never passes a doorway that's narrower than she is. Her heat stays between 0 and 100%,
+  and what she wore and dropped agrees with a plain list.
+- Every doorway is narrower than she is at the start.
 - A simple autopilot catches each flight with two stars in the suggested order, and with three in a
   better one. Given time, it crosses every terminal in the leotard alone.
-- What the page shows and does: the list, the forecasts, the gauges, the drawing, the boarding photo,
-  the lost property list, the keys, touch, pausing and saving.
+- What the page shows and does: the list, the forecasts, the gauges, the drawing, the boarding photo
+  and its layout by her width, the lost property list, the keys, touch, pausing and saving.
+- A long gap between frames counts as a tenth of a second. A second tab can't change a run that's
+  under way, though the next run starts with the flight and order that were last chosen in any tab.
 
 Nobody has listened to the sounds, and the time limits were set by the autopilot's times and not by
 watching people play.
