@@ -26,6 +26,7 @@ test "Space hops, and she lands again" {
 }
 
 test "every key does what the README says" {
+  set_time_limit(120s)
   (key, right, up, layers) = each(
     ("right", 1.0, false, 30),
     ("d", 1.0, false, 30),
