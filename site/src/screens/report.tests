@@ -180,3 +180,14 @@ test "all thirty are listed if she drops them all" {
   expect Set.of(column(tab, 1)).size == 30 and tab.count(css(".pin")) == 30
   expect tab.is_visible("30 garments, worth $1,320") and tab.is_visible("Just the leotard.")
 }
+
+test "Run it again repeats this run, after another tab has chosen a different flight" {
+  set_time_limit(120s)
+  tab = start_run()
+  tab.press("down")
+  open_tab("/").click(css(".flight b", text: "Singapore"))
+  tab.set_frame_rate(10)
+  wait(62s)
+  tab.click("Run it again")
+  expect tab.texts(css(".lost dd")) == ["$0 vs $50 fee"]
+}
