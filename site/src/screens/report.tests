@@ -191,3 +191,27 @@ test "Run it again repeats this run, after another tab has chosen a different fl
   tab.click("Run it again")
   expect tab.texts(css(".lost dd")) == ["$0 vs $50 fee"]
 }
+
+test "every way back from a run keeps to its flight and its order, whatever another tab chose" {
+  set_time_limit(120s)
+  (is_over, elsewhere) =
+    (each(false, true), each("Wear outermost: Ball gown", css(".flight b", text: "Singapore")))
+  tab = start_run(outer: [:scarf, :tutu])
+  order = fills(tab, ".her .collar")
+  other = open_tab("/")
+  other.click(elsewhere)
+
+  stop_after_a_peel(tab, is_over)
+  tab.click(if is_over { "Run it again" } else { "Start over" })
+  expect tab.texts(css(".lost dd")) == ["$0 vs $50 fee"] and fills(tab, ".her .collar") == order
+
+  stop_after_a_peel(tab, is_over)
+  tab.click("Change the order")
+  expect tab.is_visible("The way to Lisbon")
+}
+
+fn stop_after_a_peel(tab: BrowserTab, waits_for_the_end: Bool) {
+  tab.set_frame_rate(10)
+  tab.press("down")
+  if waits_for_the_end { wait(62s) } else { tab.press("escape") }
+}
