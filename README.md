@@ -82,7 +82,7 @@ These are only tested:
 - What the page shows and does: the list, the forecasts, the gauges, the drawing, the boarding photo
   and its layout by her width, the lost property list, the keys, touch, pausing and saving.
 - A long gap between frames counts as a tenth of a second. A second tab can't change a run that's
-  under way, though the next run starts with the flight and order that were last chosen in any tab.
+  under way, and "Run it again" and "Start over" repeat that run's flight and order.
 
 Nobody has listened to the sounds, and the time limits were set by the autopilot's times and not by
 watching people play.

@@ -1,7 +1,9 @@
 // The run that's in progress, and the loop that plays it.
 import ./camera { aim, follow }
 import ./closet
+import ./flights { Flight }
 import ./input { Command, Input }
+import ./packing { Packing }
 import ./pose { Pose }
 import ./records { Record }
 import ./sound
@@ -20,15 +22,23 @@ pub var is_new_best = false
 
 pub live takes_commands = @stage is :ready | :running
 
-pub fn start() {
-  @trip = Trip(closet.flight, closet.packing)
+pub fn start(flight: Flight, packing: Packing) {
+  claim before Trip.new(chosen, order) { chosen == flight and order == packing }
+
+  @trip = Trip(flight, packing)
   @input = Input()
   @pose = Pose {}
   @camera = aim(@trip)
   @stage = :ready
 }
 
-pub fn repack() { @stage = :dressing }
+// This goes by the trip, since another tab may have changed the closet meanwhile.
+pub fn start_again() { start(@trip.flight, @trip.packing) }
+
+pub fn dress_for(flight: Flight) {
+  closet.choose(flight)
+  @stage = :dressing
+}
 
 pub fn press(source: Str, command: Command) {
   // One press of Peel takes off at most one layer, and no other press takes off any.

@@ -15,8 +15,10 @@ const longest_step = 0.01
 
 pub type Outcome = underway | boarded | missed
 
+// `packing` is the order that she set off in.
 pub type Trip {
   pub readonly flight: Flight,
+  pub readonly packing: Packing,
   pub readonly terminal: Terminal,
   pub readonly outfit: Outfit,
   pub readonly body: Body,
@@ -24,6 +26,13 @@ pub type Trip {
   pub readonly clock: F64 = 0.0,
   pub readonly outcome: Outcome = :underway,
 }
+  // A trip keeps the flight, the terminal and the order that it began with.
+  claim every method {
+    @flight == old @flight
+      and identical(@terminal, old @terminal)
+      and identical(@packing, old @packing)
+  }
+
   // Nothing but a peel changes what she's wearing, or what's listed.
   claim every method except [peel] { identical(@outfit, old @outfit) }
 
@@ -44,12 +53,13 @@ spec fn is_spot_of(at: Int, x: F64) -> Bool {
 
 pub fn Trip.new(flight: Flight, packing: Packing) -> Trip {
   claim result.outfit.worn == packing.layers and result.outfit.dropped.is_empty()
-  claim result.flight == flight and result.outcome == :underway
+  claim result.flight == flight and result.packing == packing and result.outcome == :underway
 
   dressed = Outfit(packing)
   position = point(start_x, -F64(dressed.width()) / 2.0)
   Trip {
     flight,
+    packing,
     terminal: flight.terminal(),
     outfit: dressed,
     body: Body { position },

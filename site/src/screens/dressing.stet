@@ -33,7 +33,9 @@ pub view Dressing() {
     </header>
     <tabs.Panel id="flights" class="plan">
       <Mirror layers={closet.packing.layers}>
-        <button class="go" on.click={game.start()}>"Run for the gate"</button>
+        <button class="go" on.click={game.start(closet.flight, closet.packing)}>
+          "Run for the gate"
+        </button>
       </Mirror>
       <Route/>
       <Layers/>

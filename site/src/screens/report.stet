@@ -1,7 +1,6 @@
 // The boarding photo, and where everything ended up.
 import ../art/clothes { GarmentIcon }
 import ../art/photo { Photo }
-import ../closet
 import ../game
 import ../garments { total_price }
 import ../trip { Trip }
@@ -18,18 +17,10 @@ pub view Report(trip: Trip) {
         <p class="reckoning">{reckoning(trip)}</p>
         if trip.stars() < 3 { <p class="hint">{hint(trip)}</p> }
         <div class="row">
-          <button class="go" on.click={game.repack()}>"Change the order"</button>
-          <button class="other" on.click={game.start()}>"Run it again"</button>
+          <button class="go" on.click={game.dress_for(trip.flight)}>"Change the order"</button>
+          <button class="other" on.click={game.start_again()}>"Run it again"</button>
           if trip.outcome == :boarded and trip.flight.next() is some(next) {
-            <button
-              class="other"
-              on.click={
-                closet.choose(next)
-                game.repack()
-              }
-            >
-              "On to {next.city}"
-            </button>
+            <button class="other" on.click={game.dress_for(next)}>"On to {next.city}"</button>
           }
         </div>
       </header>
