@@ -73,6 +73,25 @@ test "a shuffle can be undone, even from another flight" {
   expect outer_three(tab)[0] == "Yellow raincoat" and tab.is_disabled("Suggest")
 }
 
+test "an order that was made by hand survives a second shuffle" {
+  tab = open_tab("/")
+  tab.click("Wear outermost: Tutu")
+  tab.click("Shuffle")
+  tab.click("Shuffle")
+  tab.click("Undo")
+  tab.click("Undo")
+  expect outer_three(tab) == ["Tutu", "Yellow raincoat", "Wool sweater"]
+}
+
+test "Undo doesn't erase what was done in another tab" {
+  tab = open_tab("/")
+  tab.click("Shuffle")
+  other = open_tab("/")
+  other.click("Wear outermost: Tutu")
+  if not tab.is_disabled("Undo") { tab.click("Undo") }
+  expect outer_three(other)[0] == "Tutu"
+}
+
 test "a saved order with repeats and strangers still has everything once" {
   tab = open_tab("/")
   tab.store(:local, "choices", `{"flight":"mars","orders":{"lisbon":["gown","hat","gown"]}}`)
