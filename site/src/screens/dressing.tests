@@ -1,3 +1,4 @@
+import random
 import test_tabs { BrowserTab, css, open_tab, wait }
 
 import ../garments { Garment }
@@ -5,7 +6,9 @@ import ./playing { colors_of, fills }
 
 with test_tabs
 
-fn outer_three(tab: BrowserTab) -> List<Text> { tab.texts(css(".layer .about b"))[..3] }
+fn listed(tab: BrowserTab) -> List<Text> { tab.texts(css(".layer .about b")) }
+
+fn outer_three(tab: BrowserTab) -> List<Text> { listed(tab)[..3] }
 
 test "the list has thirty layers, each with its figures" {
   tab = open_tab("/")
@@ -92,6 +95,43 @@ test "Undo doesn't erase what was done in another tab" {
   expect outer_three(other)[0] == "Tutu"
 }
 
+test "whatever is done to the orders, Undo goes back through every one that a flight has had" {
+  set_time_limit(120s)
+  var rng = random.new(each(1, 2, 3)), orders = Map<Text, List<List<Text>>>(), city = "Lisbon"
+  tab = open_tab("/")
+  orders[city] = [listed(tab)]
+  for _ in 0..16 {
+    match rng.below(6) {
+      0 | 1 => tab.click("Shuffle")
+      2 => if not tab.is_disabled("Suggest") { tab.click("Suggest") }
+      3 => tab.click("Wear outermost: {listed(tab)[1 + rng.below(5)]}")
+      4 => {
+        city = if city == "Lisbon" { "Singapore" } else { "Lisbon" }
+        tab.click(css(".flight b", text: city))
+      }
+      else => {
+        tab.click("Run for the gate")
+        wait(1m)
+        tab.press("escape")
+        tab.click("Change the order")
+      }
+    }
+
+    edit had = orders.get_or_insert(city, [])
+    if had.last() != listed(tab) { had.push(listed(tab)) }
+  }
+
+  for flown, had in orders {
+    tab.click(css(".flight b", text: flown))
+    for order in reverse had[..had.size - 1] {
+      tab.click("Undo")
+      expect listed(tab) == order
+    }
+
+    expect tab.is_disabled("Undo")
+  }
+}
+
 test "a saved order with repeats and strangers still has everything once" {
   tab = open_tab("/")
   tab.store(:local, "choices", `{"flight":"mars","orders":{"lisbon":["gown","hat","gown"]}}`)
@@ -116,11 +156,11 @@ test "she sets off in the order that's listed, all thirty layers deep" {
   tab.click(css(".flight b", text: "Singapore"))
   tab.click("Shuffle")
   tab.click("Wear outermost: Ball gown")
-  listed = tab.texts(css(".layer .about b"))
-    .filter_map(label => Garment.all.first_where(garment => garment.label == label))
-  expect listed.size == 30 and listed[0] == :gown
+  order =
+    listed(tab).filter_map(label => Garment.all.first_where(garment => garment.label == label))
+  expect order.size == 30 and order[0] == :gown
 
   tab.click("Run for the gate")
-  expect fills(tab, ".her .collar") == colors_of(listed)
+  expect fills(tab, ".her .collar") == colors_of(order)
   expect tab.texts(css(".lost dd")) == ["$0 vs $135 fee"]
 }
