@@ -13,7 +13,8 @@ only been tried in Chromium. It needs Node 22.15 or later.
 
 ## How to play
 
-Pick one of three flights, read its route, and drag the layers into order. Then run, with the
+Pick one of three flights, read its route, and drag the layers into order. Undo goes back through
+that flight's orders, as far as the last reload or a change in another tab. Then run, with the
 buttons on the screen or with these keys:
 
 - **→** or **D** runs, and **←** or **A** goes back.
@@ -37,6 +38,8 @@ These are proved, for any order and any play. Each says where its proof stops.
 - **She sets off in every garment, once each,** in the order that the trip is given. Moving a layer
   leaves the others in order, and an order's saved names read back as that order. That the page hands
   over the order on the screen, by way of the browser's storage, is only tested.
+- **A change to an order can be undone,** which leaves the earlier ones to undo, and Undo only takes
+  away an order that this tab made. That the page records every change is only tested.
 - **Only the outermost garment can come off.** A peel leaves the rest in order, and nothing else in
   a run changes what she's wearing. The page peels only on a press of Peel, and then one layer at
   most. Which keys and buttons are Peel, and that holding one doesn't repeat, is only tested.
@@ -91,8 +94,8 @@ watching people play.
 
 It's all in site/src, with each file's tests beside it.
 
-- The rules have no vars or views. `garments`, `packing`, `outfit` and `trip` have those above,
-  `terminal` and `flights` have the routes, and `handling`, `body` and `heat` have the physics.
+- The rules have no vars or views. `garments`, `packing`, `history`, `outfit` and `trip` have those
+  above, `terminal` and `flights` have the routes, and `handling`, `body` and `heat` have the physics.
 - The state is in `game`, `closet`, `records` and `sound`.
 - screens/ has the three screens, and art/ has the drawings.
 

@@ -4,6 +4,7 @@ import storage
 
 import ./flights { Flight }
 import ./garments { Garment }
+import ./history { History }
 import ./packing { Packing }
 
 // Flights and garments are saved by name, so that one which has since gone is just skipped.
@@ -20,6 +21,11 @@ pub live packing = if @choices.value.orders.get(@flight.name) is some(names) {
   @flight.suggested()
 }
 
+// This lasts until the page is reloaded.
+var histories = Map<Flight, History>()
+
+pub live can_undo = @histories.get(@flight) is some(history) and history.can_undo(@packing)
+
 pub fn choose(chosen: Flight) { @choices.change(it => it.flight = chosen.name) }
 
 pub fn move_layer(garment: Garment, to: Size) {
@@ -35,6 +41,15 @@ pub fn shuffle() {
 }
 
 pub fn repack(order: Packing) {
+  @histories.get_or_insert(@flight, History()).add(@packing, order)
+  save(order)
+}
+
+pub fn undo() {
+  if @histories.get_or_insert(@flight, History()).undo(@packing) is some(order) { save(order) }
+}
+
+fn save(order: Packing) {
   name = @flight.name
   @choices.change(it => it.orders[name] = order.names())
 }

@@ -63,14 +63,15 @@ test "each flight keeps its own order, even after a reload" {
   expect outer_three(tab) == ["Tutu", "Yellow raincoat", "Wool sweater"]
 }
 
-test "a shuffle can be undone, even from another flight" {
+test "a shuffle can be undone, even after a look at another flight" {
   tab = open_tab("/")
   tab.click("Wear outermost: Tutu")
   tab.click("Shuffle")
   expect outer_three(tab) != ["Tutu", "Yellow raincoat", "Wool sweater"]
   tab.click(css(".flight b", text: "Singapore"))
+  expect tab.is_disabled("Undo")
+  tab.click(css(".flight b", text: "Lisbon"))
   tab.click("Undo")
-  expect tab.is_visible("The way to Lisbon")
   expect outer_three(tab) == ["Tutu", "Yellow raincoat", "Wool sweater"]
   tab.click("Suggest")
   expect outer_three(tab)[0] == "Yellow raincoat" and tab.is_disabled("Suggest")
@@ -91,8 +92,7 @@ test "Undo doesn't erase what was done in another tab" {
   tab.click("Shuffle")
   other = open_tab("/")
   other.click("Wear outermost: Tutu")
-  if not tab.is_disabled("Undo") { tab.click("Undo") }
-  expect outer_three(other)[0] == "Tutu"
+  expect tab.is_disabled("Undo") and outer_three(tab)[0] == "Tutu"
 }
 
 test "whatever is done to the orders, Undo goes back through every one that a flight has had" {

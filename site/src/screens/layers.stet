@@ -6,33 +6,30 @@ import widgets/toasts
 import ../art/clothes { FabricTag, GarmentIcon }
 import ../closet
 import ../garments { Garment }
-import ../packing { Packing }
-
-// Replacing a whole order could throw away careful work, so it can be undone.
-action offer_undo(before: Packing, message: Text) {
-  restart if running
-
-  flight = closet.flight
-  if await toasts.show_with_button(message, "Undo") {
-    closet.choose(flight)
-    closet.repack(before)
-  }
-}
 
 fn shuffle() {
-  offer_undo(closet.packing, "She got dressed in the dark.")
   closet.shuffle()
+  toasts.show("She got dressed in the dark.")
 }
 
 fn suggest() {
-  offer_undo(closet.packing, "Back to the suggested order.")
   closet.repack(closet.flight.suggested())
+  toasts.show("Back to the suggested order.")
 }
 
 pub view Layers() {
   <section class="panel layers">
     <header>
       <hgroup><h2>"Her layers"</h2><p>"Drag them. The top is outermost."</p></hgroup>
+      <button
+        class="icon small"
+        data-tip="Undo"
+        aria-label="Undo"
+        disabled={not closet.can_undo}
+        on.click={closet.undo()}
+      >
+        <Icon name={icons.undo_2}/>
+      </button>
       <button class="small" on.click={shuffle()}>"Shuffle"</button>
       <button
         class="small"
