@@ -44,6 +44,24 @@ test "resting on a fabric's tag says what it does" {
   expect tab.is_visible("Catches the air over stairs.")
 }
 
+// All that shows as someone tabs through the page, and opens whatever is folded away.
+fn seen_by_keyboard(tab: BrowserTab) -> Text {
+  var seen = tab.screen()
+  for _ in 0..80 {
+    tab.press("tab")
+    if tab.count(css("summary:focus")) == 1 { tab.press("enter") }
+    wait(500ms)
+    seen.add(tab.texts(css("[role=tooltip], details[open]")).join(" "))
+  }
+
+  seen
+}
+
+test "someone with only a keyboard can find out what cotton does" {
+  set_time_limit(120s)
+  expect seen_by_keyboard(open_tab("/")).contains("Running heats her half as fast.")
+}
+
 test "the keys move a layer" {
   tab = open_tab("/")
   tab.press_in(css("li:first-child .sortable-handle"), "space")
