@@ -1,7 +1,7 @@
 import random
 import test_tabs { BrowserTab, css, open_tab, wait }
 
-import ../garments { Garment }
+import ../garments { Fabric, Garment }
 import ./playing { colors_of, fills }
 
 with test_tabs
@@ -57,9 +57,16 @@ fn seen_by_keyboard(tab: BrowserTab) -> Text {
   seen
 }
 
-test "someone with only a keyboard can find out what cotton does" {
+test "someone with only a keyboard can find out whatever a tooltip says" {
   set_time_limit(120s)
-  expect seen_by_keyboard(open_tab("/")).contains("Running heats her half as fast.")
+  tab = open_tab("/")
+  seen = seen_by_keyboard(tab)
+  expect Fabric.all.filter(fabric => not seen.contains(fabric.effect)) == []
+  expect seen.contains("Running heats her half as fast.")
+
+  // Any other tooltip has to be on a button, which shows it when it has the focus.
+  fabric_tips = Fabric.all.sum(fabric => tab.count(css("[data-tip=\"{fabric.effect}\"]")))
+  expect tab.count(css("[data-tip]:not(button)")) == fabric_tips and fabric_tips >= 30
 }
 
 test "the keys move a layer" {
