@@ -5,7 +5,7 @@ import widgets/toasts
 
 import ../art/clothes { FabricTag, GarmentIcon }
 import ../closet
-import ../garments { Garment }
+import ../garments { Fabric, Garment }
 
 fn shuffle() {
   closet.shuffle()
@@ -40,6 +40,7 @@ pub view Layers() {
       </button>
     </header>
     <div class="scroller">
+      <FabricKey/>
       <Sortable
         items={closet.packing.layers}
         id={garment => garment}
@@ -51,6 +52,19 @@ pub view Layers() {
       </Sortable>
     </div>
   </section>
+}
+
+// The tags' tooltips say the same, but only to a mouse.
+view FabricKey() {
+  <details>
+    <summary>"What the fabrics do"</summary>
+    <dl>
+      for fabric in Fabric.all {
+        <dt><FabricTag fabric={fabric}/></dt>
+        <dd>{fabric.effect}</dd>
+      }
+    </dl>
+  </details>
 }
 
 view Layer(garment: Garment) {
