@@ -16,3 +16,8 @@ dt, dd { margin: 0; }
 .figures { display: grid; text-align: right; font-variant-numeric: tabular-nums; }
 b { font-size: 0.9rem; }
 small { color: var(--soft-ink); font-size: 0.72rem; white-space: nowrap; }
+
+@media (max-width: 26rem) {
+  header { flex-wrap: wrap; }
+  hgroup { flex-basis: 100%; }
+}
