@@ -70,6 +70,18 @@ test "hopping on the spot is enough to wilt her, and a rest gets her going again
   expect trip.body.position.x > start_x + 100.0
 }
 
+test "a skirt that wilts at the top of the stairs is ready again as soon as after any rest" {
+  var trip = Trip(:reykjavik, Packing([:skirt]))
+  trip.body.position = trip.terminal.stretches[2].start + point(300.0, -130.0)
+  trip.heat.add(97.0)
+  hold(edit trip, run, 3)
+
+  // She has drifted into the rising air, which holds her off the floor.
+  expect trip.heat.is_wilted and trip.body.footing is none
+  hold(edit trip, run, 2)
+  expect not trip.heat.is_wilted
+}
+
 test "a peel cools her by that garment's warmth, and lets her run at once" {
   var trip = Trip(:lisbon, Packing([:tweed, :tee]))
   trip.heat.add(100.0)
