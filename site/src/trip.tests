@@ -82,6 +82,22 @@ test "a skirt that wilts at the top of the stairs is ready again as soon as afte
   expect not trip.heat.is_wilted
 }
 
+test "wherever she wilts, and in any fabric, the wait is under five seconds" {
+  set_time_limit(120s)
+  outer = each(Garment.raincoat, Garment.sweater, Garment.duvet, Garment.skirt, Garment.tee)
+
+  // She wears it alone, to fit every doorway. This flight has every kind of stretch.
+  var dressed = Trip(:reykjavik, Packing(Garment.all.filter(garment => garment != outer)))
+  for _ in 0..29 { _ = dressed.peel() }
+  for x in 200..24000 by 500 {
+    var trip = copy dressed
+    trip.body.position = point(F64(x), trip.terminal.floor_at(F64(x), 0.0) - 400.0)
+    trip.heat.add(100.0)
+    while trip.heat.is_wilted and trip.clock < 5.0 { _ = trip.advance(0.1, run) }
+    expect trip.clock < 5.0
+  }
+}
+
 test "a peel cools her by that garment's warmth, and lets her run at once" {
   var trip = Trip(:lisbon, Packing([:tweed, :tee]))
   trip.heat.add(100.0)
