@@ -24,8 +24,8 @@ buttons on the screen or with these keys:
 
 Slick things slide, wool clings to slopes and walls, padding bounces, skirts and dresses glide from
 the top of stairs, and cotton keeps her cooler. Running and hopping heat her, and faster the more
-she has on. At 100% she can't move until she's down to 60% or peels a layer. The scanners and the
-plane's door are narrower than she is, so something always has to go.
+she has on. At 100% she can't move until she peels a layer or is down to 60%, which takes under five
+seconds. The scanners and the plane's door are narrower than she is, so something always has to go.
 
 Boarding earns one star. She gets two if what she dropped is worth less than twice the fee, and
 three if it's worth less than the fee. The suggested orders are good for two. Your orders and best

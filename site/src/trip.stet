@@ -198,6 +198,8 @@ fn Trip.step(edit self, seconds: F64, asked: Controls) -> Bool {
 }
 
 fn Trip.effort(self, controls: Controls) -> Effort {
+  // Even in the air, which can hold up a skirt for as long as she does nothing.
+  if @heat.is_wilted { return :resting }
   if @body.footing is none { :aloft } else if controls.steer == 0.0 { :resting } else { :running }
 }
 
