@@ -2,6 +2,7 @@ import random
 
 import ./autopilot { fly, wants_to_hop, wants_to_peel }
 import ./body { Footing }
+import ./input { Input }
 
 const run = Controls { steer: 1.0 }
 
@@ -191,6 +192,31 @@ test "frames that take no time don't pile up hops" {
     expect stalled.body.velocity == trip.body.velocity and stalled.heat == trip.heat
     expect tick < 40 or trip.body.footing?.belt == -170.0
   }
+}
+
+// The hops that come of one tap on Hop, while Run is held.
+fn hops_from_a_tap(edit trip: Trip, frame: F64) -> Int {
+  var input = Input(), hops = 0
+  input.press("ArrowRight", :forward)
+  input.press("Space", :hop)
+  input.release("Space")
+  until = trip.clock + 0.3
+  while trip.clock < until {
+    if trip.advance(frame, input.use_for(frame)).hopped { hops += 1 }
+  }
+
+  hops
+}
+
+test "one tap just before a wall is one hop, and doesn't throw wool back off it" {
+  var trip = Trip(:reykjavik, Packing([:sweater]))
+  trip.body.position = point(2300.0, -130.0)
+  hold(edit trip, Controls {}, 1)
+  while trip.body.position.x < 2350.0 { _ = trip.advance(0.01, run) }
+
+  // The shaft's wall stops her center at 2,370.
+  expect hops_from_a_tap(edit trip, 0.016) == 1
+  expect trip.body.position.x == 2370.0
 }
 
 test "a rising elevator carries her on its floor, and not a step behind it" {
