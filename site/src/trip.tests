@@ -241,15 +241,7 @@ fn expect_in_bounds(trip: Trip) {
 
 data Move { is_backward: Bool, hop: Bool, peel: Bool, frame_ms: u8 }
 
-test "however she's steered, she stays above the floor and behind any doorway that's too narrow" (
-  flight: Flight,
-  outer: List<Garment>,
-  peels: u8,
-  stretch: u8,
-  clock: u8,
-  moves: List<Move>,
-) {
-  set_time_limit(120s)
+fn somewhere(flight: Flight, outer: [Garment], peels: u8, stretch: u8, clock: u8) -> Trip {
   var trip = Trip(flight, Packing(outer))
   for _ in 0..peels % 31 { _ = trip.peel() }
   trip.clock = F64(clock) / 16.0  // The elevator could be anywhere.
@@ -260,6 +252,19 @@ test "however she's steered, she stays above the floor and behind any doorway th
     else trip.terminal.finish()
   starts = trip.terminal.stretches.filter(it => it.start.x < reachable)
   trip.body.position = starts[Int(stretch) % starts.size].start + point(130.0, -200.0)
+  trip
+}
+
+test "however she's steered, she stays above the floor and behind any doorway that's too narrow" (
+  flight: Flight,
+  outer: List<Garment>,
+  peels: u8,
+  stretch: u8,
+  clock: u8,
+  moves: List<Move>,
+) {
+  set_time_limit(120s)
+  var trip = somewhere(flight, outer, peels, stretch, clock)
   for move in moves {
     if move.peel { _ = trip.peel() }
     for _ in 0..20 {
@@ -270,6 +275,22 @@ test "however she's steered, she stays above the floor and behind any doorway th
 
       expect_in_bounds(trip)
     }
+  }
+}
+
+test "one tap is never two hops, wherever she is and at any frame rate" (
+  flight: Flight,
+  outer: Garment,
+  stretch: u8,
+  clock: u8,
+  frame_ms: u8,
+) {
+  set_time_limit(120s)
+  var trip = somewhere(flight, [outer], 0, stretch, clock)
+  for _ in 0..12 {
+    var tapped = copy trip
+    expect hops_from_a_tap(edit tapped, F64(frame_ms % 97 + 4) / 1000.0) <= 1
+    _ = trip.advance(0.15, run)
   }
 }
 
