@@ -21,6 +21,9 @@ const least_bounce = 150.0
 // She can still hop for this long after running off an edge.
 const edge_grace = 0.1
 
+// Hops are at least this far apart, which is longer than a tap on Hop lasts.
+const hop_interval = 0.25
+
 // She won't hop this close to a doorway, where she'd only hit her head.
 const doorway_margin = 100.0
 
@@ -41,6 +44,7 @@ pub data Body {
   footing: Footing? = none,
   springboard: Footing = Footing { normal: Vector { y: -1.0 }, belt: 0.0 },
   seconds_aloft: F64 = 0.0,
+  seconds_since_hop: F64 = hop_interval,
   impact: F64 = 0.0,
 }
 
@@ -52,7 +56,7 @@ pub fn Body.step(edit self, setting: Setting, controls: Controls, seconds: F64) 
     @fly(setting, controls.steer, seconds)
   }
 
-  hops = controls.hop and @seconds_aloft < edge_grace and @has_headroom(setting)
+  hops = controls.hop and @can_hop(setting)
   if hops { @hop(setting.handling, controls.steer) }
   if setting.terminal.is_in_crowd(@feet(setting)) {
     @velocity.x =
@@ -61,6 +65,7 @@ pub fn Body.step(edit self, setting: Setting, controls: Controls, seconds: F64) 
 
   @position += @velocity * seconds
   @seconds_aloft += seconds
+  @seconds_since_hop += seconds
   @meet_terminal(setting, controls.steer)
   hops
 }
@@ -78,6 +83,10 @@ pub fn Body.shrink(edit self, loss: F64) {
 }
 
 fn Body.feet(self, setting: Setting) -> Vector { @position + point(0.0, setting.radius) }
+
+fn Body.can_hop(self, setting: Setting) -> Bool {
+  @seconds_aloft < edge_grace and @seconds_since_hop >= hop_interval and @has_headroom(setting)
+}
 
 fn Body.has_headroom(self, setting: Setting) -> Bool {
   setting.terminal.doorways()
@@ -136,6 +145,7 @@ fn Body.hop(edit self, handling: Handling, steer: F64) {
   @velocity.y = min(@velocity.y, -handling.hop_speed())
   @footing = none
   @seconds_aloft = edge_grace
+  @seconds_since_hop = 0.0
 }
 
 fn Body.meet_terminal(edit self, setting: Setting, steer: F64) {
