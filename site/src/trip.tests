@@ -230,6 +230,19 @@ test "a rising elevator carries her on its floor, and not a step behind it" {
   expect trip.body.position.y < -700.0
 }
 
+test "wool that rounds the elevator's corner isn't pulled into the floor" {
+  set_time_limit(120s)
+  for tenth in 0..140 {
+    var trip = Trip(:reykjavik, Packing([:sweater]))
+    trip.clock = F64(tenth) / 10.0
+    trip.body.position = point(1900.0, -130.0)
+    for _ in 0..80 {
+      _ = trip.advance(0.01, run)
+      expect trip.body.position.y <= -129.99
+    }
+  }
+}
+
 fn expect_in_bounds(trip: Trip) {
   position = trip.body.position
   expect 0.0 <= position.x < trip.terminal.finish() + 100.0
