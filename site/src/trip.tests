@@ -243,10 +243,30 @@ test "wool that rounds the elevator's corner isn't pulled into the floor" {
   }
 }
 
+// From her center to the nearest floor, wall or corner, as they're drawn.
+fn clearance(trip: Trip) -> F64 {
+  center = trip.body.position
+  var least = 1000.0
+  for stretch in trip.terminal.stretches {
+    if center.x < stretch.start.x - 200.0 or center.x > stretch.end().x + 200.0 { continue }
+    points = stretch.outline(trip.clock)
+    for i in 1..points.size {
+      (offset, span) = (center - points[i - 1], points[i] - points[i - 1])
+      least = min(least, offset.length())
+      if 0.0 < offset.along(span) < span.along(span) {
+        least = min(least, offset.along(span.turned_clockwise()).abs() / span.length())
+      }
+    }
+  }
+
+  least
+}
+
 fn expect_in_bounds(trip: Trip) {
   position = trip.body.position
   expect 0.0 <= position.x < trip.terminal.finish() + 100.0
-  expect position.y + trip.radius() <= trip.terminal.floor_at(position.x, trip.clock) + 3.0
+  expect position.y + trip.radius() <= trip.terminal.floor_at(position.x, trip.clock) + 0.1
+  expect clearance(trip) >= trip.radius() - 0.1
   expect trip.terminal.doorways()
     .all(doorway => position.x < doorway.foot.x or trip.outfit.width() <= doorway.opening)
   expect 0.0 <= trip.heat.level <= 100.0
@@ -268,7 +288,7 @@ fn somewhere(flight: Flight, outer: [Garment], peels: u8, stretch: u8, clock: u8
   trip
 }
 
-test "however she's steered, she stays above the floor and behind any doorway that's too narrow" (
+test "however she's steered, she stays out of floors and walls, and behind any doorway that's too narrow" (
   flight: Flight,
   outer: List<Garment>,
   peels: u8,
