@@ -76,9 +76,10 @@ These are only tested:
 
 - The motion. Every garment's start, stop, hop and bounce is measured over several inner layers, and
   reordering the inner layers leaves a run exactly the same.
-- Under generated steering, at any width and through whole runs, she stays above the floor to within
-  3 cm, and never passes a doorway that's narrower than she is. Her heat stays between 0 and 100%,
-  and what she wore and dropped agrees with a plain list.
+- Under generated steering, at any width and through whole runs, she stays out of floors and walls
+  to within a millimeter, and never passes a doorway that's narrower than she is. Her heat stays
+  between 0 and 100%, and what she wore and dropped agrees with a plain list.
+- One tap on Hop is one hop at most, and a wilt lasts under five seconds, wherever she is.
 - Every doorway is narrower than she is at the start.
 - A simple autopilot catches each flight with two stars in the suggested order, and with three in a
   better one. Given time, it crosses every terminal in the leotard alone.

@@ -165,8 +165,14 @@ fn Body.meet_terminal(edit self, setting: Setting, steer: F64) {
   if was_clinging or @velocity.along(touch.normal).abs() < least_bounce {
     @touch_down(touch)
     @footing = @springboard
-    @position -= touch.normal * touch.gap
+    @close_gap(touch, edges, setting.radius)
   }
+}
+
+// Pulls her against her footing, unless that would sink her into something else.
+fn Body.close_gap(edit self, footing: Touch, edges: [Edge], radius: F64) {
+  pulled = Body { ..self, position: @position - footing.normal * footing.gap }
+  if edges.all(edge => pulled.touch(edge, radius).gap > -0.001) { @position = pulled.position }
 }
 
 // How she lies against an edge. `gap` is negative if she overlaps it.
