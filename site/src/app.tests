@@ -21,6 +21,14 @@ test "every screen fits a phone" {
   expect price.x + price.width <= 360.0
 }
 
+test "on the smallest phones, the controls don't cover her" {
+  set_time_limit(120s)
+  tab = open_tab("/")
+  tab.click("Run for the gate")
+  tab.resize(320, 568)
+  expect not tab.bounding_box(css(".her")).overlaps(tab.bounding_box(css(".stack-card")))
+}
+
 test "random clicks and keys don't break the page" {
   set_time_limit(120s)
   tab = open_tab("/")
