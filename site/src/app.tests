@@ -21,12 +21,22 @@ test "every screen fits a phone" {
   expect price.x + price.width <= 360.0
 }
 
-test "on the smallest phones, the controls don't cover her" {
+test "at any size, she can be seen, and no part of the controls is covered or cut off" {
   set_time_limit(120s)
   tab = open_tab("/")
+  tab.click("Wear outermost: Cashmere turtleneck")
   tab.click("Run for the gate")
-  tab.resize(320, 568)
-  expect not tab.bounding_box(css(".her")).overlaps(tab.bounding_box(css(".stack-card")))
+  sizes = [(320, 568), (360, 640), (375, 553), (568, 320), (667, 330), (768, 1024), (1280, 720)]
+  for size in sizes {
+    tab.resize(size.0, size.1)
+    parts = tab.bounding_boxes(css(".her, .gauges, .tip, .key, .outermost, .stack-card li"))
+      .filter(part => part.width > 0.0)
+    expect parts.size >= 9
+    for i, part in parts {
+      expect part.x + part.width <= F64(size.0) and part.y + part.height <= F64(size.1)
+      expect not parts[..i].any(other => other.overlaps(part))
+    }
+  }
 }
 
 test "random clicks and keys don't break the page" {
