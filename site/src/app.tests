@@ -24,14 +24,16 @@ test "every screen fits a phone" {
 test "at any size, she can be seen, and no part of the controls is covered or cut off" {
   set_time_limit(120s)
   tab = open_tab("/")
-  tab.click("Wear outermost: Cashmere turtleneck")
+
+  // These have the longest labels.
+  tab.store(:local, "choices", `{"orders":{"lisbon":["duvet","tee","aloha","hoodie"]}}`)
   tab.click("Run for the gate")
   sizes = [(320, 568), (360, 640), (375, 553), (568, 320), (667, 330), (768, 1024), (1280, 720)]
   for size in sizes {
     tab.resize(size.0, size.1)
     parts = tab.bounding_boxes(css(".her, .gauges, .tip, .key, .outermost, .stack-card li"))
       .filter(part => part.width > 0.0)
-    expect parts.size >= 9
+    expect parts.size >= 9 and not tab.overflows_horizontally(css(".stack-card"))
     for i, part in parts {
       expect part.x + part.width <= F64(size.0) and part.y + part.height <= F64(size.1)
       expect not parts[..i].any(other => other.overlaps(part))
