@@ -4,12 +4,15 @@ import widgets/tooltips
 import ./game
 import ./records
 import ./screens/dressing { Dressing }
+import ./screens/pad { PadButton }
 import ./screens/report { Report }
 import ./screens/running { Running, key_down }
 import ./trip { Trip }
 
-// On any screen, only a press takes a layer off, and only the end of a run enters a best.
+// On any screen, only a press takes a layer off, only a key or one of the four buttons makes a
+// press, and only the end of a run enters a best.
 claim never uses Trip.peel except [game.press]
+claim never uses game.press except [key_down, PadButton]
 claim never uses records.enter except [game.finish]
 
 view Page() {

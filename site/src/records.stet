@@ -32,6 +32,10 @@ fn Records.enter(edit self, flight: Flight, record: Record) -> Bool {
     identical(self, old self)
   }
 
+  claim every name, best in old @best {
+    name == flight.name or identical(@best.get(name), some(best))
+  }
+
   // No flight ever loses its best, or gets a dearer one.
   claim every name, best in old @best {
     @best.get(name) is some(now) and now.lost_value <= best.lost_value

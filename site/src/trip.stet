@@ -51,6 +51,13 @@ spec fn is_spot_of(at: Int, x: F64) -> Bool {
   if 0.0 <= x < 1_000_000.0 { F64(at) == x.floor() }
 }
 
+// She boards just when she reaches the plane while the gate is still open.
+spec fn Trip.is_outcome_right(self) -> Bool {
+  is_closed = @clock >= F64(@flight.seconds)
+  (@outcome == :missed) == is_closed
+    and (@outcome == :boarded) == (not is_closed and @body.position.x >= @terminal.finish())
+}
+
 pub fn Trip.new(flight: Flight, packing: Packing) -> Trip {
   claim result.outfit.worn == packing.layers and result.outfit.dropped.is_empty()
   claim result.flight == flight and result.packing == packing and result.outcome == :underway
@@ -100,6 +107,9 @@ pub fn Trip.peel(edit self) -> Garment? {
     identical(@outfit, old @outfit)
   }
 
+  // It neither stops the clock nor gets her aboard.
+  claim identical(@clock, old @clock) and @outcome == old @outcome
+
   // A peel cools her, and revives her at once.
   claim if result is not none and 0.0 < old @heat.level <= 100.0 {
     @heat.level < old @heat.level and not @heat.is_wilted
@@ -128,13 +138,18 @@ pub fn Trip.advance(edit self, seconds: F64, controls: Controls) -> Happenings {
   }
 
   claim if seconds <= 0.0 { identical(self, old self) }
+  claim if old @outcome == :underway and seconds > 0.0 { @is_outcome_right() }
 
   // A browser with a coarse clock can give two frames the same time. She wouldn't leave the floor
   // in such a frame, so a held Hop would fire again and again.
   var happenings = Happenings {}
   if seconds <= 0.0 { return happenings }
   steps = (seconds / longest_step).ceil().to_int_clamped(1, 100)
-  for _ in 0..steps {
+  for step in 0..steps {
+    invariant if old @outcome == :underway {
+      if step == 0 { @outcome == :underway } else { @is_outcome_right() }
+    }
+
     if @outcome != :underway { break }
     if @step(seconds / F64(steps), controls) { happenings.hopped = true }
     happenings.impact = max(happenings.impact, @body.impact)
@@ -168,14 +183,12 @@ fn Trip.step(edit self, seconds: F64, asked: Controls) -> Bool {
     }
   }
 
-  claim identical(@clock, old @clock + seconds)
+  // She wilts at 100, and nothing in a run revives her above 60.
+  claim @heat.is_wilted
+    == (if old @heat.is_wilted { @heat.level > 60.0 } else { @heat.level == 100.0 })
 
-  // She boards just when she reaches the plane while the gate is still open.
-  claim if old @outcome == :underway {
-    is_closed = @clock >= F64(@flight.seconds)
-    (@outcome == :missed) == is_closed
-      and (@outcome == :boarded) == (not is_closed and @body.position.x >= @terminal.finish())
-  }
+  claim identical(@clock, old @clock + seconds)
+  claim if old @outcome == :underway { @is_outcome_right() }
 
   // The clock goes first, so that she meets the elevator where it's about to be drawn.
   @clock += seconds

@@ -32,7 +32,7 @@ pub view Pad(worn: [Garment], says_peel: Bool) {
   </div>
 }
 
-view PadButton(
+pub view PadButton(
   command: Command,
   label: Str,
   hint: Str,
