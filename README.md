@@ -11,6 +11,15 @@ only been tried in Chromium. It needs Node 22.15 or later.
     stet prove          # proves the claims
     stet release        # writes the site to site/dist
 
+## Open questions
+
+- Should Undo outlast a reload? Today it doesn't, so a shuffle and then a reload loses the order that
+  was there before. Keeping it would add a saved history, with some limit on its length.
+- Should a garment that's peeled in the last 1.5 m, inside the plane's door, count as aboard? Today
+  it's lost property like any other, since she isn't wearing it.
+- Should the escalator's tip warn against hopping? A belt throws her back at each hop, so in wool
+  and some other garments, holding Hop there gets her nowhere, and nothing says why.
+
 ## How to play
 
 Pick one of three flights, read its route, and drag the layers into order. Undo goes back through
@@ -18,7 +27,7 @@ that flight's orders, as far as the last reload or a change in another tab. Then
 buttons on the screen or with these keys:
 
 - **→** or **D** runs, and **←** or **A** goes back.
-- **↑**, **W** or **Space** hops.
+- **↑**, **W** or **Space** hops, at most four times a second.
 - **↓** or **S** peels off the outermost layer, which stays where it falls.
 - **Escape** pauses, and so does leaving the window.
 
@@ -38,17 +47,19 @@ These are proved, for any order and any play. Each says where its proof stops.
 - **She sets off in every garment, once each,** in the order that the trip is given. Moving a layer
   leaves the others in order, and an order's saved names read back as that order. That the page hands
   over the order on the screen, by way of the browser's storage, is only tested.
-- **A change to an order can be undone,** which leaves the earlier ones to undo, and Undo only takes
-  away an order that this tab made. That the page records every change is only tested.
+- **A change to an order can be undone** just while the order is as that change left it, and the
+  earlier changes are then still there to undo. That the page records every change, and asks about
+  the order on the screen, is only tested.
 - **Only the outermost garment can come off.** A peel leaves the rest in order, and nothing else in
-  a run changes what she's wearing. The page peels only on a press of Peel, and then one layer at
-  most. Which keys and buttons are Peel, and that holding one doesn't repeat, is only tested.
+  a trip changes what she's wearing. The page peels only on a press of Peel, from a key or a button,
+  and then one layer at most. Which keys and buttons are Peel, that holding one doesn't repeat, and
+  that the page keeps to one trip through a run and its pauses, are only tested.
 - **Her grip and bounce are those of the outermost garment.** With all thirty off, they're those of
   her leotard, which stays on. Each step of her motion is worked out from that garment's grip, bounce
   and fabric, and sees the other layers only as her width and whether she has wilted. More grip means
   more traction and friction, and more bounce means a faster hop and rebound. Just wool clings, just
   floaty things glide, and just slick things have the high top speed. What the physics makes of those
-  figures is only tested.
+  figures, and that nothing but those steps and a peel moves her, are only tested.
 - **Her width is 64 cm plus the bulk of the layers still on,** and her body moves as a ball of that
   width. Every peel makes her narrower and changes her grip. How wide she's drawn is only tested.
 - **Every garment is either worn or listed as dropped,** and never both or twice. It's listed at her
@@ -56,15 +67,16 @@ These are proved, for any order and any play. Each says where its proof stops.
   never changes. The distance is proved for the first 10 km. That she stays inside the terminal, and
   the naming of the place, are only tested.
 - **She boards just when she reaches the plane before the gate closes,** and a trip that's over never
-  changes. Where the plane is, is only tested.
+  changes. Where the plane is, and that the clock keeps real time, are only tested.
 - **A boarding earns one star,** two just when the prices of what she dropped add up to less than
   twice the fee, and three just when they add up to less than the fee. Nothing else earns any.
 - **A best boarding is replaced** just by a cheaper one, or one that's as cheap and quicker. That the
   page enters the right figures, and none for a missed flight, is only tested.
 - **Every hop heats her,** and so does running outside the cold air, while she's under 100%. That's
-  proved for a step of 1 to 50 ms, and the game's are at most about 10 ms. Both rates rise with the
-  warmth that they're given. A peel cools her and revives her. Otherwise she wilts at 100% and stays
-  so down to 60%, and meanwhile the controls don't move her. The amounts are only tested.
+  proved for a step of 1 to 50 ms. Both rates rise with the warmth that they're given. A peel cools
+  her and revives her. Otherwise she wilts at 100% and stays so down to 60%, and meanwhile the
+  controls don't move her. The amounts are only tested, and so are the two things that these proofs
+  take for granted: the length of the game's steps, and that her heat stays in its range.
 - A frame that takes no time changes nothing.
 - The number of layers forecast for a doorway is the fewest that lets her fit. That the page asks
   about the right doorway, and the price that it gives, are only tested.
@@ -79,12 +91,14 @@ These are only tested:
 - Under generated steering, at any width and through whole runs, she stays out of floors and walls
   to within a millimeter, and never passes a doorway that's narrower than she is. Her heat stays
   between 0 and 100%, and what she wore and dropped agrees with a plain list.
-- One tap on Hop is one hop at most, and a wilt lasts under five seconds, wherever she is.
+- Wherever she is, one tap on Hop is one hop at most, and a wilt lasts under five seconds.
 - Every doorway is narrower than she is at the start.
 - A simple autopilot catches each flight with two stars in the suggested order, and with three in a
   better one. Given time, it crosses every terminal in the leotard alone.
 - What the page shows and does: the list, the forecasts, the gauges, the drawing, the boarding photo
-  and its layout by her width, the lost property list, the keys, touch, pausing and saving.
+  and its layout by her width, the lost property list, the keys, touch, pausing and saving. A
+  keyboard reaches all that the tooltips say, and a run starts with nothing covered at seven sizes
+  from 320 px up.
 - A long gap between frames counts as a tenth of a second. A second tab can't change a run that's
   under way, and "Run it again" and "Start over" repeat that run's flight and order.
 
