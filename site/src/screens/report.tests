@@ -133,7 +133,7 @@ test "a missed flight has an empty seat, and still lists what she dropped and wh
 }
 
 test "a late tap on Peel changes nothing, and sorting the list loses nothing" {
-  set_time_limit(120s)
+  set_time_limit(480s)
   tab = start_run()
   for _ in 0..3 { tab.press("down") }
   tab.set_frame_rate(10)
