@@ -140,8 +140,7 @@ pub fn Trip.advance(edit self, seconds: F64, controls: Controls) -> Happenings {
   claim if seconds <= 0.0 { identical(self, old self) }
   claim if old @outcome == :underway and seconds > 0.0 { @is_outcome_right() }
 
-  // A browser with a coarse clock can give two frames the same time. She wouldn't leave the floor
-  // in such a frame, so a held Hop would fire again and again.
+  // A browser with a coarse clock can give two frames the same time.
   var happenings = Happenings {}
   if seconds <= 0.0 { return happenings }
   steps = (seconds / longest_step).ceil().to_int_clamped(1, 100)
