@@ -13,18 +13,14 @@ only been tried in Chromium. It needs Node 22.15 or later.
 
 ## Open questions
 
-- Should Undo outlast a reload? Today it doesn't, so a shuffle and then a reload loses the order that
-  was there before. Keeping it would add a saved history, with some limit on its length.
-- Should a garment that's peeled in the last 1.5 m, inside the plane's door, count as aboard? Today
-  it's lost property like any other, since she isn't wearing it.
 - Should the escalator's tip warn against hopping? A belt throws her back at each hop, so in wool
   and some other garments, holding Hop there gets her nowhere, and nothing says why.
 
 ## How to play
 
 Pick one of three flights, read its route, and drag the layers into order. Undo goes back through
-that flight's orders, as far as the last reload or a change in another tab. Then run, with the
-buttons on the screen or with these keys:
+that flight's orders, as far as a change in another tab, and doesn't outlast a reload. Then run, with
+the buttons on the screen or with these keys:
 
 - **→** or **D** runs, and **←** or **A** goes back.
 - **↑**, **W** or **Space** hops, at most four times a second.
@@ -37,8 +33,9 @@ she has on. At 100% she can't move until she peels a layer or is down to 60%, wh
 seconds. The scanners and the plane's door are narrower than she is, so something always has to go.
 
 Boarding earns one star. She gets two if what she dropped is worth less than twice the fee, and
-three if it's worth less than the fee. The suggested orders are good for two. Your orders and best
-boardings are kept in the browser.
+three if it's worth less than the fee. A garment that's peeled inside the plane's door is lost
+property like any other. The suggested orders are good for two stars. Your orders and best boardings
+are kept in the browser.
 
 ## The rules, and how they're checked
 
