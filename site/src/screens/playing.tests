@@ -1,10 +1,15 @@
 // Steps and readings that the page tests share.
 import test_tabs { BrowserTab, css, open_tab, wait }
 
+import ../flights { Flight }
 import ../garments { Garment }
 
-// Starts the flight to Lisbon, with `outer` on the outside if it's given.
-pub fn start_run(outer: List<Garment> = [], has_sound: Bool = false) -> BrowserTab {
+// Starts a flight, with `outer` on the outside if it's given.
+pub fn start_run(
+  flight: Flight = :lisbon,
+  outer: List<Garment> = [],
+  has_sound: Bool = false,
+) -> BrowserTab {
   tab = open_tab("/")
   tab.set_frame_rate(20)
 
@@ -12,9 +17,10 @@ pub fn start_run(outer: List<Garment> = [], has_sound: Bool = false) -> BrowserT
   if not has_sound { tab.store(:local, "muted", "true") }
   if not outer.is_empty() {
     names = outer.map(garment => "\"{garment.name}\"").join(",")
-    tab.store(:local, "choices", `{"orders":{"lisbon":[` + names + "]}}")
+    tab.store(:local, "choices", `{"orders":{"` + flight.name + `":[` + names + "]}}")
   }
 
+  if flight != :lisbon { tab.click(css(".flight b", text: flight.city)) }
   tab.click("Run for the gate")
   tab
 }

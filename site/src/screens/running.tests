@@ -1,4 +1,4 @@
-import test_tabs { BrowserTab, css, wait }
+import test_tabs { BrowserTab, becomes_true, css, wait }
 
 import ../garments { Garment }
 import ./playing { drawn_at, her_x, hold, start_run }
@@ -216,4 +216,25 @@ test "the sound stays off after a reload, and Space on its button hops and doesn
   tab.reload()
   tab.click("Run for the gate")
   expect tab.is_visible("Turn sound on")
+}
+
+fn tip(tab: BrowserTab) -> Text { tab.texts(css(".tip")).join("") }
+
+fn wait_for_tip(tab: BrowserTab, words: Str) {
+  expect becomes_true(20s, () => tip(tab).contains(words))
+}
+
+test "whoever is told to hold Hop at the Tour group is told to let go on the escalator" {
+  set_time_limit(120s)
+  tab = start_run(flight: :singapore)
+  tab.set_frame_rate(10)
+  tab.key_down("right")
+  wait_for_tip(tab, "Hold Hop")
+  tab.key_down("up")
+  wait_for_tip(tab, "to reach something that clings!")
+  tab.press("down")
+  expect tip(tab) == "Let go of Hop! Wool climbs without it."
+
+  // The escalator runs from 54 m to 76 m.
+  expect 5400.0 < her_x(tab) < 7600.0
 }
