@@ -8,7 +8,18 @@ pub data Tip { text: Text, says_peel: Bool = false }
 // A fabric that's buried deeper than this costs too much to be worth suggesting.
 const deepest_worth_reaching = 3
 
-pub fn tip_for(trip: Trip) -> Tip {
+const let_go = "Let go of Hop! Wool climbs without it."
+
+pub fn tip_for(trip: Trip, holds_hop: Bool) -> Tip {
+  // She's told to let go just when Hop is held in wool on a climb, and Peel isn't called for. No
+  // climb has a doorway.
+  spec here = trip.terminal.stretch_at(trip.body.position.x)
+  spec is_climb = here.kind is :escalator | :elevator | :luggage
+  spec is_in_wool = trip.outfit.worn.first()?.fabric == Fabric.wool
+  spec is_due = holds_hop and is_in_wool and is_climb and not result.says_peel
+  claim if result.text == let_go { is_due }
+  claim if is_due and here.opening is none { result.text == let_go }
+
   if trip.doorway_in_the_way() is some(doorway) {
     excess = trip.outfit.width() - doorway.opening
     return Tip { text: "She's {excess} cm too wide for {doorway.name}. Peel!", says_peel: true }
@@ -40,6 +51,13 @@ pub fn tip_for(trip: Trip) -> Tip {
   }
 
   Tip { text: stretch.kind.advice }
+}
+
+// Holding Hop never hides or changes a tip to peel or that she's too hot, and never lights up Peel.
+pub proof fn peeling_comes_first(trip: Trip) {
+  spec (held, loose) = (tip_for(trip, true), tip_for(trip, false))
+  claim held.says_peel == loose.says_peel
+  claim held == loose or (held.text == let_go and not loose.says_peel and not trip.heat.is_wilted)
 }
 
 fn peel_toward(trip: Trip, fabric: Fabric) -> Tip? {

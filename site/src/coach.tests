@@ -3,11 +3,12 @@ import ./body { Controls }
 import ./flights { Flight }
 import ./garments { Garment }
 import ./packing { Packing }
+import ./terminal { Stretch }
 
 fn tip_after(outer: List<Garment>, seconds: Int) -> Text {
   var trip = Trip(:lisbon, Packing(outer))
   for _ in 0..seconds { _ = trip.advance(1.0, Controls { steer: 1.0 }) }
-  tip_for(trip).text
+  tip_for(trip, false).text
 }
 
 test "the tip counts the layers down to the right fabric" {
@@ -23,13 +24,13 @@ test "someone who's stuck is told why" {
 }
 
 test "a player who peels whenever they're told to catches the flight" (flight: Flight) {
-  expect fly(flight, flight.suggested(), trip => tip_for(trip).says_peel).stars() == 2
+  expect fly(flight, flight.suggested(), trip => tip_for(trip, false).says_peel).stars() == 2
 }
 
 test "wool isn't told to hop the luggage, since a hop only throws it off" {
   var trip = Trip(:singapore, Packing([:sweater]))
   for _ in 0..3 { _ = trip.advance(1.0, Controls { steer: 1.0 }) }
-  expect tip_for(trip).text == "Wool rolls up and over the heaps without a hop."
+  expect tip_for(trip, false).text == "Wool rolls up and over the heaps without a hop."
 }
 
 test "the tip at a doorway goes by the width that she has now" {
@@ -38,9 +39,36 @@ test "the tip at a doorway goes by the width that she has now" {
     _ = trip.advance(0.1, Controls { steer: 1.0 })
   }
 
-  expect tip_for(trip).text == "She's 10 cm too wide for Security. Peel!"
+  expect tip_for(trip, false).text == "She's 10 cm too wide for Security. Peel!"
   _ = trip.peel()
-  expect tip_for(trip).text == "She's 3 cm too wide for Security. Peel!"
+  expect tip_for(trip, false).text == "She's 3 cm too wide for Security. Peel!"
   _ = trip.peel()
-  expect tip_for(trip).text == "She fits. Keep going!"
+  expect tip_for(trip, false).text == "She fits. Keep going!"
+}
+
+test "in any wool, holding Hop until told to let go costs no time on any climb" {
+  set_time_limit(120s)
+  (flight, wool) = (each(Flight.all), each(Garment.all.filter(garment => garment.fabric == :wool)))
+
+  // She wears it alone, so that she fits every doorway and is never told to peel.
+  var hopper = Trip(flight, Packing(Garment.all.filter(garment => garment != wool) + [wool]))
+  for _ in 0..29 { _ = hopper.peel() }
+  var walker = copy hopper
+
+  for stretch in flight.terminal().stretches {
+    holds_hop = stretch.kind is :escalator | :elevator | :luggage
+    cross(edit hopper, stretch, holds_hop)
+    cross(edit walker, stretch, false)
+    expect hopper.clock == walker.clock
+  }
+
+  expect hopper.body.position.x > 15_000.0
+}
+
+fn cross(edit trip: Trip, stretch: Stretch, arrives_holding_hop: Bool) {
+  var hop = arrives_holding_hop
+  while trip.body.position.x < stretch.end().x and trip.outcome == :underway {
+    if tip_for(trip, hop).text.starts_with("Let go of Hop") { hop = false }
+    _ = trip.advance(0.05, Controls { steer: 1.0, hop })
+  }
 }

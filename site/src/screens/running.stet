@@ -29,7 +29,7 @@ pub view Running() {
   live tip = if game.stage == :ready {
     Tip { text: "Hold Run to set off. The clock starts when she does." }
   } else {
-    tip_for(game.trip)
+    tip_for(game.trip, game.input.holds(:hop))
   }
 
   live worn = game.trip.outfit.worn
