@@ -11,11 +11,6 @@ only been tried in Chromium. It needs Node 22.15 or later.
     stet prove          # proves the claims
     stet release        # writes the site to site/dist
 
-## Open questions
-
-- Should the escalator's tip warn against hopping? A belt throws her back at each hop, so in wool
-  and some other garments, holding Hop there gets her nowhere, and nothing says why.
-
 ## How to play
 
 Pick one of three flights, read its route, and drag the layers into order. Undo goes back through
@@ -31,6 +26,10 @@ Slick things slide, wool clings to slopes and walls, padding bounces, skirts and
 the top of stairs, and cotton keeps her cooler. Running and hopping heat her, and faster the more
 she has on. At 100% she can't move until she peels a layer or is down to 60%, which takes under five
 seconds. The scanners and the plane's door are narrower than she is, so something always has to go.
+
+A hop throws wool off whatever it's climbing. So while Hop is held in wool, the tip on an escalator,
+an elevator or luggage says to let go, unless it says to peel or that she's too hot. No other fabric
+gets that tip, since hopping often helps them.
 
 Boarding earns one star. She gets two if what she dropped is worth less than twice the fee, and
 three if it's worth less than the fee. A garment that's peeled inside the plane's door is lost
@@ -74,6 +73,10 @@ These are proved, for any order and any play. Each says where its proof stops.
   her and revives her. Otherwise she wilts at 100% and stays so down to 60%, and meanwhile the
   controls don't move her. The amounts are only tested, and so are the two things that these proofs
   take for granted: the length of the game's steps, and that her heat stays in its range.
+- **The tip says to let go of Hop** just while Hop is held in wool, on an escalator, an elevator or
+  luggage, and Peel isn't called for. That's proved for a stretch with no doorway, and none of those
+  has one. Holding Hop changes no tip to peel or that she's too hot, and never lights up Peel. Which
+  keys and buttons hold Hop, and that the page tells the coach, are only tested.
 - A frame that takes no time changes nothing.
 - The number of layers forecast for a doorway is the fewest that lets her fit. That the page asks
   about the right doorway, and the price that it gives, are only tested.
@@ -91,7 +94,8 @@ These are only tested:
 - Wherever she is, one tap on Hop is one hop at most, and a wilt lasts under five seconds.
 - Every doorway is narrower than she is at the start.
 - A simple autopilot catches each flight with two stars in the suggested order, and with three in a
-  better one. Given time, it crosses every terminal in the leotard alone.
+  better one. Given time, it crosses every terminal in the leotard alone. A player who does just what
+  the tips say gets two stars too, and in any wool loses no time by holding Hop until told to let go.
 - What the page shows and does: the list, the forecasts, the gauges, the drawing, the boarding photo
   and its layout by her width, the lost property list, the keys, touch, pausing and saving. A
   keyboard reaches all that the tooltips say, and a run starts with nothing covered at seven sizes

@@ -46,7 +46,13 @@ pub fn tip_for(trip: Trip, holds_hop: Bool) -> Tip {
     return Tip { text: "She's too slippery to climb this. Peel!", says_peel: true }
   }
 
-  if stretch.kind == :luggage and trip.outfit.handling().clings() {
+  // A hop throws wool off whatever it's climbing. It often helps the other fabrics.
+  clings = trip.outfit.handling().clings()
+  if holds_hop and clings and stretch.kind is :escalator | :elevator | :luggage {
+    return Tip { text: let_go }
+  }
+
+  if stretch.kind == :luggage and clings {
     return Tip { text: "Wool rolls up and over the heaps without a hop." }
   }
 

@@ -72,3 +72,42 @@ fn cross(edit trip: Trip, stretch: Stretch, arrives_holding_hop: Bool) {
     _ = trip.advance(0.05, Controls { steer: 1.0, hop })
   }
 }
+
+test "a player who does just what the tips say boards with two stars" {
+  (flight, lost_value) = each((Flight.singapore, 184), (Flight.reykjavik, 101), (Flight.lisbon, 90))
+  var trip = Trip(flight, flight.suggested()), hop = false, told_at = List<Text>()
+  while trip.outcome == :underway {
+    tip = tip_for(trip, hop)
+    if tip.says_peel { _ = trip.peel() }
+    if tip.text.starts_with("Hold Hop") { hop = true }
+    if tip.text.starts_with("Let go of Hop") {
+      hop = false
+      told_at.push(trip.terminal.stretch_at(trip.body.position.x).name)
+    }
+
+    _ = trip.advance(0.05, Controls { steer: 1.0, hop })
+  }
+
+  expect trip.stars() == 2 and trip.outfit.lost_value() == lost_value
+  if flight == :singapore { expect told_at.first() == "Down escalator" }
+}
+
+// The tip on reaching a stretch, with Run and Hop held all the way there.
+fn tip_after_hopping_to(name: Str, flight: Flight, outer: List<Garment>) -> Tip {
+  var trip = Trip(flight, Packing(outer))
+  while trip.terminal.stretch_at(trip.body.position.x).name != name or trip.heat.is_wilted {
+    expect trip.outcome == :underway
+    _ = trip.advance(0.05, Controls { steer: 1.0, hop: true })
+  }
+
+  tip_for(trip, true)
+}
+
+test "a tip to peel comes before one to let go, and only wool is told to let go" {
+  expect tip_after_hopping_to("Tour group", :singapore, [:sweater, :puffer])
+    == Tip { text: "Peel 1 layer ($22) to reach something that bounces!", says_peel: true }
+  expect tip_after_hopping_to("Tour group", :singapore, [:sweater])
+    == Tip { text: "Let go of Hop! Wool climbs without it." }
+  expect tip_after_hopping_to("Down escalator", :lisbon, [:puffer, :tee, :hoodie, :tutu])
+    == Tip { text: "It's going the wrong way. Wool grips best." }
+}

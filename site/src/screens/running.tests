@@ -238,3 +238,30 @@ test "whoever is told to hold Hop at the Tour group is told to let go on the esc
   // The escalator runs from 54 m to 76 m.
   expect 5400.0 < her_x(tab) < 7600.0
 }
+
+test "the tip to let go of Hop stays until the last key or button is let go, and no longer" {
+  set_time_limit(120s)
+  let_go = "Let go of Hop! Wool climbs without it."
+  plain = "Wait for the ride, or roll up the wall in wool."
+  tab = start_run(flight: :reykjavik, outer: [:sweater])
+  tab.set_frame_rate(10)
+  for key in ["right", "w", "space"] { tab.key_down(key) }
+  wait_for_tip(tab, let_go)
+  expect 1500.0 < her_x(tab) < 1600.0 and tab.count(css(".urged, .urgent")) == 0
+
+  tab.key_up("w")
+  expect tip(tab) == let_go
+  tab.key_up("space")
+  expect tip(tab) == plain
+
+  tab.focus("Hop")
+  tab.key_down("enter")
+  expect tip(tab) == let_go
+  tab.key_up("enter")
+  expect tip(tab) == plain
+
+  tab.finger_down("Hop", 10.0, 10.0)
+  expect tip(tab) == let_go
+  tab.finger_up()
+  expect tip(tab) == plain
+}
