@@ -265,3 +265,25 @@ test "the tip to let go of Hop stays until the last key or button is let go, and
   tab.finger_up()
   expect tip(tab) == plain
 }
+
+test "a held Escape pauses once, and held again it resumes once" {
+  set_time_limit(120s)
+  repeats = each(1, 2, 5)
+  tab = start_run()
+  hold(tab, "right", 2s)
+  (x, clock) = (her_x(tab), gauges(tab)[0])
+
+  for is_paused in [true, false] {
+    tab.key_down("escape")
+    for _ in 0..repeats {
+      tab.key_repeat("escape")
+      expect tab.is_visible("Keep going") == is_paused
+    }
+
+    tab.key_up("escape")
+    wait(2s)
+    expect tab.is_visible("Keep going") == is_paused
+  }
+
+  expect her_x(tab) == x and gauges(tab)[0] == clock
+}
