@@ -287,3 +287,51 @@ test "a held Escape pauses once, and held again it resumes once" {
 
   expect her_x(tab) == x and gauges(tab)[0] == clock
 }
+
+type Aside = nothing | tab_away | click_words | hold_shift | click_button | hide_tab
+
+test "whatever happens while a key is held, its repeats neither pause nor resume" {
+  set_time_limit(240s)
+  key = each("escape", "space")
+  tab = start_run()
+  tab.set_frame_rate(4)
+  var is_paused = false
+
+  for aside in Aside.all {
+    for _ in 0..2 {
+      // Space is Hop, so it's pressed while she's free to run.
+      if key == "space" and is_paused {
+        tab.press("escape")
+        is_paused = false
+      }
+
+      tab.key_down(key)
+      if key == "escape" { is_paused = not is_paused }
+      wait(600ms)
+      match aside {
+        :nothing => {}
+        :tab_away => tab.press("tab")
+        :click_words => tab.click(css(if is_paused { "dialog h2" } else { ".tip" }))
+        :hold_shift => tab.key_down("shift")
+        :click_button => {
+          tab.click(if is_paused { "Keep going" } else { "Pause" })
+          is_paused = not is_paused
+        }
+        :hide_tab => {
+          tab.hide()
+          tab.show()
+          is_paused = is_paused or key == "space"
+        }
+      }
+
+      for _ in 0..3 {
+        tab.key_repeat(key)
+        expect (aside, tab.is_visible("Keep going")) == (aside, is_paused)
+      }
+
+      tab.key_up(key)
+      if aside == :hold_shift { tab.key_up("shift") }
+      expect (aside, tab.is_visible("Keep going")) == (aside, is_paused)
+    }
+  }
+}
