@@ -20,7 +20,8 @@ the buttons on the screen or with these keys:
 - **→** or **D** runs, and **←** or **A** goes back.
 - **↑**, **W** or **Space** hops, at most four times a second.
 - **↓** or **S** peels off the outermost layer, which stays where it falls.
-- **Escape** pauses, and so does leaving the window.
+- **Escape** pauses or resumes, once for each press, however long it's held. Leaving the window
+  pauses too.
 
 Slick things slide, wool clings to slopes and walls, padding bounces, skirts and dresses glide from
 the top of stairs, and cotton keeps her cooler. Running and hopping heat her, and faster the more
@@ -100,6 +101,7 @@ These are only tested:
   and its layout by her width, the lost property list, the keys, touch, pausing and saving. A
   keyboard reaches all that the tooltips say, and a run starts with nothing covered at seven sizes
   from 320 px up.
+- A held Escape or Space neither opens nor closes the pause dialog by repeating, wherever the focus is.
 - A long gap between frames counts as a tenth of a second. A second tab can't change a run that's
   under way, and "Run it again" and "Start over" repeat that run's flight and order.
 

@@ -1,4 +1,5 @@
 // The screen on which she runs for the gate.
+import browser
 import icons { Icon }
 import widgets/dialog
 
@@ -15,7 +16,7 @@ pub fn key_down(event: KeyEvent) {
   if event.key == "Escape" {
     // Left alone, the same press would close the dialog that it opens.
     event.prevent_default()
-    game.pause()
+    if not event.repeat { game.pause() }
   }
 
   command = command_for(event.code) else return
@@ -62,6 +63,15 @@ pub view Running() {
 }
 
 view Paused() {
+  // The browser would take a repeat of Escape or Space for a new press, and close the dialog. This
+  // listens on the window, since Tab can take the focus out of the dialog.
+  task ignore_repeats {
+    window.on_keydown(
+      event => if event.repeat and event.key is "Escape" | " " { event.prevent_default() },
+      capture: true,
+    )
+  }
+
   <dialog.Dialog aria-label="Paused" on.close={game.resume()}>
     <h2>"Paused"</h2>
     <p>"The gate is being held. This never happens in real life."</p>
