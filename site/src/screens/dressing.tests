@@ -189,3 +189,10 @@ test "she sets off in the order that's listed, all thirty layers deep" {
   expect fills(tab, ".her .collar") == colors_of(order)
   expect tab.texts(css(".lost dd")) == ["$0 vs $135 fee"]
 }
+
+test "with nothing saved, Lisbon's stars are hollow, whether or not it's chosen" {
+  tab = open_tab("/")
+  expect tab.texts(css(".stars"))[0] == "☆☆☆"
+  tab.click(css(".flight b", text: "Singapore"))
+  expect tab.texts(css(".stars"))[0] == "☆☆☆"
+}
