@@ -196,3 +196,13 @@ test "with nothing saved, Lisbon's stars are hollow, whether or not it's chosen"
   tab.click(css(".flight b", text: "Singapore"))
   expect tab.texts(css(".stars"))[0] == "☆☆☆"
 }
+
+test "on any tile, just the stars that were earned are solid" {
+  (lost, stars) = each((100, "★☆☆"), (90, "★★☆"), (49, "★★★"))
+  tab = open_tab("/")
+  tab.store(:local, "records", `{"best":{"lisbon":{"lost_value":` + "{lost}" + `,"seconds":40.0}}}`)
+  for city in ["Lisbon", "Reykjavík", "Singapore"] {
+    tab.click(css(".flight b", text: city))
+    expect tab.texts(css(".stars")) == [stars, "☆☆☆", "☆☆☆"]
+  }
+}

@@ -26,6 +26,7 @@ test "the report accounts for every garment, and the photo shows those that boar
     "She dodged a $50 fee, and left $90 of clothes in the terminal. The fee would have been $40 cheaper.",
   ]
   expect tab.attribute(css(".stars"), "aria-label") == "2 of 3 stars"
+  expect tab.texts(css(".stars")) == ["★★☆"]
 
   dropped: List<Text> = [
     "Yellow raincoat", "Wool sweater", "Padded jacket", "Pleated skirt", "Her ex's hoodie", "Tutu",
@@ -54,6 +55,9 @@ test "the report accounts for every garment, and the photo shows those that boar
   expect fills(tab, ".stickers svg", part: "path:first-child") == colors_of(aboard)
   expect tab.texts(css(".kept h2")) == ["On the plane"]
   expect kept == aboard.map(garment => "{garment.label}")
+
+  tab.click("Change the order")
+  expect tab.texts(css(".stars")) == ["★★☆", "☆☆☆", "☆☆☆"]
 }
 
 test "boarding in just the leotard earns one star, and leaves her neighbors upright" {
@@ -116,6 +120,7 @@ test "a missed flight has an empty seat, and still lists what she dropped and wh
   expect tab.has_text(css("h1"), "The plane left without her")
     and tab.count(css(".photo .traveler")) == 0
   expect leans(tab) == [0.0, 0.0] and tab.attribute(css(".stars"), "aria-label") == "0 of 3 stars"
+  expect tab.texts(css(".stars")) == ["☆☆☆"]
   expect tab.has_text(css(".reckoning"), "when she was {((20050.0 - x) / 100.0).ceil()} m away")
   expect column(tab, 2) == ["Polished corridor, {(x / 100.0).floor()} m"]
   expect (tab.attribute(css(".pin"), "transform") else "").starts_with(
