@@ -33,9 +33,9 @@ an elevator or luggage says to let go, unless it says to peel or that she's too 
 gets that tip, since hopping often helps them.
 
 Boarding earns one star. She gets two if what she dropped is worth less than twice the fee, and
-three if it's worth less than the fee. A garment that's peeled inside the plane's door is lost
-property like any other. The suggested orders are good for two stars. Your orders and best boardings
-are kept in the browser.
+three if it's worth less than the fee. Stars that she hasn't earned are hollow. A garment that's
+peeled inside the plane's door is lost property like any other. The suggested orders are good for two
+stars. Your orders and best boardings are kept in the browser.
 
 ## The rules, and how they're checked
 

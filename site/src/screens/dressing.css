@@ -19,7 +19,7 @@ header p { color: #c5cdea; }
 .flights { display: flex; gap: 0.5rem; margin: 0; padding: 0; overflow: visible; border: 0; box-shadow: none; }
 .flights :global([role="tab"]) { flex: 1; justify-content: start; height: auto; margin: 0; padding: 0.45rem 0.85rem; border: 0; border-radius: 0.6rem; background: #2c3763; color: #fff; box-shadow: none; }
 .flights :global([role="tab"]:hover) { background: #3a477d; }
-.flights :global([role="tab"][aria-selected="true"]) { --star: var(--ink); --no-star: #cda521; background: var(--sign); color: var(--ink); }
+.flights :global([role="tab"][aria-selected="true"]) { --star: var(--ink); --no-star: var(--ink); background: var(--sign); color: var(--ink); }
 .flight { display: grid; line-height: 1.25; text-align: left; white-space: nowrap; }
 .route .best { color: var(--ink); font-weight: 700; }
 .flight small { color: inherit; font-size: 0.7rem; opacity: 0.85; }

@@ -1,2 +1,2 @@
-.stars { color: var(--no-star, #5d679a); white-space: nowrap; }
+.stars { color: var(--no-star, #aab4dc); white-space: nowrap; }
 .earned { color: var(--star, var(--sign)); }
