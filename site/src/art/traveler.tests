@@ -99,3 +99,36 @@ test "at 248 cm she passes Security's 250 cm with no part of her in the wall" {
   expect tab.texts(css(".width dd")) == ["248 cm"]
   expect_a_clean_pass(tab)
 }
+
+// A late peel leaves her still turned over from rolling in the sweater.
+test "an exact fit is drawn clear of the wall, in any fabric and however she's turned" {
+  set_time_limit(240s)
+  (outer, peels_at) = each(
+    (Garment.raincoat, 800.0),
+    (Garment.scarf, 800.0),
+    (Garment.duvet, 100.0),
+    (Garment.tee, 200.0),
+    (Garment.skirt, 100.0),
+    (Garment.gown, 200.0),
+  )
+  tab = start_run(outer: [:sweater, :blazer, outer])
+  run_to(tab, security - peels_at)
+  for _ in 0..2 { tab.press("down") }
+  expect tab.texts(css(".width dd")) == ["250 cm"]
+  expect_a_clean_pass(tab)
+}
+
+test "stopped at a doorway, she keeps her head out of the wall, and doesn't look as if she fits" {
+  set_time_limit(120s)
+  tab = start_run(outer: [:sweater, :tee])
+  run_to(tab, security - 800.0)
+  tab.press("down")
+  for _ in 0..160 {
+    wait(25ms)
+    expect in_the_wall(tab, head(tab)).first() == none
+  }
+
+  // The floor is at -450, so the lintel is at -700.
+  expect tab.texts(css(".tip")) == ["She's 3 cm too wide for Security. Peel!"]
+  expect outline(tab).any(at => at.y < -700.0)
+}
