@@ -93,7 +93,8 @@ These are only tested:
   to within a millimeter, and never passes a doorway that's narrower than she is. Her heat stays
   between 0 and 100%, and what she wore and dropped agrees with a plain list.
 - Wherever she is, one tap on Hop is one hop at most, and a wilt lasts under five seconds.
-- Every doorway is narrower than she is at the start.
+- Every doorway is narrower than she is at the start. She ducks for one that she only just fits, so
+  that no part of her is drawn in the wall above it, in any fabric and however she's turned.
 - A simple autopilot catches each flight with two stars in the suggested order, and with three in a
   better one. Given time, it crosses every terminal in the leotard alone. A player who does just what
   the tips say gets two stars too, and in any wool loses no time by holding Hop until told to let go.

@@ -2,15 +2,23 @@
 import ./trip { Trip }
 import ./vector { approach }
 
+// No part of her is drawn further than this from her ball, but for a skirt that's full of air.
+pub const overhang = 64.0
+
+// Her shoes and her outline can't be tucked in, so she also crouches by this much.
+const crouch = 16.0
+
 pub type Mood = keen | strained | wilted | delighted
 
 // `angle` is in degrees, `stride` goes round once for every two steps, and `squash` is the share of
-// her height that a landing has taken. `billow` runs from 0 to 1 as a skirt fills with air.
+// her height that a landing or a crouch has taken. `billow` runs from 0 to 1 as a skirt fills with
+// air, and `tuck` as she pulls her head, hands and hem in for a doorway.
 pub data Pose {
   angle: F64 = 0.0,
   stride: F64 = 0.0,
   squash: F64 = 0.0,
   billow: F64 = 0.0,
+  tuck: F64 = 0.0,
   facing: F64 = 1.0,
   flush: F64 = 0.0,
   mood: Mood = :keen,
@@ -50,6 +58,7 @@ pub fn Pose.follow(edit self, trip: Trip, impact: F64, seconds: F64) {
   }
 
   @squash = max(approach(@squash, 0.0, 1.6 * seconds), min(impact / 5000.0, 0.26))
+  @duck(trip)
   @billow = approach(@billow, if gait == :gliding { 1.0 } else { 0.0 }, 5.0 * seconds)
   @flush = trip.heat.level / 100.0
   @mood = if trip.heat.is_wilted {
@@ -60,6 +69,21 @@ pub fn Pose.follow(edit self, trip: Trip, impact: F64, seconds: F64) {
     :delighted
   } else {
     :keen
+  }
+}
+
+// This goes by where she is and not by time, so that she's never too fast to duck.
+fn Pose.duck(edit self, trip: Trip) {
+  (position, radius) = (trip.body.position, trip.radius())
+  doorway =
+    trip.terminal.doorways().min_by(doorway => (doorway.foot.x - position.x).abs()) else return
+  nearness = (420.0 - (doorway.foot.x - position.x).abs()) / 220.0
+  headroom = position.y - radius - (doorway.foot.y - F64(doorway.opening))
+  @tuck = nearness.clamp(0.0, 1.0) * (1.0 - headroom / overhang).clamp(0.0, 1.0)
+
+  // If she's too wide, a crouch would make her look as if she fitted.
+  if trip.outfit.width() <= doorway.opening {
+    @squash = max(@squash, @tuck * crouch / (2.0 * radius))
   }
 }
 

@@ -36,7 +36,7 @@ table seams(cut: Cut) -> Str {
   :scarf    => "M-88-46Q0 0 100-4M-100-4Q0 44 90 42M-90 44Q-20 84 56 82"
 }
 
-pub view Bundle(garment: Garment, billow: F64) {
+pub view Bundle(garment: Garment, billow: F64, tuck: F64) {
   <g
     class="bundle"
     stroke="#1c2444"
@@ -47,7 +47,7 @@ pub view Bundle(garment: Garment, billow: F64) {
     <circle r="100" fill={garment.color}/>
     <g fill="none" stroke="none"><Weave fabric={garment.fabric}/></g>
     <path d="M-96 28A100 100 0 0 0 96 28Q0 118-96 28Z" fill="#1c2444" opacity="0.14" stroke="none"/>
-    if garment.fabric == :floaty { <Hem color={garment.color} billow={billow}/> }
+    if garment.fabric == :floaty { <Hem color={garment.color} billow={billow} tuck={tuck}/> }
     <path d={seams(garment.cut)} fill="none" stroke-opacity="0.45"/>
     if garment.cut == :coat {
       for y in [-22, 10, 42, 72] {
@@ -92,9 +92,9 @@ view Weave(fabric: Fabric) {
   }
 }
 
-// A ruffle that hangs round her, and opens like a parasol as it fills.
-view Hem(color: Literal, billow: F64) {
-  live reach = 100.0 + 72.0 * billow
+// A ruffle that hangs round her, opens like a parasol as it fills, and is gathered in as she tucks.
+view Hem(color: Literal, billow: F64, tuck: F64) {
+  live reach = 100.0 + 72.0 * billow - 28.0 * tuck
   live edge = 70.0 - 14.0 * billow
   live scallop = " q{-@reach / 6.0} 26 {-@reach / 3.0} 0"
 

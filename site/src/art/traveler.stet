@@ -1,7 +1,7 @@
 // The traveler, in centimeters, with the center of her bulk at the origin.
 import ../garments { Garment }
 import ../outfit { width_of }
-import ../pose { Pose }
+import ../pose { Pose, overhang }
 import ./bundle { Bundle }
 import ./head { Head, skin }
 
@@ -17,7 +17,9 @@ pub view Traveler(worn: [Garment], pose: Pose, inside: view() = view() {}) {
   live swing = pose.stride.sin()
 
   // The more collars she has on, the deeper her head sinks into them.
-  live neck = 4.0 - @radius + 0.75 * F64(worn.size)
+  live sunk = 0.75 * F64(worn.size)
+  live neck = 4.0 - @radius + @sunk + pose.tuck * (overhang - @sunk)
+  live shoulder = @radius - pose.tuck * 36.0
 
   <g
     class="traveler"
@@ -32,12 +34,12 @@ pub view Traveler(worn: [Garment], pose: Pose, inside: view() = view() {}) {
       x={8.0 + @radius * 0.16 - @swing * 12.0}
       y={@radius - max(-pose.stride.cos(), 0.0) * @swing.abs() * 12.0}
     />
-    <Arm radius={@radius} angle={200.0 + @swing * 12.0} color={@sleeve} has_pass={false}/>
-    <Arm radius={@radius} angle={-26.0 + @swing * 12.0} color={@sleeve} has_pass/>
+    <Arm radius={@shoulder} angle={200.0 + @swing * 12.0} color={@sleeve} has_pass={false}/>
+    <Arm radius={@shoulder} angle={-26.0 + @swing * 12.0} color={@sleeve} has_pass/>
     <g transform="translate(0 {-shoe_room / 2.0}) scale(1 {1.0 - shoe_room / 2.0 / @radius})">
       <g class="bulk" transform="scale({@radius / 100.0})">
         if worn.first() is some(outer) {
-          <Bundle garment={outer} billow={pose.billow}/>
+          <Bundle garment={outer} billow={pose.billow} tuck={pose.tuck}/>
         } else {
           <circle r="100" fill={leotard} stroke="#1c2444" stroke-width="8"/>
         }
