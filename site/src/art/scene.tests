@@ -1,0 +1,62 @@
+// What can be seen of the terminal, between the tip and the buttons.
+import test_tabs { BoundingBox, BrowserTab, css, wait }
+
+import ../flights { Flight }
+import ../screens/playing { drawn_at, her_x, start_run }
+
+with test_tabs
+
+// The part of the window that nothing covers.
+fn clearing(tab: BrowserTab) -> BoundingBox {
+  [window, tip, pad] = tab.bounding_boxes(css(".running, .tip, .pad")) else panic("one is hidden")
+  BoundingBox { ..window, y: tip.y + tip.height, height: pad.y - tip.y - tip.height }
+}
+
+fn is_in(inner: BoundingBox, outer: BoundingBox) -> Bool {
+  outer.x <= inner.x
+    and inner.x + inner.width <= outer.x + outer.width
+    and outer.y <= inner.y
+    and inner.y + inner.height <= outer.y + outer.height
+}
+
+// Where the top 12 cm of Lisbon's floor is drawn, straight below her. The plane's door gives the
+// scale, since it's 225 cm high and stands at 210.
+fn floor_below(tab: BrowserTab) -> BoundingBox {
+  door = tab.bounding_box(css(".arch:last-child > rect:first-child"))
+  scale = door.height / 225.0
+  floor = Flight.lisbon.terminal().floor_at(her_x(tab), 0.0)
+  BoundingBox {
+    ..tab.bounding_box(css(".her")),
+    y: door.y + (floor + 15.0) * scale,
+    height: 12.0 * scale,
+  }
+}
+
+// Follows the tips, and calls `look` at each frame from Lost luggage to the end of Duty-free.
+fn cross_lisbon(tab: BrowserTab, look: fn()) {
+  tab.set_frame_rate(10)
+  tab.key_down("right")
+  var holds_hop = false
+  while her_x(tab) < 18_900.0 {
+    tip = tab.texts(css(".tip"))[0]
+    if tip.contains("Peel") { tab.press("down") }
+    if tip.contains("Hold Hop") and not holds_hop {
+      tab.key_down("up")
+      holds_hop = true
+    }
+
+    wait(100ms)
+    if her_x(tab) > 10_400.0 { look() }
+  }
+}
+
+test "she and the floor below her are in view all through Lisbon's bounces and its glide" {
+  set_time_limit(240s)
+  tab = start_run()
+  tab.resize(1280, 800)
+  cross_lisbon(tab, () => {
+    clear = clearing(tab)
+    expect is_in(tab.bounding_box(css(".her")), clear)
+    expect is_in(floor_below(tab), clear)
+  })
+}
