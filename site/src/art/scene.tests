@@ -60,3 +60,47 @@ test "she and the floor below her are in view all through Lisbon's bounces and i
     expect is_in(floor_below(tab), clear)
   })
 }
+
+const large_windows: List<(Int, Int)> = [
+  (1280, 720), (1920, 1080), (2560, 1080), (768, 1024), (390, 844),
+]
+
+const small_windows: List<(Int, Int)> = [(320, 568), (375, 553), (568, 320), (844, 390), (700, 260)]
+
+test "in any window she's in view, and so is the floor unless the window is small" {
+  set_time_limit(240s)
+  tab = start_run()
+  sizes = large_windows + small_windows
+  var frame = 0
+  cross_lisbon(tab, () => {
+    size = sizes[frame % sizes.size]
+    frame += 1
+    tab.resize(size.0, size.1)
+    (clear, her) = (clearing(tab), tab.bounding_box(css(".her")))
+    expect is_in(her, clear)
+    if large_windows.has(size) { expect is_in(floor_below(tab), clear) }
+
+    // She isn't shrunk to a speck for the floor's sake.
+    if size.1 >= 320 { expect her.width > 45.0 }
+  })
+}
+
+test "the picture doesn't move when a tip or a gauge grows or shrinks" {
+  set_time_limit(240s)
+  tab = start_run(flight: :singapore)
+  tab.set_frame_rate(10)
+  sizes = large_windows + small_windows + [(360, 640), (430, 900), (520, 900), (750, 900)]
+  var at_the_start = List<BoundingBox>()
+  for size in sizes {
+    tab.resize(size.0, size.1)
+    at_the_start.push(tab.bounding_box(css(".scene")))
+  }
+
+  for _ in 0..3 {
+    for _ in 0..10 { tab.press("down") }
+    for i, size in sizes {
+      tab.resize(size.0, size.1)
+      expect tab.bounding_box(css(".scene")) == at_the_start[i]
+    }
+  }
+}
