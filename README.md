@@ -28,6 +28,9 @@ the top of stairs, and cotton keeps her cooler. Running and hopping heat her, an
 she has on. At 100% she can't move until she peels a layer or is down to 60%, which takes under five
 seconds. The scanners and the plane's door are narrower than she is, so something always has to go.
 
+The picture pulls back as she bounces or glides, to keep her and the floor below her between the tip
+and the buttons. Where a screen is too small for both, it keeps her and cuts off the floor.
+
 A hop throws wool off whatever it's climbing. So while Hop is held in wool, the tip on an escalator,
 an elevator or luggage says to let go, unless it says to peel or that she's too hot. No other fabric
 gets that tip, since hopping often helps them.
@@ -78,6 +81,9 @@ These are proved, for any order and any play. Each says where its proof stops.
   luggage, and Peel isn't called for. That's proved for a stretch with no doorway, and none of those
   has one. Holding Hop changes no tip to peel or that she's too hot, and never lights up Peel. Which
   keys and buttons hold Hop, and that the page tells the coach, are only tested.
+- **After each frame, the camera reaches** from 64 cm above her ball down to the floor straight below
+  her. That she's drawn within that height, where the floor is, and that the page fits it all between
+  the tip and the buttons, are only tested.
 - A frame that takes no time changes nothing.
 - The number of layers forecast for a doorway is the fewest that lets her fit. That the page asks
   about the right doorway, and the price that it gives, are only tested.
@@ -102,6 +108,9 @@ These are only tested:
   and its layout by her width, the lost property list, the keys, touch, pausing and saving. A
   keyboard reaches all that the tooltips say, and a run starts with nothing covered at seven sizes
   from 320 px up.
+- Under generated steering the camera keeps her in view and never jerks. Through Lisbon's bounces and
+  its glide she's uncovered at eleven sizes, and so is the floor at the six that have room. A tip or
+  a gauge that changes doesn't move the picture.
 - A held Escape or Space neither opens nor closes the pause dialog by repeating, wherever the focus is.
 - A long gap between frames counts as a tenth of a second. A second tab can't change a run that's
   under way, and "Run it again" and "Start over" repeat that run's flight and order.
@@ -115,6 +124,7 @@ It's all in site/src, with each file's tests beside it.
 
 - The rules have no vars or views. `garments`, `packing`, `history`, `outfit` and `trip` have those
   above, `terminal` and `flights` have the routes, and `handling`, `body` and `heat` have the physics.
+- `coach` picks the tip, and `camera` and `pose` shape the picture. None of them affects the run.
 - The state is in `game`, `closet`, `records` and `sound`.
 - screens/ has the three screens, and art/ has the drawings.
 

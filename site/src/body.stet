@@ -4,7 +4,7 @@ import ./handling { Handling }
 import ./terminal { Doorway, Edge, Terminal }
 import ./vector { Vector, approach, point }
 
-const gravity = 1800.0
+pub const gravity = 1800.0
 const air_drag = 120.0
 const glide_speed = 680.0
 const glide_fall_speed = 115.0

@@ -1,5 +1,5 @@
 // The run that's in progress, and the loop that plays it.
-import ./camera { aim, follow }
+import ./camera { Camera }
 import ./closet
 import ./flights { Flight }
 import ./input { Command, Input }
@@ -17,7 +17,7 @@ pub var stage = Stage.dressing
 pub var trip = Trip(closet.flight, closet.packing)
 pub var input = Input()
 pub var pose = Pose {}
-pub var camera = aim(@trip)
+pub var camera = Camera(@trip)
 pub var is_new_best = false
 
 pub live takes_commands = @stage is :ready | :running
@@ -28,7 +28,7 @@ pub fn start(flight: Flight, packing: Packing) {
   @trip = Trip(flight, packing)
   @input = Input()
   @pose = Pose {}
-  @camera = aim(@trip)
+  @camera = Camera(@trip)
   @stage = :ready
 }
 
@@ -108,7 +108,7 @@ fn play_frame(seconds: F64) {
   was_wilted = @trip.heat.is_wilted
   happenings = @trip.advance(seconds, controls)
   @pose.follow(@trip, happenings.impact, seconds)
-  @camera = follow(@camera, @trip, seconds)
+  @camera.follow(@trip, seconds)
   make_noise(happenings)
   if @trip.heat.is_wilted and not was_wilted { sound.play(:wilt) }
 }

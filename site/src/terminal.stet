@@ -185,6 +185,16 @@ pub fn Terminal.floor_at(self, x: F64, seconds: F64) -> F64 {
   edge.from.y + (edge.to.y - edge.from.y) * (x - edge.from.x) / (edge.to.x - edge.from.x)
 }
 
+// The lowest that the floor gets within `reach` of `x`.
+pub fn Terminal.lowest_floor_near(self, x: F64, reach: F64, seconds: F64) -> F64 {
+  var lowest = max(@floor_at(x - reach, seconds), @floor_at(x + reach, seconds))
+  for edge in @edges_near(x, reach, seconds) {
+    if (edge.to.x - x).abs() <= reach { lowest = max(lowest, edge.to.y) }
+  }
+
+  lowest
+}
+
 // Whether `feet` is down among the shoppers at the bottom of some stairs.
 pub fn Terminal.is_in_crowd(self, feet: Vector) -> Bool {
   stretch = @stretch_at(feet.x)

@@ -47,7 +47,9 @@ pub view Bundle(garment: Garment, billow: F64, tuck: F64) {
     <circle r="100" fill={garment.color}/>
     <g fill="none" stroke="none"><Weave fabric={garment.fabric}/></g>
     <path d="M-96 28A100 100 0 0 0 96 28Q0 118-96 28Z" fill="#1c2444" opacity="0.14" stroke="none"/>
-    if garment.fabric == :floaty { <Hem color={garment.color} billow={billow} tuck={tuck}/> }
+    if garment.fabric == :floaty {
+      <Hem color={garment.color} billow={billow} tuck={tuck}/>
+    }
     <path d={seams(garment.cut)} fill="none" stroke-opacity="0.45"/>
     if garment.cut == :coat {
       for y in [-22, 10, 42, 72] {

@@ -1,9 +1,9 @@
 // The terminal from the side, in centimeters, with the camera at the origin.
+import ../camera { Camera, essential_height }
 import ../outfit { Drop }
 import ../pose { Pose }
 import ../terminal { Stretch }
 import ../trip { Trip }
-import ../vector { Vector }
 import ./backdrop { Backdrop }
 import ./bundle { Weaves }
 import ./clothes { Flat }
@@ -11,21 +11,36 @@ import ./doorway { Arch, Cabin }
 import ./fixtures { Behind, InFront }
 import ./traveler { Traveler }
 
-// The view box is the least that's shown. A window of another shape sees past it, up to this far.
-const sight = 2200.0
+// The picture shrinks to fit, but not below this many pixels to a centimeter, unless she herself
+// wouldn't fit. What's left over is cut off at the bottom, so she comes before the floor.
+const least_scale = 0.2
 
-pub view Scene(trip: Trip, camera: Vector, pose: Pose) {
+// It fits the camera's view into the space that it's given, and spills over the rest of the window.
+pub view Scene(trip: Trip, camera: Camera, pose: Pose) {
+  live center = camera.center()
+  live height = camera.height()
+
+  // The view box is the least that's shown. A window of another shape sees past it, up to this far.
+  live sight = max(2200.0, 3.0 * @height)
   live position = trip.body.position
   live worn = trip.outfit.worn
   live doorways = trip.terminal.doorways()
   live in_sight = trip.terminal.stretches.filter(
-    stretch => stretch.start.x < camera.x + sight and stretch.end().x > camera.x - sight
+    stretch => stretch.start.x < camera.x + @sight and stretch.end().x > camera.x - @sight
   )
 
-  <svg class="scene" viewBox="-400 -750 1200 1040" role="img" aria-label="The terminal">
+  <svg class="outdoors" viewBox="-400 -750 1200 1040" aria-hidden="true">
+    <Backdrop flight={trip.flight} camera={@center}/>
+  </svg>
+  <svg
+    class="scene"
+    viewBox="-400 {-@height / 2.0} 1200 {@height}"
+    style.min-height="min({least_scale * @height}px, {100.0 * @height / essential_height}%)"
+    role="img"
+    aria-label="The terminal"
+  >
     <Weaves/>
-    <Backdrop flight={trip.flight} camera={camera}/>
-    <g transform="translate({-camera.x} {-camera.y})">
+    <g transform="translate({-@center.x} {-@center.y})">
       for stretch in @in_sight key "{stretch.start.x}" {
         <g transform={placement(stretch)}><Behind kind={stretch.kind} name={stretch.name}/></g>
       }
@@ -37,7 +52,11 @@ pub view Scene(trip: Trip, camera: Vector, pose: Pose) {
         <Traveler worn={@worn} pose={pose}/>
       </g>
       for stretch in @in_sight key "{stretch.start.x}" {
-        <Floor stretch={stretch} clock={if stretch.kind == :elevator { trip.clock } else { 0.0 }}/>
+        <Floor
+          stretch={stretch}
+          sight={@sight}
+          clock={if stretch.kind == :elevator { trip.clock } else { 0.0 }}
+        />
       }
       for i, doorway in @doorways key i {
         <Arch doorway={doorway} fits={trip.outfit.width() <= doorway.opening}/>
@@ -59,7 +78,7 @@ view Litter(drop: Drop, floor: F64) {
 
 fn placement(stretch: Stretch) -> Text { "translate({stretch.start.x} {stretch.start.y})" }
 
-view Floor(stretch: Stretch, clock: F64) {
+view Floor(stretch: Stretch, sight: F64, clock: F64) {
   // The floor runs on past each end of the terminal, and otherwise overlaps the next one a little.
   live left = stretch.start.x - (if stretch.kind == :check_in { sight } else { 0.0 })
   live right = stretch.end().x + (if stretch.kind == :gate { sight } else { 3.0 })

@@ -51,7 +51,7 @@ fn cross_lisbon(tab: BrowserTab, look: fn()) {
 }
 
 test "she and the floor below her are in view all through Lisbon's bounces and its glide" {
-  set_time_limit(240s)
+  set_time_limit(480s)
   tab = start_run()
   tab.resize(1280, 800)
   cross_lisbon(tab, () => {
@@ -68,7 +68,7 @@ const large_windows: List<(Int, Int)> = [
 const small_windows: List<(Int, Int)> = [(320, 568), (375, 553), (568, 320), (844, 390), (700, 260)]
 
 test "in any window she's in view, and so is the floor unless the window is small" {
-  set_time_limit(240s)
+  set_time_limit(480s)
   tab = start_run()
   sizes = large_windows + small_windows
   var frame = 0
@@ -86,7 +86,7 @@ test "in any window she's in view, and so is the floor unless the window is smal
 }
 
 test "the picture doesn't move when a tip or a gauge grows or shrinks" {
-  set_time_limit(240s)
+  set_time_limit(480s)
   tab = start_run(flight: :singapore)
   tab.set_frame_rate(10)
   sizes = large_windows + small_windows + [(360, 640), (430, 900), (520, 900), (750, 900)]

@@ -4,7 +4,10 @@ dt { color: #aab4dc; font-size: 0.68rem; font-weight: 700; letter-spacing: 0.06e
 dd { margin: 0; font-size: 1.35rem; font-weight: 800; font-variant-numeric: tabular-nums; line-height: 1.15; white-space: nowrap; }
 dd small { color: #aab4dc; font-size: 0.8rem; }
 .clock dd { color: var(--sign); }
-.lost { min-width: 8rem; }
+
+/* These have room for their longest figures, or a peel could rewrap the gauges and jog the picture. */
+.width { min-width: 5rem; }
+.lost { min-width: 9.6rem; }
 
 .barred { display: grid; flex: 1; grid-template-columns: 4.2rem 1fr; align-items: center; min-width: 7rem; }
 .barred dt { grid-column: 1 / -1; }
@@ -18,7 +21,8 @@ dd small { color: #aab4dc; font-size: 0.8rem; }
   dl { justify-content: space-between; column-gap: 0.7rem; }
   dd { font-size: 1.05rem; }
   .barred { flex-basis: 45%; grid-template-columns: 3.2rem 1fr; order: 1; }
-  .lost { min-width: 0; }
+  .width { min-width: 4rem; }
+  .lost { min-width: 8.6rem; }
 }
 
 @media (max-height: 30rem) {

@@ -1,4 +1,4 @@
-.pad { display: flex; gap: 0.6rem; align-items: stretch; justify-content: space-between; width: min(100%, 60rem); margin-top: auto; }
+.pad { display: flex; gap: 0.6rem; align-items: stretch; justify-content: space-between; width: min(100%, 60rem); }
 .pair { display: flex; gap: 0.6rem; }
 
 .key { display: grid; place-content: center; justify-items: center; gap: 0.2rem; width: 5.2rem; min-height: 4.6rem; padding: 0; border: 2px solid #6976ad; border-radius: 0.9rem; background: var(--ink); color: #fff; font-size: 0.9rem; font-weight: 700; touch-action: none; -webkit-touch-callout: none; }
@@ -39,7 +39,7 @@ li .fabric { padding-inline: 0.3rem; font-size: 0.62rem; }
 
 @media (max-width: 46rem) and (orientation: portrait) {
   .pad { flex-wrap: wrap; }
-  .stack-card { flex: 1 0 100%; order: -1; }
+  .stack-card { flex: 1 0 100%; order: -1; min-height: 4.2rem; }
   .key { width: min(4.8rem, 25vw - 0.8rem); }
 }
 

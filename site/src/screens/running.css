@@ -1,8 +1,8 @@
 .running { position: fixed; inset: 0; overflow: hidden; outline: none; background: #bfe4f5; user-select: none; -webkit-user-select: none; }
-.running :global(.scene) { position: absolute; width: 100%; height: 100%; }
 footer { display: flex; flex-wrap: wrap; gap: 0.5rem; justify-content: flex-end; margin-top: 1rem; }
 
 .overlay { position: absolute; inset: 0; display: flex; flex-direction: column; gap: 0.5rem; align-items: center; padding: 0.6rem 0.6rem 1rem; }
+.clearing { position: relative; flex: 1; align-self: stretch; margin-block: -0.25rem; }
 .icon { color: #fff; }
 .icon:hover { background: #3a477d; }
 .tip { padding: 0.4rem 1rem; border: 2px solid var(--ink); border-radius: 1.2rem; background: var(--paper); font-size: 1.05rem; font-weight: 700; text-align: center; }
@@ -12,6 +12,11 @@ footer { display: flex; flex-wrap: wrap; gap: 0.5rem; justify-content: flex-end;
 
 @keyframes appear {
   from { opacity: 0; }
+}
+
+/* There's room for a tip of two lines, so that the picture doesn't jump when one comes or goes. */
+@media (max-width: 36rem) and (orientation: portrait) {
+  .tip-slot { min-height: 4.1rem; }
 }
 
 @media (max-height: 30rem) {

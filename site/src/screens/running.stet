@@ -36,7 +36,6 @@ pub view Running() {
   live worn = game.trip.outfit.worn
 
   <div class="running" tabindex="-1" autofocus>
-    <Scene trip={game.trip} camera={game.camera} pose={game.pose}/>
     <div class="overlay">
       <Gauges trip={game.trip}>
         <button
@@ -50,7 +49,10 @@ pub view Running() {
           <Icon name={icons.pause}/>
         </button>
       </Gauges>
-      <p class="tip" class.urgent={@tip.says_peel} role="status">{@tip.text}</p>
+      <div class="tip-slot">
+        <p class="tip" class.urgent={@tip.says_peel} role="status">{@tip.text}</p>
+      </div>
+      <div class="clearing"><Scene trip={game.trip} camera={game.camera} pose={game.pose}/></div>
       <Pad worn={@worn} says_peel={@tip.says_peel}/>
     </div>
     if game.stage == :ending {
