@@ -1,7 +1,7 @@
 .outdoors { position: fixed; z-index: -1; inset: 0; width: 100%; height: 100%; }
 
 /* Its width keeps it from being drawn at a larger scale than the outdoors. */
-.scene { position: absolute; z-index: -1; left: 50%; width: min(100vw, 100dvh * 1200 / 1040); max-width: none; height: 100%; overflow: visible; translate: -50%; }
+.scene { position: absolute; z-index: -1; left: 50%; width: min(100vw, 100dvh * 1200 / 1040); max-width: none; height: 100%; overflow: visible; translate: -50%; text-rendering: geometricPrecision; }
 
 .falling { animation: fall 1.1s ease-in; }
 .price { fill: #b8322a; stroke: #fff; stroke-width: 10px; paint-order: stroke; font-size: 56px; font-weight: 900; opacity: 0; animation: rise 1.3s ease-out; }
