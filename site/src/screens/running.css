@@ -15,7 +15,7 @@ footer { display: flex; flex-wrap: wrap; gap: 0.5rem; justify-content: flex-end;
 }
 
 /* There's room for a tip of two lines, so that the picture doesn't jump when one comes or goes. */
-@media (max-width: 36rem) and (orientation: portrait) {
+@media (max-width: 36rem) and (min-height: 30rem), (max-width: 28rem) {
   .tip-slot { min-height: 4.1rem; }
 }
 
