@@ -109,8 +109,9 @@ These are only tested:
   keyboard reaches all that the tooltips say, and a run starts with nothing covered at seven sizes
   from 320 px up.
 - Under generated steering the camera keeps her in view and never jerks. Through Lisbon's bounces and
-  its glide she's uncovered at eleven sizes, and so is the floor at the six that have room. A tip or
-  a gauge that changes doesn't move the picture.
+  its glide, she and the floor are uncovered in every frame at 1280x800. Ten other sizes take turns
+  at those frames, and the five small ones need only show her. A tip or a gauge that changes doesn't
+  move the picture.
 - A held Escape or Space neither opens nor closes the pause dialog by repeating, wherever the focus is.
 - A long gap between frames counts as a tenth of a second. A second tab can't change a run that's
   under way, and "Run it again" and "Start over" repeat that run's flight and order.

@@ -44,7 +44,7 @@ pub fn Camera.center(self) -> Vector { point(@x, (@upper.y + @lower.y) / 2.0) }
 
 pub fn Camera.follow(edit self, trip: Trip, seconds: F64) {
   // It takes in all of her and the floor below her, if those are real heights.
-  claim not (@upper.y > trip.body.position.y - trip.radius() - overhang)
+  claim not (@upper.y > trip.body.position.y - trip.radius() - 64.0)
   claim not (@lower.y < trip.terminal.floor_at(trip.body.position.x, trip.clock))
 
   @x += (wanted_x(trip) - @x) * (1.0 - (-4.0 * seconds).exp())
