@@ -40,6 +40,41 @@ three if it's worth less than the fee. Stars that she hasn't earned are hollow. 
 peeled inside the plane's door is lost property like any other. The suggested orders are good for two
 stars. Your orders and best boardings are kept in the browser.
 
+The list of layers marks the last one that each doorway takes, with her width once it's off. If none
+need go, the doorway's forecast is "She fits."
+
+## The world tour
+
+The fourth tile is five connecting flights, where what she drops stays lost. She boards at Dublin,
+Cairo, Mumbai, Tokyo and Lima, and flies home.
+
+- **Routes.** A tour's number, from 1 to 9999, alone settles its routes. Type one, or let "New tour"
+  draw another. Each airport has four different stretches, with a scanner between two of them, and
+  then the gate. No two airports of a tour have the same four. Each allows 80 seconds, and she starts
+  cool.
+- **Doorways.** The scanner is 10 cm narrower than she arrives, and the plane's door 25 cm narrower,
+  but neither is under 64 cm.
+- **Dressing.** You reorder just what she's still wearing. Dublin starts in the suggested order, and
+  later airports as she boarded. Undo stops at the last boarding or restart. Suggest fits this
+  airport's route, and saves nothing for the routes to come, which you can read.
+- **Running.** Dropped shows the tour's total, and no tip offers a peel to reach a fabric for more
+  than $60. She's still told to peel, at any price, if she's too wide, too hot or too slippery.
+- **Boarding is final.** After a missed flight, Start over, Change the order or a reload in mid-run,
+  she's back at that airport in what she arrived in, and that attempt's drops are forgotten.
+- **Home.** The fee is $300. Stars go by all that she dropped, and come only after Lima. Each number
+  keeps its best finish, timed as the five boardings together.
+- **Saving.** The browser keeps one tour, with its order. "Restart tour" or a change of number starts
+  again at Dublin, and asks first if she has boarded a flight and isn't home yet. A damaged tour starts
+  again at Dublin, and keeps its number if that can be read.
+- **Two tabs.** If another tab has boarded, restarted or changed the number since a run began, that
+  run's boarding changes nothing, and its report says so.
+
+These must always hold:
+
+- Each of the thirty garments is either worn or listed once, at the airport and spot where it fell.
+  What's listed for a boarded flight never changes.
+- No tour is a dead end. Whatever she arrives in, even the leotard alone, the flight can be caught.
+
 ## The rules, and how they're checked
 
 These are proved, for any order and any play. Each says where its proof stops.
