@@ -112,3 +112,24 @@ pub fn peels_to_fit(layers: [Garment], opening: Int) -> Size {
 
   layers.size
 }
+
+// The last layer that a doorway takes, and her `width` once it's off.
+pub data LastPeel { garment: Garment, width: Int }
+
+pub fn last_peel(layers: [Garment], opening: Int) -> LastPeel? {
+  require opening >= bare_width
+  claim (result is none) == (width_of(layers) <= opening)
+
+  // She's too wide with that layer on, and fits without it.
+  claim if result is some(last) {
+    any depth in 0..layers.size {
+      layers[depth] == last.garment
+        and last.width == width_of(layers[depth + 1..])
+        and last.width <= opening < width_of(layers[depth..])
+    }
+  }
+
+  peels = peels_to_fit(layers, opening)
+  if peels == 0 { return none }
+  LastPeel { garment: layers[peels - 1], width: width_of(layers[peels..]) }
+}

@@ -24,3 +24,8 @@ test "an exact fit needs no more peeling" {
   expect peels_to_fit(layers, 254) == 2
   expect peels_to_fit(layers, 64) == 30
 }
+
+test "a doorway that she already fits has no last layer" {
+  expect last_peel([:hoodie], 70) is none and last_peel([], 64) is none
+  expect last_peel([:hoodie], 69) == LastPeel { garment: :hoodie, width: 64 }
+}

@@ -38,7 +38,7 @@ pub view Dressing() {
         </button>
       </Mirror>
       <Route/>
-      <Layers/>
+      <Layers doorways={closet.flight.terminal().doorways()}/>
     </tabs.Panel>
   </div>
 }

@@ -2,7 +2,7 @@ import random
 import test_tabs { BrowserTab, css, open_tab, wait }
 
 import ../garments { Fabric, Garment }
-import ./playing { colors_of, fills }
+import ./playing { colors_of, fills, marks }
 
 with test_tabs
 
@@ -28,12 +28,28 @@ test "each doorway's forecast follows the order" {
   expect tab.texts(css(".forecast"))
     == ["To fit, her first layer must go: $140.", "To fit, her first 4 layers must go: $206."]
 
-  // Here they're 235, 205 and 175, and the first two are exact fits.
+  // Here they're 235, 205 and 175, and the first is an exact fit.
   tab.click(css(".flight b", text: "Singapore"))
   expect tab.texts(css(".forecast")) == [
     "To fit, her first 3 layers must go: $51.",
     "To fit, her first 8 layers must go: $111.",
     "To fit, her first 11 layers must go: $184.",
+  ]
+}
+
+test "the list marks the last layer that each doorway takes, with her width once it's off" {
+  tab = open_tab("/")
+  expect marks(tab)
+    == ["Wool sweater", "Off for Security: 248 cm", "Tutu", "Off for Gate 7: 217 cm"]
+  tab.click("Wear outermost: Down parka")
+  expect marks(tab)
+    == ["Down parka", "Off for Security: 245 cm", "Padded jacket", "Off for Gate 7: 221 cm"]
+
+  // The first is an exact fit.
+  tab.click(css(".flight b", text: "Singapore"))
+  expect marks(tab) == [
+    "Her ex's hoodie", "Off for Security: 235 cm", "Tutu", "Off for Passport booth: 202 cm",
+    "Duvet with sleeves", "Off for Gate 99: 168 cm",
   ]
 }
 

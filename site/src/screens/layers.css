@@ -13,6 +13,7 @@ dt, dd { margin: 0; }
 .layer { display: flex; flex: 1; min-width: 0; gap: 0.55rem; align-items: center; line-height: 1.25; }
 .about { display: grid; flex: 1; min-width: 0; gap: 0.1rem; }
 .about span { display: flex; flex-wrap: wrap; gap: 0 0.4rem; align-items: center; }
+.mark { justify-self: start; padding: 0.05rem 0.45rem; border-radius: 0.3rem; background: var(--ink); color: var(--sign); font-size: 0.72rem; font-weight: 700; }
 .figures { display: grid; text-align: right; font-variant-numeric: tabular-nums; }
 b { font-size: 0.9rem; }
 small { color: var(--soft-ink); font-size: 0.72rem; white-space: nowrap; }

@@ -6,6 +6,11 @@ import widgets/toasts
 import ../art/clothes { FabricTag, GarmentIcon }
 import ../closet
 import ../garments { Fabric, Garment }
+import ../outfit { last_peel }
+import ../terminal { Doorway }
+
+// `garment` is the last layer that a doorway takes, and `width` is hers once it's off.
+data Mark { key doorway: Text, garment: Garment, width: Int }
 
 fn shuffle() {
   closet.shuffle()
@@ -17,7 +22,12 @@ fn suggest() {
   toasts.show("Back to the suggested order.")
 }
 
-pub view Layers() {
+pub view Layers(doorways: [Doorway]) {
+  live marks = doorways.filter_map(doorway => {
+    last = try last_peel(closet.packing.layers, doorway.opening)
+    Mark { doorway: doorway.name, garment: last.garment, width: last.width }
+  })
+
   <section class="panel layers">
     <header>
       <hgroup><h2>"Her layers"</h2><p>"Drag them. The top is outermost."</p></hgroup>
@@ -48,7 +58,7 @@ pub view Layers() {
         label="Layers, outermost first"
         on.move={closet.move_layer(value.id, value.to.index)}
       >
-        view row(garment) { <Layer garment={garment}/> }
+        view row(garment) { <Layer garment={garment} marks={@marks.filter(mark => mark.garment == garment)}/> }
       </Sortable>
     </div>
   </section>
@@ -67,7 +77,7 @@ view FabricKey() {
   </details>
 }
 
-view Layer(garment: Garment) {
+view Layer(garment: Garment, marks: [Mark]) {
   <div class="layer">
     <GarmentIcon garment={garment}/>
     <div class="about">
@@ -76,6 +86,7 @@ view Layer(garment: Garment) {
         <FabricTag fabric={garment.fabric}/>
         <small>"grip {garment.grip} · bounce {garment.bounce}"</small>
       </span>
+      for mark in marks { <p class="mark">"Off for {mark.doorway}: {mark.width} cm"</p> }
     </div>
     <div class="figures"><b>"${garment.price}"</b><small>"{garment.bulk} cm"</small></div>
     <button

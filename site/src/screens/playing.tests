@@ -46,6 +46,9 @@ pub fn fills(tab: BrowserTab, siblings: Str, part: Str = "") -> List<Text> {
 
 pub fn colors_of(garments: [Garment]) -> List<Text> { garments.map(garment => "{garment.color}") }
 
+// Each mark in the list of layers, after the name of the layer that it's on.
+pub fn marks(tab: BrowserTab) -> List<Text> { tab.texts(css(".about:has(.mark) > b, .mark")) }
+
 pub fn hold(tab: BrowserTab, key: Str, time: Duration) {
   tab.key_down(key)
   wait(time)
