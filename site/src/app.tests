@@ -41,6 +41,22 @@ test "at any size, she can be seen, and no part of the controls is covered or cu
   }
 }
 
+test "on a narrow screen, the gauges line up in two rows, even with their longest figures" {
+  set_time_limit(120s)
+  tab = open_tab("/")
+  tab.click(css(".flight b", text: "Singapore"))
+  tab.click("Run for the gate")
+  for _ in 0..30 { tab.press("down") }
+  for window_width in [320, 360, 390, 430, 520, 750] {
+    tab.resize(window_width, 844)
+    [clock, distance, heat, width, lost] =
+      tab.bounding_boxes(css(".gauges dt")) else panic("one is missing")
+    expect clock.y == distance.y and clock.y == heat.y and width.y == lost.y and width.y > clock.y
+    expect clock.x == width.x and distance.x == lost.x
+    expect not tab.overflows_horizontally(css(".gauges dl"))
+  }
+}
+
 test "random clicks and keys don't break the page" {
   set_time_limit(120s)
   tab = open_tab("/")

@@ -17,12 +17,20 @@ dd small { color: #aab4dc; font-size: 0.8rem; }
 .alarming dd { color: #ff8377; }
 .alarming i { background: #ff5a4a; }
 
-@media (max-width: 40rem) {
-  dl { justify-content: space-between; column-gap: 0.7rem; }
+/* Where one row won't hold them, they take two, in three columns. */
+@media (max-width: 47.9rem) {
+  dl { display: grid; grid-template-columns: minmax(max-content, 1fr) 1fr 1fr; column-gap: 0.7rem; }
   dd { font-size: 1.05rem; }
-  .barred { flex-basis: 45%; grid-template-columns: 3.2rem 1fr; order: 1; }
-  .width { min-width: 4rem; }
-  .lost { min-width: 8.6rem; }
+  .barred { grid-template-columns: 3.4rem 1fr; min-width: 0; }
+  .lost { grid-column: span 2; min-width: 0; }
+}
+
+/* On a phone, each row ends in a button, and a bar goes under its figure. */
+@media (max-width: 30rem) {
+  .gauges { display: grid; grid-template-columns: minmax(0, 1fr) auto; row-gap: 0; padding-inline: 0.8rem 0.3rem; }
+  dl { grid-row: span 2; }
+  .barred { display: block; }
+  .bar { height: 0.35rem; }
 }
 
 @media (max-height: 30rem) {
