@@ -1,5 +1,5 @@
 // What she has on, and what she has dropped. The rules of the brief are kept here.
-import ./garments { Garment }
+import ./garments { Garment, total_price }
 import ./handling { Handling }
 import ./packing { Packing }
 
@@ -13,11 +13,21 @@ const bare_handling = Handling { fabric: :cotton, grip: 72, bounce: 32 }
 pub data Drop { garment: Garment, at: Int }
 
 // `worn` runs from the outermost layer inward, and `dropped` from the first drop to the latest.
-pub type Outfit { pub readonly worn: List<Garment>, pub readonly dropped: List<Drop> }
-  // Every garment is either worn or listed as dropped, and never both or twice.
+// `lost_earlier` is what she left at a tour's earlier airports.
+pub type Outfit {
+  pub readonly worn: List<Garment>,
+  pub readonly dropped: List<Drop>,
+  pub readonly lost_earlier: List<Garment>,
+}
+  // Every garment is either worn or listed as dropped, here or earlier, and never both or twice.
   claim every garment: Garment {
-    @worn.count_of(garment) + @dropped.count(drop => drop.garment == garment) == 1
+    @worn.count_of(garment)
+        + @dropped.count(drop => drop.garment == garment)
+        + @lost_earlier.count_of(garment)
+      == 1
   }
+
+  claim every method { @lost_earlier == old @lost_earlier }
 
   // A garment only ever goes from the outside of what she's wearing to the end of the list, and an
   // entry in the list never changes.
@@ -28,8 +38,17 @@ pub type Outfit { pub readonly worn: List<Garment>, pub readonly dropped: List<D
 
 pub fn Outfit.new(packing: Packing) -> Outfit {
   claim result.worn == packing.layers and result.dropped.is_empty()
+  claim result.lost_earlier == packing.lost
 
-  Outfit { worn: packing.layers, dropped: [] }
+  Outfit { worn: packing.layers, dropped: [], lost_earlier: packing.lost }
+}
+
+// What she arrives in, if she boards like this.
+pub fn Outfit.carried_on(self) -> Packing {
+  claim result.layers == @worn
+  claim result.lost == @lost_earlier + @dropped.map(drop => drop.garment)
+
+  Packing.after_losing(@lost_earlier + @dropped.map(drop => drop.garment), @worn)
 }
 
 pub fn Outfit.outermost(self) -> Garment? { @worn.first() }
@@ -54,6 +73,9 @@ pub fn Outfit.warmth(self) -> Int {
 }
 
 pub fn Outfit.lost_value(self) -> Int { @dropped.sum(drop => drop.garment.price) }
+
+// This counts a tour's earlier airports too.
+pub fn Outfit.total_lost_value(self) -> Int { total_price(@lost_earlier) + @lost_value() }
 
 pub spec fn is_handling_of(handling: Handling, worn: [Garment]) -> Bool {
   if worn.is_empty() {

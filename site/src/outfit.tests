@@ -29,3 +29,15 @@ test "a doorway that she already fits has no last layer" {
   expect last_peel([:hoodie], 70) is none and last_peel([], 64) is none
   expect last_peel([:hoodie], 69) == LastPeel { garment: :hoodie, width: 64 }
 }
+
+test "what she dropped before a boarding stays lost, whatever the next order" {
+  var first = Outfit(Packing([:puffer, :tutu, :skirt]))
+  for at in 0..2 { _ = first.peel(at) }
+  expect first.carried_on().layers == first.worn
+
+  var second = Outfit(first.carried_on().with_outermost([:tutu, :duvet, :puffer, :tee, :duvet]))
+  expect second.worn[..4] == [:duvet, :tee, :skirt, :raincoat] and second.width() == 239
+  _ = second.peel(700)
+  expect second.lost_value() == 38 and second.total_lost_value() == 72
+  expect second.carried_on().lost == [:puffer, :tutu, :duvet]
+}

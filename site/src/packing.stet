@@ -1,10 +1,14 @@
 // The order in which she dresses.
 import ./garments { Garment }
 
-// `layers` runs from the outermost to the innermost.
-pub type Packing { pub readonly layers: List<Garment> }
-  // She wears everything that she owns, and nothing twice.
-  claim every garment: Garment { @layers.count_of(garment) == 1 }
+// `layers` runs from the outermost to the innermost. `lost` is what she left at a tour's earlier
+// airports.
+pub type Packing { pub readonly layers: List<Garment>, pub readonly lost: List<Garment> = [] }
+  // She wears everything that she hasn't lost, and nothing twice.
+  claim every garment: Garment { @layers.count_of(garment) + @lost.count_of(garment) == 1 }
+
+  // No change of order brings a garment back, or loses one.
+  claim every method { @lost == old @lost }
 
 spec fn is_distinct(garments: [Garment]) -> Bool {
   every later in 0..garments.size {
@@ -25,6 +29,8 @@ spec fn first_mentions(garments: [Garment]) -> [Garment] {
 // Puts `outer` on the outside, in that order, and everything else underneath. Any list will do,
 // even one that was saved by hand, since a repeat is skipped.
 pub fn Packing.new(outer: [Garment]) -> Packing {
+  claim result.lost.is_empty()
+
   // A list with no repeats is worn just as it's given.
   claim if is_distinct(outer) { result.layers.starts_with(outer) }
   claim if is_distinct(outer) and has_everything(outer) { result.layers == outer }
@@ -56,6 +62,20 @@ pub fn Packing.new(outer: [Garment]) -> Packing {
   Packing { layers }
 }
 
+pub fn Packing.after_losing(lost: [Garment], layers: [Garment]) -> Packing {
+  proved require every garment: Garment { layers.count_of(garment) + lost.count_of(garment) == 1 }
+  claim result.layers == layers and result.lost == lost
+
+  Packing { layers, lost }
+}
+
+// Puts `outer` on the outside, in that order, but for any that she has lost.
+pub fn Packing.with_outermost(self, outer: [Garment]) -> Packing {
+  claim result.lost == @lost and is_permutation(result.layers, @layers)
+
+  Packing { ..self, layers: @layers.sorted_by(garment => outer.find(garment) else outer.size) }
+}
+
 // Moves the layer at `from` so that it ends up at `to`.
 pub fn Packing.move(edit self, from: Size, to: Size) {
   require from < @layers.size and to < @layers.size
@@ -80,9 +100,11 @@ pub fn Packing.names(self) -> List<Text> {
 }
 
 pub fn Packing.from_names(names: [Text]) -> Packing {
-  // An order that was saved comes back as it was.
+  claim result.lost.is_empty()
+
+  // An order of all thirty that was saved comes back as it was.
   claim every saved: Packing {
-    if are_names_of(names, saved.layers) { result.layers == saved.layers }
+    if saved.lost.is_empty() and are_names_of(names, saved.layers) { result.layers == saved.layers }
   }
 
   garments = names.filter_map(name => Garment.from_name(name))
