@@ -1,12 +1,12 @@
 // The airports of the world tour, in the order that she boards at them.
 import ./terminal { Kind }
 
-pub table Airport | city: Str | gate: Str | corridor: Str | luggage: Str | stairs: Str {
-  dublin | "Dublin" | "Gate 12" | "Rainy corridor" | "Rugby team's bags" | "Whiskey shop"
-  cairo  | "Cairo"  | "Gate 3"  | "Alabaster hall" | "Nile cruise trunks" | "Bazaar"
-  mumbai | "Mumbai" | "Gate 45" | "Monsoon puddles" | "Wedding party" | "Spice market"
-  tokyo  | "Tokyo"  | "Gate 108" | "Spotless corridor" | "School trip" | "Ramen street"
-  lima   | "Lima"   | "Gate 26" | "Misty corridor" | "Hikers' packs" | "Alpaca market"
+pub table Airport | city: Str | gate: Str  | corridor: Str       | luggage: Str         | stairs: Str {
+  dublin          | "Dublin"  | "Gate 12"  | "Rainy corridor"    | "Rugby team's bags"  | "Whiskey shop"
+  cairo           | "Cairo"   | "Gate 3"   | "Alabaster hall"    | "Nile cruise trunks" | "Bazaar"
+  mumbai          | "Mumbai"  | "Gate 45"  | "Monsoon puddles"   | "Wedding party"      | "Spice market"
+  tokyo           | "Tokyo"   | "Gate 108" | "Spotless corridor" | "School trip"        | "Ramen street"
+  lima            | "Lima"    | "Gate 26"  | "Misty corridor"    | "Hikers' packs"      | "Alpaca market"
 }
 
 pub fn Airport.next(self) -> Airport? { Airport.all.get(Int(self) + 1) }

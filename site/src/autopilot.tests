@@ -1,8 +1,17 @@
 // A player for the tests, which shows that the flights can be caught.
 import ./body { Controls }
 import ./flights { Flight }
+import ./garments { Garment }
 import ./packing { Packing }
 import ./trip { Trip }
+
+// She has lost all the rest at earlier airports.
+pub fn wearing_only(worn: [Garment]) -> Packing {
+  Packing.after_losing(
+    Garment.all.filter(garment => not worn.has(garment)),
+    Packing(worn).layers.filter(garment => worn.has(garment)),
+  )
+}
 
 // It peels for a doorway, and for a stretch whose fabric is among the next few layers.
 pub fn wants_to_peel(trip: Trip) -> Bool {
@@ -19,7 +28,7 @@ pub fn wants_to_hop(trip: Trip) -> Bool {
 }
 
 pub fn fly(flight: Flight, packing: Packing, peels: fn(Trip) -> Bool) -> Trip {
-  var run = Trip(flight, packing)
+  var run = Trip(:single(flight), packing)
   while run.outcome == :underway {
     if peels(run) { _ = run.peel() }
     _ = run.advance(0.05, Controls { steer: 1.0, hop: wants_to_hop(run) })

@@ -10,7 +10,7 @@ import ./packing { Packing }
 fn play(flight: Flight, seed: Int, seconds: F64, look: fn(Trip, Camera)) {
   var rng = random.new(u64(seed)), layers = Garment.all.map(garment => garment)
   rng.shuffle(edit layers)
-  var trip = Trip(flight, Packing(layers)), controls = Controls {}
+  var trip = Trip(:single(flight), Packing(layers)), controls = Controls {}
   if seed % 3 == 0 {
     for _ in 0..rng.below(31) { _ = trip.peel() }
   }
@@ -62,7 +62,7 @@ test "however she's steered, the picture neither jumps nor jerks" {
 }
 
 test "at rest, the picture is just tall enough for her, and stays still" {
-  trip = Trip(:lisbon, Packing([]))
+  trip = Trip(:single(:lisbon), Packing([]))
   var camera = Camera(trip)
   camera.follow(trip, 0.1)
   expect (camera.upper.y, camera.lower.y) == (-260.0 - 64.0 - 110.0, 100.0)

@@ -6,7 +6,7 @@ import ./packing { Packing }
 import ./terminal { Stretch }
 
 fn tip_after(outer: List<Garment>, seconds: Int) -> Text {
-  var trip = Trip(:lisbon, Packing(outer))
+  var trip = Trip(:single(:lisbon), Packing(outer))
   for _ in 0..seconds { _ = trip.advance(1.0, Controls { steer: 1.0 }) }
   tip_for(trip, false).text
 }
@@ -28,13 +28,13 @@ test "a player who peels whenever they're told to catches the flight" (flight: F
 }
 
 test "wool isn't told to hop the luggage, since a hop only throws it off" {
-  var trip = Trip(:singapore, Packing([:sweater]))
+  var trip = Trip(:single(:singapore), Packing([:sweater]))
   for _ in 0..3 { _ = trip.advance(1.0, Controls { steer: 1.0 }) }
   expect tip_for(trip, false).text == "Wool rolls up and over the heaps without a hop."
 }
 
 test "the tip at a doorway goes by the width that she has now" {
-  var trip = Trip(:lisbon, Packing([:sweater, :puffer]))
+  var trip = Trip(:single(:lisbon), Packing([:sweater, :puffer]))
   while trip.doorway_in_the_way() is none and trip.outcome == :underway {
     _ = trip.advance(0.1, Controls { steer: 1.0 })
   }
@@ -51,7 +51,8 @@ test "in any wool, holding Hop until told to let go costs no time on any climb" 
   (flight, wool) = (each(Flight.all), each(Garment.all.filter(garment => garment.fabric == :wool)))
 
   // She wears it alone, so that she fits every doorway and is never told to peel.
-  var hopper = Trip(flight, Packing(Garment.all.filter(garment => garment != wool) + [wool]))
+  var hopper =
+    Trip(:single(flight), Packing(Garment.all.filter(garment => garment != wool) + [wool]))
   for _ in 0..29 { _ = hopper.peel() }
   var walker = copy hopper
 
@@ -75,7 +76,7 @@ fn cross(edit trip: Trip, stretch: Stretch, arrives_holding_hop: Bool) {
 
 test "a player who does just what the tips say boards with two stars" {
   (flight, lost_value) = each((Flight.singapore, 184), (Flight.reykjavik, 101), (Flight.lisbon, 90))
-  var trip = Trip(flight, flight.suggested()), hop = false, told_at = List<Text>()
+  var trip = Trip(:single(flight), flight.suggested()), hop = false, told_at = List<Text>()
   while trip.outcome == :underway {
     tip = tip_for(trip, hop)
     if tip.says_peel { _ = trip.peel() }
@@ -94,7 +95,7 @@ test "a player who does just what the tips say boards with two stars" {
 
 // The tip on reaching a stretch, with Run and Hop held all the way there.
 fn tip_after_hopping_to(name: Str, flight: Flight, outer: List<Garment>) -> Tip {
-  var trip = Trip(flight, Packing(outer))
+  var trip = Trip(:single(flight), Packing(outer))
   while trip.terminal.stretch_at(trip.body.position.x).name != name or trip.heat.is_wilted {
     expect trip.outcome == :underway
     _ = trip.advance(0.05, Controls { steer: 1.0, hop: true })

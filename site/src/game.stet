@@ -1,4 +1,5 @@
 // The run that's in progress, and the loop that plays it.
+import ./booking { Booking }
 import ./camera { Camera }
 import ./closet
 import ./flights { Flight }
@@ -14,7 +15,7 @@ import ./trip { Happenings, Trip }
 pub type Stage = dressing | ready | running | paused | ending | over
 
 pub var stage = Stage.dressing
-pub var trip = Trip(closet.flight, closet.packing)
+pub var trip = Trip(:single(closet.flight), closet.packing)
 pub var input = Input()
 pub var pose = Pose {}
 pub var camera = Camera(@trip)
@@ -22,10 +23,10 @@ pub var is_new_best = false
 
 pub live takes_commands = @stage is :ready | :running
 
-pub fn start(flight: Flight, packing: Packing) {
-  claim before Trip.new(chosen, order) { chosen == flight and order == packing }
+pub fn start(booking: Booking, packing: Packing) {
+  claim before Trip.new(chosen, order) { chosen == booking and order == packing }
 
-  @trip = Trip(flight, packing)
+  @trip = Trip(booking, packing)
   @input = Input()
   @pose = Pose {}
   @camera = Camera(@trip)
@@ -33,11 +34,15 @@ pub fn start(flight: Flight, packing: Packing) {
 }
 
 // This goes by the trip, since another tab may have changed the closet meanwhile.
-pub fn start_again() { start(@trip.flight, @trip.packing) }
+pub fn start_again() { start(@trip.booking, @trip.packing) }
 
 pub fn dress_for(flight: Flight) {
   closet.choose(flight)
   @stage = :dressing
+}
+
+pub fn dress_again() {
+  if @trip.booking is :single(flight) { dress_for(flight) }
 }
 
 pub fn press(source: Str, command: Command) {
@@ -91,7 +96,8 @@ task play {
 
 fn finish() {
   record = Record { lost_value: @trip.outfit.lost_value(), seconds: @trip.clock }
-  @is_new_best = @trip.outcome == :boarded and records.enter(@trip.flight, record)
+  @is_new_best =
+    @trip.outcome == :boarded and @trip.booking is :single(flight) and records.enter(flight, record)
   @stage = :ending
   sound.play(if @trip.outcome == :boarded { :boarded } else { :missed })
 }

@@ -3,7 +3,7 @@ import ./garments { Garment }
 import ./packing { Packing }
 
 fn gait_after_a_run(outer: Garment, hop: Bool) -> Gait {
-  var trip = Trip(:lisbon, Packing([outer]))
+  var trip = Trip(:single(:lisbon), Packing([outer]))
   _ = trip.advance(1.0, Controls { steer: 1.0 })
   _ = trip.advance(0.1, Controls { steer: 1.0, hop })
   gait_of(trip)
@@ -19,6 +19,6 @@ test "the outermost layer sets her gait" {
 
 test "she rights herself without unwinding every roll" {
   var pose = Pose { angle: 700.0 }
-  pose.follow(Trip(:lisbon, Packing([])), 0.0, 2.0)
+  pose.follow(Trip(:single(:lisbon), Packing([])), 0.0, 2.0)
   expect pose.angle.is_near(720.0, 0.01)
 }

@@ -1,6 +1,6 @@
 // One run for the gate, from check-in until she boards or the gate closes.
 import ./body { Body, Controls, Setting, stopping_point }
-import ./flights { Flight }
+import ./booking { Booking }
 import ./garments { Garment }
 import ./heat { Effort, Heat, gain, heating, hop_heat }
 import ./outfit { Drop, Outfit, is_handling_of }
@@ -17,7 +17,7 @@ pub type Outcome = underway | boarded | missed
 
 // `packing` is the order that she set off in.
 pub type Trip {
-  pub readonly flight: Flight,
+  pub readonly booking: Booking,
   pub readonly packing: Packing,
   pub readonly terminal: Terminal,
   pub readonly outfit: Outfit,
@@ -28,7 +28,7 @@ pub type Trip {
 }
   // A trip keeps the flight, the terminal and the order that it began with.
   claim every method {
-    @flight == old @flight
+    @booking == old @booking
       and identical(@terminal, old @terminal)
       and identical(@packing, old @packing)
   }
@@ -53,21 +53,25 @@ spec fn is_spot_of(at: Int, x: F64) -> Bool {
 
 // She boards just when she reaches the plane while the gate is still open.
 spec fn Trip.is_outcome_right(self) -> Bool {
-  is_closed = @clock >= F64(@flight.seconds)
+  is_closed = @clock >= F64(@booking.seconds())
   (@outcome == :missed) == is_closed
     and (@outcome == :boarded) == (not is_closed and @body.position.x >= @terminal.finish())
 }
 
-pub fn Trip.new(flight: Flight, packing: Packing) -> Trip {
+pub fn Trip.new(booking: Booking, packing: Packing) -> Trip {
   claim result.outfit.worn == packing.layers and result.outfit.dropped.is_empty()
-  claim result.flight == flight and result.packing == packing and result.outcome == :underway
+  claim result.outfit.lost_earlier == packing.lost
+  claim result.booking == booking and result.packing == packing and result.outcome == :underway
+
+  // She starts cool, with all of her time.
+  claim result.heat.level == 0.0 and not result.heat.is_wilted and result.clock == 0.0
 
   dressed = Outfit(packing)
   position = point(start_x, -F64(dressed.width()) / 2.0)
   Trip {
-    flight,
+    booking,
     packing,
-    terminal: flight.terminal(),
+    terminal: booking.terminal(packing),
     outfit: dressed,
     body: Body { position },
     heat: Heat(),
@@ -80,7 +84,7 @@ pub fn Trip.radius(self) -> F64 {
   F64(@outfit.width()) / 2.0
 }
 
-pub fn Trip.seconds_left(self) -> F64 { max(F64(@flight.seconds) - @clock, 0.0) }
+pub fn Trip.seconds_left(self) -> F64 { max(F64(@booking.seconds()) - @clock, 0.0) }
 
 // Where she is, in whole centimeters from the entrance.
 pub fn Trip.spot(self) -> Int {
@@ -200,7 +204,7 @@ fn Trip.step(edit self, seconds: F64, asked: Controls) -> Bool {
   rate = heating(@effort(controls), @outfit.warmth(), handling.fabric == :cotton, is_chilled)
   @heat.add(gain(rate, seconds, if hopped { hop_heat(@outfit.warmth()) } else { 0.0 }))
 
-  if @clock >= F64(@flight.seconds) {
+  if @clock >= F64(@booking.seconds()) {
     @outcome = :missed
   } else if @body.position.x >= @terminal.finish() {
     @outcome = :boarded
@@ -215,12 +219,18 @@ fn Trip.effort(self, controls: Controls) -> Effort {
   if @body.footing is none { :aloft } else if controls.steer == 0.0 { :resting } else { :running }
 }
 
+// No one flight of a tour earns any.
 pub fn Trip.stars(self) -> Int {
   spec lost = @outfit.dropped.sum(drop => drop.garment.price)
+  spec is_scored = @outcome == :boarded and @booking is :single(_)
   claim 0 <= result <= 3
-  claim (result >= 1) == (@outcome == :boarded)
-  claim (result >= 2) == (@outcome == :boarded and lost < 2 * @flight.fee)
-  claim (result == 3) == (@outcome == :boarded and lost < @flight.fee)
+  claim (result >= 1) == is_scored
+  claim (result >= 2) == (is_scored and lost < 2 * @booking.fee())
+  claim (result == 3) == (is_scored and lost < @booking.fee())
 
-  if @outcome == :boarded { @flight.stars(@outfit.lost_value()) } else { 0 }
+  if @outcome == :boarded and @booking is :single(flight) {
+    flight.stars(@outfit.lost_value())
+  } else {
+    0
+  }
 }

@@ -1,8 +1,10 @@
 import random
 
-import ./autopilot { fly, wants_to_hop, wants_to_peel }
+import ./autopilot { fly, wants_to_hop, wants_to_peel, wearing_only }
 import ./body { Footing }
 import ./input { Input }
+import ./booking { Connection }
+import ./flights { Flight }
 
 const run = Controls { steer: 1.0 }
 
@@ -11,7 +13,7 @@ fn hold(edit trip: Trip, controls: Controls, seconds: Int) {
 }
 
 test "running heats her until she wilts, and then she can't run" {
-  var trip = Trip(:lisbon, Packing([:sweater]))
+  var trip = Trip(:single(:lisbon), Packing([:sweater]))
   hold(edit trip, run, 14)
   expect 90.0 < trip.heat.level < 100.0
   hold(edit trip, run, 2)
@@ -20,7 +22,8 @@ test "running heats her until she wilts, and then she can't run" {
 }
 
 test "cotton on the outside about halves the heat of a run" {
-  var cotton = Trip(:lisbon, Packing([:tee])), wool = Trip(:lisbon, Packing([:sweater]))
+  var cotton = Trip(:single(:lisbon), Packing([:tee]))
+  var wool = Trip(:single(:lisbon), Packing([:sweater]))
   hold(edit cotton, run, 1)
   hold(edit wool, run, 1)
   expect 0.5 < cotton.heat.level / wool.heat.level < 0.55
@@ -28,7 +31,7 @@ test "cotton on the outside about halves the heat of a run" {
 
 // She has a warmth of 129, which is 109 after two peels.
 fn rested_after(peels: Int) -> Trip {
-  var trip = Trip(:lisbon, Packing([:duvet, :parka]))
+  var trip = Trip(:single(:lisbon), Packing([:duvet, :parka]))
   for _ in 0..peels { _ = trip.peel() }
   hold(edit trip, Controls {}, 1)
   trip
@@ -55,7 +58,7 @@ test "a hop heats her, and by more the more she has on" {
 }
 
 test "hopping on the spot is enough to wilt her, and a rest gets her going again at 60%" {
-  var trip = Trip(:lisbon, Packing([:sweater]))
+  var trip = Trip(:single(:lisbon), Packing([:sweater]))
   while not trip.heat.is_wilted and trip.outcome == :underway {
     _ = trip.advance(0.01, Controls { hop: true })
   }
@@ -72,7 +75,7 @@ test "hopping on the spot is enough to wilt her, and a rest gets her going again
 }
 
 test "a skirt that wilts at the top of the stairs is ready again as soon as after any rest" {
-  var trip = Trip(:reykjavik, Packing([:skirt]))
+  var trip = Trip(:single(:reykjavik), Packing([:skirt]))
   trip.body.position = trip.terminal.stretches[2].start + point(300.0, -130.0)
   trip.heat.add(97.0)
   hold(edit trip, run, 3)
@@ -88,7 +91,7 @@ test "wherever she wilts, and in any fabric, the wait is under five seconds" {
   outer = each(Garment.raincoat, Garment.sweater, Garment.duvet, Garment.skirt, Garment.tee)
 
   // She wears it alone, to fit every doorway. This flight has every kind of stretch.
-  var dressed = Trip(:reykjavik, Packing(Garment.all.filter(garment => garment != outer)))
+  var dressed = Trip(:single(:reykjavik), Packing(Garment.all.filter(garment => garment != outer)))
   for _ in 0..29 { _ = dressed.peel() }
   for x in 200..24000 by 500 {
     var trip = copy dressed
@@ -100,7 +103,7 @@ test "wherever she wilts, and in any fabric, the wait is under five seconds" {
 }
 
 test "a peel cools her by that garment's warmth, and lets her run at once" {
-  var trip = Trip(:lisbon, Packing([:tweed, :tee]))
+  var trip = Trip(:single(:lisbon), Packing([:tweed, :tee]))
   trip.heat.add(100.0)
   _ = trip.peel()
   expect trip.heat.level == 79.0
@@ -110,7 +113,7 @@ test "a peel cools her by that garment's warmth, and lets her run at once" {
 
 test "standing on the walkway carries her, and cools her twice as fast as a rest elsewhere" {
   // The walkway is past security, so she has to be narrow enough to have got there.
-  var trip = Trip(:reykjavik, Packing([:duvet, :parka, :sweater]))
+  var trip = Trip(:single(:reykjavik), Packing([:duvet, :parka, :sweater]))
   for _ in 0..2 { _ = trip.peel() }
   start = trip.terminal.stretches[5].start + point(400.0, -trip.radius())
   trip.body.position = start
@@ -121,7 +124,7 @@ test "standing on the walkway carries her, and cools her twice as fast as a rest
 
 test "standing still doesn't heat her, and the gate closes on time" {
   (flight, seconds) = each((Flight.lisbon, 60), (Flight.reykjavik, 70), (Flight.singapore, 85))
-  var trip = Trip(flight, Packing([]))
+  var trip = Trip(:single(flight), Packing([]))
   hold(edit trip, Controls {}, seconds - 1)
   expect trip.outcome == :underway and trip.heat.level == 0.0
   hold(edit trip, Controls {}, 2)
@@ -130,7 +133,7 @@ test "standing still doesn't heat her, and the gate closes on time" {
 }
 
 test "a garment is listed where she was, and she stays on the floor" {
-  var trip = Trip(:lisbon, Packing([:duvet]))
+  var trip = Trip(:single(:lisbon), Packing([:duvet]))
   hold(edit trip, Controls {}, 1)
   expect trip.peel() == some(:duvet)
   expect trip.outfit.dropped == [Drop { garment: :duvet, at: 700 }]
@@ -138,7 +141,7 @@ test "a garment is listed where she was, and she stays on the floor" {
 }
 
 test "a garment that's peeled on a slope is listed where she was before she shrank" {
-  var trip = Trip(:singapore, Packing([:duvet, :sweater]))
+  var trip = Trip(:single(:singapore), Packing([:duvet, :sweater]))
   trip.body.position = point(6400.9, -500.0)
   trip.body.footing = Footing { normal: point(-0.6, -0.8), belt: 0.0 }
   _ = trip.peel()
@@ -166,7 +169,7 @@ test "each flight can be caught for less than its fee" {
 }
 
 test "she's never stuck for good, since her leotard crosses every stretch" (flight: Flight) {
-  var trip = Trip(flight, Packing([]))
+  var trip = Trip(:single(flight), Packing([]))
   for _ in 0..30 { _ = trip.peel() }
   for _ in 0..3000 {
     if trip.outcome == :boarded { break }
@@ -180,7 +183,7 @@ test "she's never stuck for good, since her leotard crosses every stretch" (flig
 }
 
 test "frames that take no time don't pile up hops" {
-  var trip = Trip(:singapore, Packing([]))
+  var trip = Trip(:single(:singapore), Packing([]))
   for _ in 0..30 { _ = trip.peel() }
 
   // She's on the escalator, where each hop also throws her back.
@@ -209,7 +212,7 @@ fn hops_from_a_tap(edit trip: Trip, frame: F64) -> Int {
 }
 
 test "one tap just before a wall is one hop, and doesn't throw wool back off it" {
-  var trip = Trip(:reykjavik, Packing([:sweater]))
+  var trip = Trip(:single(:reykjavik), Packing([:sweater]))
   trip.body.position = point(2300.0, -130.0)
   hold(edit trip, Controls {}, 1)
   while trip.body.position.x < 2350.0 { _ = trip.advance(0.01, run) }
@@ -220,7 +223,7 @@ test "one tap just before a wall is one hop, and doesn't throw wool back off it"
 }
 
 test "a rising elevator carries her on its floor, and not a step behind it" {
-  var trip = Trip(:reykjavik, Packing([]))
+  var trip = Trip(:single(:reykjavik), Packing([]))
   trip.body.position = point(2300.0, -130.0)
   for _ in 0..50 {
     _ = trip.advance(0.1, Controls {})
@@ -233,7 +236,7 @@ test "a rising elevator carries her on its floor, and not a step behind it" {
 test "wool that rounds the elevator's corner isn't pulled into the floor" {
   set_time_limit(120s)
   for tenth in 0..140 {
-    var trip = Trip(:reykjavik, Packing([:sweater]))
+    var trip = Trip(:single(:reykjavik), Packing([:sweater]))
     trip.clock = F64(tenth) / 10.0
     trip.body.position = point(1900.0, -130.0)
     for _ in 0..80 {
@@ -275,7 +278,7 @@ fn expect_in_bounds(trip: Trip) {
 data Move { is_backward: Bool, hop: Bool, peel: Bool, frame_ms: u8 }
 
 fn somewhere(flight: Flight, outer: [Garment], peels: u8, stretch: u8, clock: u8) -> Trip {
-  var trip = Trip(flight, Packing(outer))
+  var trip = Trip(:single(flight), Packing(outer))
   for _ in 0..peels % 31 { _ = trip.peel() }
   trip.clock = F64(clock) / 16.0  // The elevator could be anywhere.
 
@@ -334,7 +337,7 @@ test "a whole erratic run agrees with a plain list of what she wore and dropped"
   set_time_limit(120s)
   var rng = random.new(seed), worn: List<Garment> = copy Garment.all, dropped = List<Drop>()
   rng.shuffle(edit worn)
-  var trip = Trip(flight, Packing(worn)), width = 260, lost = 0
+  var trip = Trip(:single(flight), Packing(worn)), width = 260, lost = 0
   while trip.outcome == :underway {
     if rng.below(if wants_to_peel(trip) { 2 } else { 12 }) == 0 and not worn.is_empty() {
       garment = worn.remove(0)
@@ -365,8 +368,31 @@ test "a whole erratic run agrees with a plain list of what she wore and dropped"
   expect (trip.stars() > 0) == (trip.clock < F64(flight.seconds))
 }
 
+test "on a tour's routes too, an erratic run keeps out of floors, walls and narrow doorways" (
+  connection: Connection,
+  worn: List<Garment>,
+  seed: u32,
+) {
+  set_time_limit(120s)
+  var rng = random.new(seed), trip = Trip(:connecting(connection), wearing_only(worn))
+  while trip.outcome == :underway {
+    if wants_to_peel(trip) and rng.below(8) == 0 { _ = trip.peel() }
+    controls = Controls {
+      steer: if rng.below(10) == 0 { -1.0 } else { 1.0 },
+      hop: wants_to_hop(trip) or rng.below(6) == 0,
+    }
+
+    for _ in 0..8 {
+      _ = trip.advance(F64(rng.below(101)) / 1000.0, controls)
+      expect_in_bounds(trip)
+    }
+  }
+}
+
 // She's in the check-in hall, which is level, with `outer` over `inner`.
-fn dressed_in(outer: Garment, inner: Garment) -> Trip { Trip(:lisbon, Packing([outer, inner])) }
+fn dressed_in(outer: Garment, inner: Garment) -> Trip {
+  Trip(:single(:lisbon), Packing([outer, inner]))
+}
 
 // One of these is always of another fabric, with more or less grip and bounce than the layer on
 // top.
@@ -420,8 +446,8 @@ test "the order of the layers that never come outermost makes no difference to a
 ) {
   set_time_limit(120s)
   layers = Packing(outer).layers
-  var one = Trip(flight, Packing(layers))
-  var other = Trip(flight, Packing(layers[..4] + layers[4..].reversed()))
+  var one = Trip(:single(flight), Packing(layers))
+  var other = Trip(:single(flight), Packing(layers[..4] + layers[4..].reversed()))
   start = one.terminal.stretches[stretch % 3].start + point(130.0, -400.0)
   one.body.position = start
   other.body.position = start
@@ -441,7 +467,7 @@ test "a boarding's stars go by the worth of what she dropped, right up to each l
     ([Garment.trench, :bridesmaid], 1),  // $100
     ([Garment.gown, :cardigan], 1),
   )
-  var trip = Trip(:lisbon, Packing(dropped))
+  var trip = Trip(:single(:lisbon), Packing(dropped))
   for _ in dropped { _ = trip.peel() }
   expect trip.stars() == 0
   trip.outcome = :boarded
@@ -451,6 +477,6 @@ test "a boarding's stars go by the worth of what she dropped, right up to each l
 test "no flight can be caught without dropping something" (flight: Flight) {
   terminal = flight.terminal()
   expect terminal.doorways()
-    .all(doorway => doorway.opening < Trip(flight, Packing([])).outfit.width())
+    .all(doorway => doorway.opening < Trip(:single(flight), Packing([])).outfit.width())
   expect terminal.doorways().last()?.foot.x == terminal.finish() - 150.0
 }

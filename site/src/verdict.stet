@@ -14,7 +14,7 @@ pub fn headline(trip: Trip) -> Str {
 
 // Sets what she dropped against the fee that she avoided.
 pub fn reckoning(trip: Trip) -> Text {
-  (fee, lost) = (trip.flight.fee, trip.outfit.lost_value())
+  (fee, lost) = (trip.booking.fee(), trip.outfit.lost_value())
   if trip.outcome != :boarded {
     meters = ((trip.terminal.finish() - trip.body.position.x) / 100.0).ceil()
     return "The gate closed when she was {max(meters, 1.0)} m away. At least she didn't pay the ${fee}."

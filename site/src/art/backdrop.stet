@@ -1,4 +1,6 @@
 // The view through the terminal's windows. Things slide past more slowly the further off they are.
+import ../airports { Airport }
+import ../booking { Booking }
 import ../flights { Flight }
 import ../vector { Vector }
 
@@ -8,8 +10,19 @@ table sky(flight: Flight) -> (Literal, Literal, Literal) {
   :singapore => ("#ee8f94", "#ffe9b8", "#86bb9a")
 }
 
-pub view Backdrop(flight: Flight, camera: Vector) {
-  live colors = sky(flight)
+table sky_over(airport: Airport) -> (Literal, Literal, Literal) {
+  :dublin => ("#8ea7bd", "#e6efee", "#62b06f")
+  :cairo  => ("#f2b45a", "#fff1c9", "#e6bf78")
+  :mumbai => ("#3f9fa8", "#ffe0b3", "#4f9fc4")
+  :tokyo  => ("#9a8fdc", "#ffe1ec", "#8f9ccb")
+  :lima   => ("#3f8fe0", "#d9f0ff", "#b98a68")
+}
+
+pub view Backdrop(booking: Booking, camera: Vector) {
+  live colors = match booking {
+    :single(flight) => sky(flight)
+    :connecting(connection) => sky_over(connection.airport)
+  }
 
   <linearGradient id="sky" gradientUnits="userSpaceOnUse" x2="0" y1="-900" y2="-200">
     <stop stop-color={@colors.0}/>

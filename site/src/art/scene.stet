@@ -30,7 +30,7 @@ pub view Scene(trip: Trip, camera: Camera, pose: Pose) {
   )
 
   <svg class="outdoors" viewBox="-400 -750 1200 1040" aria-hidden="true">
-    <Backdrop flight={trip.flight} camera={@center}/>
+    <Backdrop booking={trip.booking} camera={@center}/>
   </svg>
   <svg
     class="scene"

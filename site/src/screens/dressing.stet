@@ -33,7 +33,7 @@ pub view Dressing() {
     </header>
     <tabs.Panel id="flights" class="plan">
       <Mirror layers={closet.packing.layers}>
-        <button class="go" on.click={game.start(closet.flight, closet.packing)}>
+        <button class="go" on.click={game.start(:single(closet.flight), closet.packing)}>
           "Run for the gate"
         </button>
       </Mirror>

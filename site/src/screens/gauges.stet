@@ -26,9 +26,9 @@ pub view Gauges(trip: Trip, children: view()) {
         <dd class="bar" aria-hidden="true"><i style.width="{@heat}%"></i></dd>
       </div>
       <div class="width"><dt>"Width"</dt><dd>"{trip.outfit.width()} cm"</dd></div>
-      <div class="lost" class.alarming={trip.outfit.lost_value() >= trip.flight.fee}>
+      <div class="lost" class.alarming={trip.outfit.total_lost_value() >= trip.booking.fee()}>
         <dt>"Dropped"</dt>
-        <dd>"${trip.outfit.lost_value()}" <small>" vs ${trip.flight.fee} fee"</small></dd>
+        <dd>"${trip.outfit.total_lost_value()}" <small>" vs ${trip.booking.fee()} fee"</small></dd>
       </div>
     </dl>
     children()

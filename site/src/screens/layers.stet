@@ -58,7 +58,9 @@ pub view Layers(doorways: [Doorway]) {
         label="Layers, outermost first"
         on.move={closet.move_layer(value.id, value.to.index)}
       >
-        view row(garment) { <Layer garment={garment} marks={@marks.filter(mark => mark.garment == garment)}/> }
+        view row(garment) {
+          <Layer garment={garment} marks={@marks.filter(mark => mark.garment == garment)}/>
+        }
       </Sortable>
     </div>
   </section>
@@ -86,7 +88,9 @@ view Layer(garment: Garment, marks: [Mark]) {
         <FabricTag fabric={garment.fabric}/>
         <small>"grip {garment.grip} · bounce {garment.bounce}"</small>
       </span>
-      for mark in marks { <p class="mark">"Off for {mark.doorway}: {mark.width} cm"</p> }
+      for mark in marks {
+        <p class="mark">"Off for {mark.doorway}: {mark.width} cm"</p>
+      }
     </div>
     <div class="figures"><b>"${garment.price}"</b><small>"{garment.bulk} cm"</small></div>
     <button

@@ -1,6 +1,7 @@
 // The boarding photo, and where everything ended up.
 import ../art/clothes { GarmentIcon }
 import ../art/photo { Photo }
+import ../flights { Flight }
 import ../game
 import ../garments { total_price }
 import ../trip { Trip }
@@ -8,18 +9,18 @@ import ../verdict { headline, hint, reckoning }
 import ./lost_property { LostProperty }
 import ./stars { Stars }
 
-pub view Report(trip: Trip) {
+pub view Report(trip: Trip, flight: Flight) {
   <div class="report">
-    <Polaroid trip={trip}/>
+    <Polaroid trip={trip} flight={flight}/>
     <div class="findings">
       <header>
         <h1 tabindex="-1" autofocus>{headline(trip)} " " <Stars count={trip.stars()}/></h1>
         <p class="reckoning">{reckoning(trip)}</p>
         if trip.stars() < 3 { <p class="hint">{hint(trip)}</p> }
         <div class="row">
-          <button class="go" on.click={game.dress_for(trip.flight)}>"Change the order"</button>
+          <button class="go" on.click={game.dress_for(flight)}>"Change the order"</button>
           <button class="other" on.click={game.start_again()}>"Run it again"</button>
-          if trip.outcome == :boarded and trip.flight.next() is some(next) {
+          if trip.outcome == :boarded and flight.next() is some(next) {
             <button class="other" on.click={game.dress_for(next)}>"On to {next.city}"</button>
           }
         </div>
@@ -30,7 +31,7 @@ pub view Report(trip: Trip) {
   </div>
 }
 
-view Polaroid(trip: Trip) {
+view Polaroid(trip: Trip, flight: Flight) {
   live worn = trip.outfit.worn
   live layers = @worn.size.with_noun("layer", "layers")
 
@@ -42,7 +43,7 @@ view Polaroid(trip: Trip) {
         for garment in @worn { <GarmentIcon garment={garment}/> }
       </div>
       <figcaption>
-        "Off to {trip.flight.city} in {@layers}!"
+        "Off to {flight.city} in {@layers}!"
         <small>"{trip.outfit.width()} cm wide · boarded in {trip.clock.to_fixed(1)} s"</small>
       </figcaption>
     } else {

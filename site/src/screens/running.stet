@@ -78,7 +78,7 @@ view Paused() {
     <h2>"Paused"</h2>
     <p>"The gate is being held. This never happens in real life."</p>
     <footer>
-      <button on.click={game.dress_for(game.trip.flight)}>"Change the order"</button>
+      <button on.click={game.dress_again()}>"Change the order"</button>
       <button on.click={game.start_again()}>"Start over"</button>
       <button class="primary" autofocus on.click={game.resume()}>"Keep going"</button>
     </footer>
