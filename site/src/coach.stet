@@ -8,6 +8,9 @@ pub data Tip { text: Text, says_peel: Bool = false }
 // A fabric that's buried deeper than this costs too much to be worth suggesting.
 const deepest_worth_reaching = 3
 
+// On a tour, so does one that's under more than this many dollars' worth.
+const dearest_on_tour = 60
+
 const let_go = "Let go of Hop! Wool climbs without it."
 
 pub fn tip_for(trip: Trip, holds_hop: Bool) -> Tip {
@@ -67,9 +70,17 @@ pub proof fn peeling_comes_first(trip: Trip) {
 }
 
 fn peel_toward(trip: Trip, fabric: Fabric) -> Tip? {
+  // It's offered just when it's one to three layers down, and on a tour those cost $60 at most.
+  spec worn = trip.outfit.worn
+  claim (result is not none)
+    == (worn.find_where(garment => garment.fabric == fabric) is some(peels)
+      and 1 <= peels <= 3
+      and (trip.booking is :single(_) or worn[..peels].sum(garment => garment.price) <= 60))
+
   depth = try trip.outfit.worn.find_where(garment => garment.fabric == fabric)
   if depth == 0 or depth > deepest_worth_reaching { return none }
   cost = total_price(trip.outfit.worn[..depth])
+  if trip.booking is :connecting(_) and cost > dearest_on_tour { return none }
   Tip {
     text: "Peel {depth.with_noun("layer", "layers")} (${cost}) to reach something that {fabric.knack}!",
     says_peel: true,

@@ -1,9 +1,10 @@
 import ./autopilot { fly }
 import ./body { Controls }
+import ./booking { Booking, Connection }
 import ./flights { Flight }
 import ./garments { Garment }
 import ./packing { Packing }
-import ./terminal { Stretch }
+import ./terminal { Kind, Stretch }
 
 fn tip_after(outer: List<Garment>, seconds: Int) -> Text {
   var trip = Trip(:single(:lisbon), Packing(outer))
@@ -111,4 +112,38 @@ test "a tip to peel comes before one to let go, and only wool is told to let go"
     == Tip { text: "Let go of Hop! Wool climbs without it." }
   expect tip_after_hopping_to("Down escalator", :lisbon, [:puffer, :tee, :hoodie, :tutu])
     == Tip { text: "It's going the wrong way. Wool grips best." }
+}
+
+// The tip a few meters past check-in, with Hop not held.
+fn first_tip(booking: Booking, outer: List<Garment>) -> Tip {
+  var trip = Trip(booking, Packing(outer))
+  while trip.body.position.x < 1700.0 { _ = trip.advance(0.1, Controls { steer: 1.0 }) }
+  tip_for(trip, false)
+}
+
+fn tour_beginning_with(kind: Kind) -> Booking {
+  for number in 1..=9999 {
+    connection = Connection { number, airport: :dublin }
+    if connection.route()[0] == kind { return :connecting(connection) }
+  }
+
+  panic("no tour begins with that")
+}
+
+test "on a tour, no tip offers a peel to reach a fabric for more than $60" {
+  tour = tour_beginning_with(:luggage)
+  rolls = Tip { text: "Wool rolls up and over the heaps without a hop." }
+  expect first_tip(tour, [:cardigan, :puffer]) == rolls
+  expect first_tip(tour, [:flamenco, :puffer])
+    == Tip { text: "Peel 1 layer ($60) to reach something that bounces!", says_peel: true }
+  expect first_tip(:single(:singapore), [:cardigan, :puffer]).text
+    == "Peel 1 layer ($150) to reach something that bounces!"
+
+  // It's the layers' total that counts, which is $61 here.
+  expect first_tip(tour, [:sweater, :overalls, :bridesmaid, :puffer]) == rolls
+}
+
+test "on a tour, she's still told when something dear is too slippery" {
+  expect first_tip(tour_beginning_with(:escalator), [:trench, :sweater])
+    == Tip { text: "She's too slippery to climb this. Peel!", says_peel: true }
 }
