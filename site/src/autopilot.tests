@@ -1,5 +1,7 @@
 // A player for the tests, which shows that the flights can be caught.
 import ./body { Controls }
+import ./booking { Booking }
+import ./coach { tip_for }
 import ./flights { Flight }
 import ./garments { Garment }
 import ./packing { Packing }
@@ -32,6 +34,19 @@ pub fn fly(flight: Flight, packing: Packing, peels: fn(Trip) -> Bool) -> Trip {
   while run.outcome == :underway {
     if peels(run) { _ = run.peel() }
     _ = run.advance(0.05, Controls { steer: 1.0, hop: wants_to_hop(run) })
+  }
+
+  run
+}
+
+// Holds Run, holds Hop just while the tip says "Hold Hop", and peels whenever Peel is lit.
+pub fn obey(booking: Booking, packing: Packing, frame: F64 = 0.05) -> Trip {
+  var run = Trip(booking, packing), hop = false
+  while run.outcome == :underway {
+    tip = tip_for(run, hop)
+    hop = tip.text.starts_with("Hold Hop")
+    if tip.says_peel { _ = run.peel() }
+    _ = run.advance(frame, Controls { steer: 1.0, hop })
   }
 
   run

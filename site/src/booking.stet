@@ -11,6 +11,9 @@ pub const tour_fee = 300
 // How long each of a tour's gates stays open.
 pub const connection_seconds = 80
 
+// On a tour, a change of fabric isn't worth more dollars than this.
+pub const most_for_a_fabric = 60
+
 // `restarts` tells a tour from an earlier one with the same number.
 pub data Connection { number: TourNumber, airport: Airport, restarts: Int = 0 }
 

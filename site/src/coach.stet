@@ -1,4 +1,5 @@
 // The one thing that's most worth telling the player now.
+import ./booking { most_for_a_fabric }
 import ./garments { Fabric, total_price }
 import ./trip { Trip }
 
@@ -7,9 +8,6 @@ pub data Tip { text: Text, says_peel: Bool = false }
 
 // A fabric that's buried deeper than this costs too much to be worth suggesting.
 const deepest_worth_reaching = 3
-
-// On a tour, so does one that's under more than this many dollars' worth.
-const dearest_on_tour = 60
 
 const let_go = "Let go of Hop! Wool climbs without it."
 
@@ -80,7 +78,7 @@ fn peel_toward(trip: Trip, fabric: Fabric) -> Tip? {
   depth = try trip.outfit.worn.find_where(garment => garment.fabric == fabric)
   if depth == 0 or depth > deepest_worth_reaching { return none }
   cost = total_price(trip.outfit.worn[..depth])
-  if trip.booking is :connecting(_) and cost > dearest_on_tour { return none }
+  if trip.booking is :connecting(_) and cost > most_for_a_fabric { return none }
   Tip {
     text: "Peel {depth.with_noun("layer", "layers")} (${cost}) to reach something that {fabric.knack}!",
     says_peel: true,
