@@ -1,9 +1,9 @@
 // The run that's in progress, and the loop that plays it.
 import ./booking { Booking }
 import ./camera { Camera }
-import ./closet
-import ./flights { Flight }
+import ./closet { Tile }
 import ./input { Command, Input }
+import ./logbook
 import ./packing { Packing }
 import ./pose { Pose }
 import ./records { Record }
@@ -15,7 +15,7 @@ import ./trip { Happenings, Trip }
 pub type Stage = dressing | ready | running | paused | ending | over
 
 pub var stage = Stage.dressing
-pub var trip = Trip(:single(closet.flight), closet.packing)
+pub var trip = Trip(:single(:lisbon), Packing([]))
 pub var input = Input()
 pub var pose = Pose {}
 pub var camera = Camera(@trip)
@@ -36,13 +36,13 @@ pub fn start(booking: Booking, packing: Packing) {
 // This goes by the trip, since another tab may have changed the closet meanwhile.
 pub fn start_again() { start(@trip.booking, @trip.packing) }
 
-pub fn dress_for(flight: Flight) {
-  closet.choose(flight)
+pub fn dress_for(tile: Tile) {
+  closet.choose(tile)
   @stage = :dressing
 }
 
 pub fn dress_again() {
-  if @trip.booking is :single(flight) { dress_for(flight) }
+  dress_for(if @trip.booking is :single(flight) { :single(flight) } else { :tour })
 }
 
 pub fn press(source: Str, command: Command) {
@@ -98,6 +98,10 @@ fn finish() {
   record = Record { lost_value: @trip.outfit.lost_value(), seconds: @trip.clock }
   @is_new_best =
     @trip.outcome == :boarded and @trip.booking is :single(flight) and records.enter(flight, record)
+  if @trip.outcome == :boarded and @trip.booking is :connecting(connection) {
+    _ = logbook.board(connection, @trip.outfit, @trip.clock)
+  }
+
   @stage = :ending
   sound.play(if @trip.outcome == :boarded { :boarded } else { :missed })
 }
@@ -106,7 +110,7 @@ task show_report {
   run while @stage == :ending
 
   await sleep(1200ms)
-  @stage = :over
+  if @trip.booking is :single(_) { @stage = :over } else { dress_again() }
 }
 
 fn play_frame(seconds: F64) {

@@ -70,10 +70,11 @@ pub fn Packing.after_losing(lost: [Garment], layers: [Garment]) -> Packing {
 }
 
 // Puts `outer` on the outside, in that order, but for any that she has lost.
-pub fn Packing.with_outermost(self, outer: [Garment]) -> Packing {
-  claim result.lost == @lost and is_permutation(result.layers, @layers)
+pub fn Packing.with_outermost(take self, outer: [Garment]) -> Packing {
+  claim result.lost == old @lost and is_permutation(result.layers, old @layers)
 
-  Packing { ..self, layers: @layers.sorted_by(garment => outer.find(garment) else outer.size) }
+  @layers.sort_by(garment => outer.find(garment) else outer.size)
+  self
 }
 
 // Moves the layer at `from` so that it ends up at `to`.

@@ -1,16 +1,14 @@
 // The first screen, where the player picks a flight and an order.
 import widgets/tabs
 
-import ../art/clothes { FabricTag }
 import ../closet
 import ../flights { Flight }
 import ../game
-import ../garments { total_price }
-import ../outfit { peels_to_fit }
+import ../logbook
 import ../records
-import ../terminal { Stretch }
 import ./layers { Layers }
 import ./mirror { Mirror }
+import ./route { Route }
 import ./stars { Stars }
 
 pub view Dressing() {
@@ -24,21 +22,25 @@ pub view Dressing() {
         id="flights"
         class="flights"
         aria-label="Flight"
-        items={Flight.all}
-        selected={closet.flight}
+        items={closet.tiles}
+        selected={closet.tile}
         on.select={closet.choose(value)}
       >
-        view label(flight) { <FlightTile flight={flight}/> }
+        view label(tile) {
+          if tile is :single(flight) { <FlightTile flight={flight}/> } else { <TourTile/> }
+        }
       </tabs.Tabs>
     </header>
     <tabs.Panel id="flights" class="plan">
-      <Mirror layers={closet.packing.layers}>
-        <button class="go" on.click={game.start(:single(closet.flight), closet.packing)}>
-          "Run for the gate"
-        </button>
-      </Mirror>
-      <Route/>
-      <Layers doorways={closet.flight.terminal().doorways()}/>
+      if closet.booking is some(booking) {
+        <Mirror layers={closet.packing.layers}>
+          <button class="go" on.click={game.start(booking, closet.packing)}>
+            "Run for the gate"
+          </button>
+        </Mirror>
+        <Route booking={booking}/>
+        <Layers booking={booking}/>
+      }
     </tabs.Panel>
   </div>
 }
@@ -51,38 +53,9 @@ view FlightTile(flight: Flight) {
   </span>
 }
 
-view Route() {
-  <section class="panel route">
-    <hgroup>
-      <h2>"The way to {closet.flight.city}"</h2>
-      <p>
-        "Board within {closet.flight.seconds} seconds. For three stars, drop less than the ${closet.flight.fee} fee."
-      </p>
-      if records.best(closet.flight) is some(best) {
-        <p class="best">
-          "Your best: ${best.lost_value} dropped, in {best.seconds.to_fixed(1)} s."
-        </p>
-      }
-    </hgroup>
-    <ol>
-      for i, stretch in closet.flight.terminal().stretches[1..] key i { <Stop stretch={stretch}/> }
-    </ol>
-  </section>
-}
-
-view Stop(stretch: Stretch) {
-  <li class.doorway={stretch.opening is not none}>
-    <b>{stretch.name}</b>
-    if stretch.opening is some(opening) {
-      peels = peels_to_fit(closet.packing.layers, opening)
-      <span class="fabric opening">"{opening} cm"</span>
-      layers = if peels == 1 { "layer" } else { "{peels} layers" }
-      <small class="forecast">
-        "To fit, her first {layers} must go: ${total_price(closet.packing.layers[..peels])}."
-      </small>
-    } else {
-      if stretch.kind.suits is some(fabric) { <FabricTag fabric={fabric}/> }
-      <small>{stretch.kind.advice}</small>
-    }
-  </li>
+view TourTile() {
+  <span class="flight">
+    <small>"No. {logbook.tour.number} · Five flights"</small>
+    <b>"World tour"</b>
+  </span>
 }

@@ -2,11 +2,9 @@ import random
 import test_tabs { BrowserTab, css, open_tab, wait }
 
 import ../garments { Fabric, Garment }
-import ./playing { colors_of, fills, marks }
+import ./playing { colors_of, fills, listed, marks }
 
 with test_tabs
-
-fn listed(tab: BrowserTab) -> List<Text> { tab.texts(css(".layer .about b")) }
 
 fn outer_three(tab: BrowserTab) -> List<Text> { listed(tab)[..3] }
 

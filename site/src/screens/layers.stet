@@ -4,10 +4,12 @@ import extra/sortable { Sortable }
 import widgets/toasts
 
 import ../art/clothes { FabricTag, GarmentIcon }
+import ../booking { Booking }
 import ../closet
 import ../garments { Fabric, Garment }
 import ../outfit { last_peel }
-import ../terminal { Doorway }
+import ../packing { Packing }
+import ../suggestion
 
 // `garment` is the last layer that a doorway takes, and `width` is hers once it's off.
 data Mark { key doorway: Text, garment: Garment, width: Int }
@@ -17,13 +19,14 @@ fn shuffle() {
   toasts.show("She got dressed in the dark.")
 }
 
-fn suggest() {
-  closet.repack(closet.flight.suggested())
+fn suggest(order: Packing) {
+  closet.repack(order)
   toasts.show("Back to the suggested order.")
 }
 
-pub view Layers(doorways: [Doorway]) {
-  live marks = doorways.filter_map(doorway => {
+pub view Layers(booking: Booking) {
+  live suggested = suggestion.suggest(booking, closet.packing)
+  live marks = booking.terminal(closet.packing).doorways().filter_map(doorway => {
     last = try last_peel(closet.packing.layers, doorway.opening)
     Mark { doorway: doorway.name, garment: last.garment, width: last.width }
   })
@@ -40,17 +43,18 @@ pub view Layers(doorways: [Doorway]) {
       >
         <Icon name={icons.undo_2}/>
       </button>
-      <button class="small" on.click={shuffle()}>"Shuffle"</button>
-      <button
-        class="small"
-        disabled={closet.packing == closet.flight.suggested()}
-        on.click={suggest()}
-      >
+      <button class="small" disabled={closet.packing.layers.size < 2} on.click={shuffle()}>
+        "Shuffle"
+      </button>
+      <button class="small" disabled={closet.packing == @suggested} on.click={suggest(@suggested)}>
         "Suggest"
       </button>
     </header>
     <div class="scroller">
       <FabricKey/>
+      if closet.packing.layers.is_empty() {
+        <p class="empty">"Just her leotard is left, and that stays on."</p>
+      }
       <Sortable
         items={closet.packing.layers}
         id={garment => garment}

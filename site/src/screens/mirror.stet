@@ -6,20 +6,33 @@ import ../outfit { bare_width, width_of }
 import ../pose { Pose }
 
 pub view Mirror(layers: [Garment], children: view()) {
+  live radius = F64(width_of(layers)) / 2.0
+
+  // The ends of the measure stop short of its figure.
+  live arm = max(@radius - 38.0, 0.0)
+
   <section class="panel mirror">
     <svg
       viewBox="-180 -175 360 350"
       role="img"
-      aria-label="The traveler, with her {layers[0].label} outermost"
+      aria-label="The traveler, with her {layers.first()?.label else "leotard"} outermost"
     >
       <Weaves/>
-      <ellipse cy="130" rx="120" ry="9" fill="#1c2444" opacity="0.18"/>
+      <ellipse cy="130" rx={@radius - 10.0} ry="9" fill="#1c2444" opacity="0.18"/>
       <g class="sway">
-        <Traveler worn={layers} pose={Pose {}}>
-          view inside() { <Slice layers={layers}/> }
-        </Traveler>
+        <g transform="translate(0 {130.0 - @radius})">
+          <Traveler worn={layers} pose={Pose {}}>
+            view inside() { <Slice layers={layers}/> }
+          </Traveler>
+        </g>
       </g>
-      <path d="M-130 148v16m0-8h92m76 0h92m0-8v16" fill="none" stroke="#1c2444" stroke-width="2"/>
+      <path
+        class="measure"
+        d="M{-@radius} 148v16m0-8h{@arm}M{@radius} 148v16m0-8h{-@arm}"
+        fill="none"
+        stroke="#1c2444"
+        stroke-width="2"
+      />
       <text y="162" text-anchor="middle">"{width_of(layers)} cm"</text>
     </svg>
     <p>

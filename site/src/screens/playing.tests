@@ -1,8 +1,11 @@
 // Steps and readings that the page tests share.
+import json
 import test_tabs { BrowserTab, css, open_tab, wait }
 
 import ../flights { Flight }
 import ../garments { Garment }
+import ../saved_tour { saved_form }
+import ../tour { Tour }
 
 // Starts a flight, with `outer` on the outside if it's given.
 pub fn start_run(
@@ -24,6 +27,20 @@ pub fn start_run(
   tab.click("Run for the gate")
   tab
 }
+
+// Opens the World tour's tile, with `saved` in the browser if it's given.
+pub fn open_tour(saved: Tour? = none) -> BrowserTab {
+  tab = open_tab("/")
+  tab.set_frame_rate(10)
+  tab.store(:local, "muted", "true")
+  if saved is some(tour) { tab.store(:local, "tour", json.encode(saved_form(tour))) }
+  tab.click(css(".flight b", text: "World tour"))
+  tab
+}
+
+pub fn listed(tab: BrowserTab) -> List<Text> { tab.texts(css(".layer .about b")) }
+
+pub fn labels_of(garments: [Garment]) -> List<Text> { garments.map(garment => "{garment.label}") }
 
 // Where an element is drawn. Its transform begins "translate(X Y)".
 pub fn drawn_at(tab: BrowserTab, selector: Str) -> (F64, F64) {

@@ -18,10 +18,12 @@ pub view Report(trip: Trip, flight: Flight) {
         <p class="reckoning">{reckoning(trip)}</p>
         if trip.stars() < 3 { <p class="hint">{hint(trip)}</p> }
         <div class="row">
-          <button class="go" on.click={game.dress_for(flight)}>"Change the order"</button>
+          <button class="go" on.click={game.dress_again()}>"Change the order"</button>
           <button class="other" on.click={game.start_again()}>"Run it again"</button>
           if trip.outcome == :boarded and flight.next() is some(next) {
-            <button class="other" on.click={game.dress_for(next)}>"On to {next.city}"</button>
+            <button class="other" on.click={game.dress_for(:single(next))}>
+              "On to {next.city}"
+            </button>
           }
         </div>
       </header>

@@ -1,0 +1,60 @@
+// The way to the gate, and what each doorway will take.
+import ../art/clothes { FabricTag }
+import ../booking { Booking }
+import ../closet
+import ../garments { total_price }
+import ../outfit { peels_to_fit }
+import ../records
+import ../terminal { Stretch }
+
+pub view Route(booking: Booking) {
+  <section class="panel route">
+    <hgroup>
+      match booking {
+        :single(flight) => {
+          <h2>"The way to {flight.city}"</h2>
+          <p>
+            "Board within {flight.seconds} seconds. For three stars, drop less than the ${flight.fee} fee."
+          </p>
+          if records.best(flight) is some(best) {
+            <p class="best">
+              "Your best: ${best.lost_value} dropped, in {best.seconds.to_fixed(1)} s."
+            </p>
+          }
+        }
+        :connecting(connection) => {
+          <h2>"The way through {connection.airport.city}"</h2>
+          <p>
+            "Board within {booking.seconds()} seconds. What she drops stays lost. For three stars, drop less than the ${booking.fee()} fee on the whole tour."
+          </p>
+        }
+      }
+    </hgroup>
+    <ol>
+      for i, stretch in booking.terminal(closet.packing).stretches[1..] key i {
+        <Stop stretch={stretch}/>
+      }
+    </ol>
+  </section>
+}
+
+view Stop(stretch: Stretch) {
+  <li class.doorway={stretch.opening is not none}>
+    <b>{stretch.name}</b>
+    if stretch.opening is some(opening) {
+      peels = peels_to_fit(closet.packing.layers, opening)
+      <span class="fabric opening">"{opening} cm"</span>
+      layers = if peels == 1 { "layer" } else { "{peels} layers" }
+      <small class="forecast" class.fits={peels == 0}>
+        if peels == 0 {
+          "She fits."
+        } else {
+          "To fit, her first {layers} must go: ${total_price(closet.packing.layers[..peels])}."
+        }
+      </small>
+    } else {
+      if stretch.kind.suits is some(fabric) { <FabricTag fabric={fabric}/> }
+      <small>{stretch.kind.advice}</small>
+    }
+  </li>
+}
