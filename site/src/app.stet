@@ -21,8 +21,8 @@ view Page() {
       <Dressing/>
       <toasts.ToastList/>
       <tooltips.Tooltips/>
-    } else if game.stage == :over and game.trip.booking is :single(flight) {
-      <Report trip={game.trip} flight={flight}/>
+    } else if game.stage == :over {
+      <Report trip={game.trip}/>
     } else {
       <Running/>
     }

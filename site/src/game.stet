@@ -1,4 +1,6 @@
 // The run that's in progress, and the loop that plays it.
+import widgets/toasts
+
 import ./booking { Booking }
 import ./camera { Camera }
 import ./closet { Tile }
@@ -8,7 +10,9 @@ import ./packing { Packing }
 import ./pose { Pose }
 import ./records { Record }
 import ./sound
+import ./tour { Tour }
 import ./trip { Happenings, Trip }
+import ./verdict { moved_on }
 
 // The clock waits in `ready` for her first move. `ending` is a moment's wait before the report, so
 // that a last tap on Peel doesn't land on one of the report's buttons.
@@ -20,6 +24,9 @@ pub var input = Input()
 pub var pose = Pose {}
 pub var camera = Camera(@trip)
 pub var is_new_best = false
+
+// The tour as the last run left it, which no other tab can change under its report.
+pub var tour: Tour? = none
 
 pub live takes_commands = @stage is :ready | :running
 
@@ -34,7 +41,15 @@ pub fn start(booking: Booking, packing: Packing) {
 }
 
 // This goes by the trip, since another tab may have changed the closet meanwhile.
-pub fn start_again() { start(@trip.booking, @trip.packing) }
+pub fn start_again() {
+  if @trip.booking is :connecting(connection) and logbook.has_moved_on(connection) {
+    // Another run for that flight couldn't count.
+    dress_again()
+    toasts.show(moved_on)
+  } else {
+    start(@trip.booking, @trip.packing)
+  }
+}
 
 pub fn dress_for(tile: Tile) {
   closet.choose(tile)
@@ -98,10 +113,7 @@ fn finish() {
   record = Record { lost_value: @trip.outfit.lost_value(), seconds: @trip.clock }
   @is_new_best =
     @trip.outcome == :boarded and @trip.booking is :single(flight) and records.enter(flight, record)
-  if @trip.outcome == :boarded and @trip.booking is :connecting(connection) {
-    _ = logbook.board(connection, @trip.outfit, @trip.clock)
-  }
-
+  @tour = logbook.settle(@trip)
   @stage = :ending
   sound.play(if @trip.outcome == :boarded { :boarded } else { :missed })
 }
@@ -110,7 +122,7 @@ task show_report {
   run while @stage == :ending
 
   await sleep(1200ms)
-  if @trip.booking is :single(_) { @stage = :over } else { dress_again() }
+  @stage = :over
 }
 
 fn play_frame(seconds: F64) {

@@ -2,10 +2,10 @@
 import storage
 
 import ./booking { Connection }
-import ./outfit { Outfit }
 import ./packing { Packing }
 import ./saved_tour { restore, saved_form }
 import ./tour { Tour }
+import ./trip { Trip }
 
 live saved = storage.slot("tour", saved_form(Tour(1)))
 
@@ -20,11 +20,19 @@ pub fn reorder(connection: Connection, order: Packing) {
   })
 }
 
-// Returns the tour as this boarding left it, or none if another tab had moved it on.
-pub fn board(connection: Connection, outfit: Outfit, seconds: F64) -> Tour? {
+// Whether another tab has boarded or restarted since this was the flight to catch.
+pub fn has_moved_on(connection: Connection) -> Bool { @tour.connection() != connection }
+
+// Returns the tour as a finished run leaves it, or none if it had moved on.
+pub fn settle(trip: Trip) -> Tour? {
+  :connecting(connection) = trip.booking else return none
+  if trip.outcome != :boarded {
+    return if has_moved_on(connection) { none } else { @tour }
+  }
+
   @saved.change(it => {
     var newest = restore(it)
-    if not newest.board(connection, outfit, seconds) { return none }
+    if not newest.board(connection, trip.outfit, trip.clock) { return none }
     it = saved_form(newest)
     some(newest)
   })

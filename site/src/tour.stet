@@ -5,8 +5,9 @@ import ./flights { stars_for }
 import ./garments { Garment }
 import ./outfit { Outfit }
 import ./packing { Packing }
-import ./routes { TourNumber }
+import ./routes { TourNumber, route_of, terminal_of }
 import ./suggestion { suggest }
+import ./terminal { Terminal }
 
 // `outfit` is as she took her seat, and `seconds` is how long she took to get there.
 pub data Boarding { key airport: Airport, outfit: Outfit, seconds: F64 }
@@ -88,6 +89,12 @@ pub fn Tour.board(edit self, connection: Connection, outfit: Outfit, seconds: F6
   @packing = outfit.carried_on()
   @boardings.push(Boarding { airport: connection.airport, outfit, seconds })
   true
+}
+
+// The terminal that she crossed for one of its boardings.
+pub fn Tour.terminal_for(self, boarding: Boarding) -> Terminal {
+  shed = boarding.outfit.dropped.sum(drop => drop.garment.bulk)
+  terminal_of(route_of(@number, boarding.airport), boarding.airport, boarding.outfit.width() + shed)
 }
 
 pub fn Tour.lost_value(self) -> Int { @boardings.sum(boarding => boarding.outfit.lost_value()) }

@@ -1,7 +1,11 @@
 // What the report says about a finished trip.
+import ./booking { Booking, tour_fee }
 import ./outfit { Drop }
 import ./terminal { Terminal }
+import ./tour { Tour }
 import ./trip { Trip }
+
+pub const moved_on = "This tour has moved on in another tab."
 
 pub fn headline(trip: Trip) -> Str {
   match trip.stars() {
@@ -16,8 +20,7 @@ pub fn headline(trip: Trip) -> Str {
 pub fn reckoning(trip: Trip) -> Text {
   (fee, lost) = (trip.booking.fee(), trip.outfit.lost_value())
   if trip.outcome != :boarded {
-    meters = ((trip.terminal.finish() - trip.body.position.x) / 100.0).ceil()
-    return "The gate closed when she was {max(meters, 1.0)} m away. At least she didn't pay the ${fee}."
+    return "{shortfall(trip)} At least she didn't pay the ${fee}."
   }
 
   balance = if lost < fee {
@@ -29,6 +32,38 @@ pub fn reckoning(trip: Trip) -> Text {
   }
 
   "She dodged a ${fee} fee, and left ${lost.with_commas()} of clothes in the terminal. {balance}"
+}
+
+fn shortfall(trip: Trip) -> Text {
+  meters = ((trip.terminal.finish() - trip.body.position.x) / 100.0).ceil()
+  "The gate closed when she was {max(meters, 1.0)} m away."
+}
+
+// `tour` is as this trip left it.
+pub fn tour_headline(trip: Trip, tour: Tour) -> Text {
+  if trip.outcome != :boarded { return headline(trip) }
+  "Aboard flight {tour.boardings.size} of 5"
+}
+
+pub fn tour_reckoning(trip: Trip, tour: Tour) -> Text {
+  so_far =
+    "So far she has lost ${tour.lost_value().with_commas()} of clothes, against a ${tour_fee} fee."
+  if trip.outcome == :boarded { return so_far }
+  "{shortfall(trip)} She's back at check-in, in all that she arrived in. {so_far}"
+}
+
+// What's written under a boarding photo.
+pub fn caption(booking: Booking, layers: Size) -> Text {
+  bound = match booking {
+    :single(flight) => "Off to {flight.city}"
+    :connecting(connection) => if connection.airport.next() is some(next) {
+      "Off to {next.city}"
+    } else {
+      "Home"
+    }
+  }
+
+  "{bound} in {layers.with_noun("layer", "layers")}!"
 }
 
 pub fn hint(trip: Trip) -> Str {

@@ -2,25 +2,43 @@
 import fields
 import extra/data_table
 
+import ../airports { Airport }
 import ../art/clothes { Flat }
 import ../outfit { Drop }
 import ../terminal { Terminal }
+import ../tour { Tour }
 import ../verdict { place_of }
 
+// What she dropped in one terminal. Only a tour's has an `airport`.
+pub data Visit { airport: Airport? = none, terminal: Terminal, dropped: List<Drop> }
+
+pub fn visits_of(tour: Tour) -> List<Visit> {
+  tour.boardings.map(boarding => Visit {
+    airport: boarding.airport,
+    terminal: tour.terminal_for(boarding),
+    dropped: boarding.outfit.dropped,
+  })
+}
+
+// `meters` puts the places in order, as if each airport began a kilometer after the last.
 pub data Item { garment: Text, place: Text, meters: Int, price: Int }
 pub Item is fields.Fields
 
-pub view LostProperty(terminal: Terminal, dropped: [Drop]) {
+fn item_for(drop: Drop, visit: Visit) -> Item {
+  spot = "{place_of(drop, visit.terminal)}, {drop.at / 100} m"
+  Item {
+    garment: drop.garment.label,
+    place: if visit.airport is some(airport) { "{airport.city}: {spot}" } else { spot },
+    meters: 1000 * (visit.airport.map(airport => Int(airport)) else 0) + drop.at / 100,
+    price: drop.garment.price,
+  }
+}
+
+pub view LostProperty(visits: [Visit]) {
   // One page has room for everything that she owns.
   var query = data_table.Query { page_size: 30 }
 
-  live items = dropped.map(drop => Item {
-    garment: drop.garment.label,
-    place: place_of(drop, terminal),
-    meters: drop.at / 100,
-    price: drop.garment.price,
-  })
-
+  live items = visits.flat_map(visit => visit.dropped.map(drop => item_for(drop, visit)))
   live columns = [
     data_table.column("garment", "Garment"),
     data_table.column("meters", "Dropped at"),
@@ -33,10 +51,21 @@ pub view LostProperty(terminal: Terminal, dropped: [Drop]) {
     <hgroup>
       <h2>"Lost property"</h2>
       <p>
-        "{dropped.size.with_noun("garment", "garments")}, worth ${@items.sum(item => item.price).with_commas()}"
+        "{@items.size.with_noun("garment", "garments")}, worth ${@items.sum(item => item.price).with_commas()}"
       </p>
     </hgroup>
-    <RouteMap terminal={terminal} dropped={dropped}/>
+    <div class="maps">
+      for i, visit in visits key i {
+        <div>
+          <RouteMap terminal={visit.terminal} dropped={visit.dropped}/>
+          if visit.airport is some(airport) {
+            <h3>
+              "{airport.city}: ${visit.dropped.sum(drop => drop.garment.price).with_commas()}"
+            </h3>
+          }
+        </div>
+      }
+    </div>
     <data_table.Table
       table={@table}
       label="Lost property"
@@ -45,7 +74,7 @@ pub view LostProperty(terminal: Terminal, dropped: [Drop]) {
     >
       view cell(item, field) {
         match field {
-          "meters" => "{item.place}, {item.meters} m"
+          "meters" => "{item.place}"
           "price" => "${item.price}"
           else => "{@table.cell_text(item, field)}"
         }
@@ -63,7 +92,8 @@ view RouteMap(terminal: Terminal, dropped: [Drop]) {
     .flat_map(stretch => stretch.outline(0.0))
     .filter(corner => corner.x <= terminal.finish())
   live floor = @corners.map(corner => "{corner.x * @scale} {corner.y * height_scale}").join(" ")
-  live top = -100.0
+  live highest = @corners.map(corner => corner.y * height_scale).min() else 0.0
+  live top = min(-100.0, @highest - 60.0)
     - 14.0 * F64(
       (List.filled_by(dropped.size, i => neighbors_before(dropped, i, @scale)).max() else 0)
     )

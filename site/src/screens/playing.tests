@@ -4,7 +4,7 @@ import test_tabs { BrowserTab, css, open_tab, wait }
 
 import ../flights { Flight }
 import ../garments { Garment }
-import ../saved_tour { saved_form }
+import ../saved_tour { SavedTour, restore, saved_form }
 import ../tour { Tour }
 
 // Starts a flight, with `outer` on the outside if it's given.
@@ -66,6 +66,10 @@ pub fn colors_of(garments: [Garment]) -> List<Text> { garments.map(garment => "{
 // Each mark in the list of layers, after the name of the layer that it's on.
 pub fn marks(tab: BrowserTab) -> List<Text> { tab.texts(css(".about:has(.mark) > b, .mark")) }
 
+pub fn column(tab: BrowserTab, number: Int) -> List<Text> {
+  tab.texts(css(".lost-property tbody td:nth-child({number})"))
+}
+
 pub fn hold(tab: BrowserTab, key: Str, time: Duration) {
   tab.key_down(key)
   wait(time)
@@ -85,6 +89,27 @@ pub fn follow_the_tips(tab: BrowserTab, until: Str? = none) {
     } else {
       wait(500ms)
     }
+  }
+
+  tab.key_up("right")
+}
+
+// Starts the tour's next flight and peels `dropped` at check-in, which leaves `then` outermost. It
+// reorders them by way of storage, since moving a row needs a real browser, which is slower.
+pub fn set_off_without(tab: BrowserTab, dropped: [Garment], then: List<Garment> = []) {
+  var tour = restore(json.decode<SavedTour>(tab.stored(:local, "tour") else panic("none is saved")))
+  tour.reorder(dropped + then)
+  tab.store(:local, "tour", json.encode(saved_form(tour)))
+  tab.click("Run for the gate")
+  for _ in dropped { tab.press("down") }
+}
+
+// Runs and hops the luggage, but peels nothing, until the report or the words `until` appear.
+pub fn run_to_the_gate(tab: BrowserTab, until: Str? = none) {
+  tab.key_down("right")
+  while tab.texts(css(".tip")) is [tip] {
+    if until is some(words) and tab.is_visible(words) { break }
+    if tip.contains("bounces") { hold(tab, "up", 500ms) } else { wait(500ms) }
   }
 
   tab.key_up("right")

@@ -3,37 +3,76 @@ import ../art/clothes { GarmentIcon }
 import ../art/photo { Photo }
 import ../flights { Flight }
 import ../game
-import ../garments { total_price }
+import ../garments { Garment, total_price }
+import ../tour { Tour }
 import ../trip { Trip }
-import ../verdict { headline, hint, reckoning }
-import ./lost_property { LostProperty }
+import ../verdict { caption, headline, hint, moved_on, reckoning, tour_headline, tour_reckoning }
+import ./lost_property { LostProperty, Visit, visits_of }
 import ./stars { Stars }
 
-pub view Report(trip: Trip, flight: Flight) {
+pub view Report(trip: Trip) {
   <div class="report">
-    <Polaroid trip={trip} flight={flight}/>
+    <Polaroid trip={trip}/>
     <div class="findings">
-      <header>
-        <h1 tabindex="-1" autofocus>{headline(trip)} " " <Stars count={trip.stars()}/></h1>
-        <p class="reckoning">{reckoning(trip)}</p>
-        if trip.stars() < 3 { <p class="hint">{hint(trip)}</p> }
-        <div class="row">
-          <button class="go" on.click={game.dress_again()}>"Change the order"</button>
-          <button class="other" on.click={game.start_again()}>"Run it again"</button>
-          if trip.outcome == :boarded and flight.next() is some(next) {
-            <button class="other" on.click={game.dress_for(:single(next))}>
-              "On to {next.city}"
-            </button>
-          }
-        </div>
-      </header>
-      <LostProperty terminal={trip.terminal} dropped={trip.outfit.dropped}/>
-      <Kept trip={trip}/>
+      if trip.booking is :single(flight) {
+        <FlightFindings trip={trip} flight={flight}/>
+      } else if game.tour is some(tour) {
+        <TourFindings trip={trip} tour={tour}/>
+      } else {
+        <header>
+          <h1 tabindex="-1" autofocus>{moved_on}</h1>
+          <p class="reckoning">"So this run changes nothing."</p>
+          <div class="row">
+            <button class="go" on.click={game.dress_again()}>"Back to the tour"</button>
+          </div>
+        </header>
+      }
     </div>
   </div>
 }
 
-view Polaroid(trip: Trip, flight: Flight) {
+view FlightFindings(trip: Trip, flight: Flight) {
+  <header>
+    <h1 tabindex="-1" autofocus>{headline(trip)} " " <Stars count={trip.stars()}/></h1>
+    <p class="reckoning">{reckoning(trip)}</p>
+    if trip.stars() < 3 { <p class="hint">{hint(trip)}</p> }
+    <div class="row">
+      <TryAgain/>
+      if trip.outcome == :boarded and flight.next() is some(next) {
+        <button class="other" on.click={game.dress_for(:single(next))}>"On to {next.city}"</button>
+      }
+    </div>
+  </header>
+  <LostProperty visits={[Visit { terminal: trip.terminal, dropped: trip.outfit.dropped }]}/>
+  <Kept worn={trip.outfit.worn} is_aboard={trip.outcome == :boarded}/>
+}
+
+// Its lists go by the tour, so a missed flight's drops are back on her.
+view TourFindings(trip: Trip, tour: Tour) {
+  <header>
+    <h1 tabindex="-1" autofocus>{tour_headline(trip, tour)}</h1>
+    <p class="reckoning">{tour_reckoning(trip, tour)}</p>
+    if trip.outcome != :boarded {
+      <p class="hint">{hint(trip)}</p>
+      <div class="row"><TryAgain/></div>
+    } else {
+      <div class="row">
+        <button class="go" on.click={game.dress_again()}>
+          if tour.connection() is some(next) { "On to {next.airport.city}" } else { "Go home" }
+        </button>
+      </div>
+    }
+  </header>
+  <LostProperty visits={visits_of(tour)}/>
+  <Kept worn={tour.packing.layers} is_aboard={trip.outcome == :boarded}/>
+}
+
+view TryAgain() {
+  <button class="go" on.click={game.dress_again()}>"Change the order"</button>
+  <button class="other" on.click={game.start_again()}>"Run it again"</button>
+}
+
+view Polaroid(trip: Trip) {
   live worn = trip.outfit.worn
   live layers = @worn.size.with_noun("layer", "layers")
 
@@ -45,7 +84,11 @@ view Polaroid(trip: Trip, flight: Flight) {
         for garment in @worn { <GarmentIcon garment={garment}/> }
       </div>
       <figcaption>
-        "Off to {flight.city} in {@layers}!"
+        if trip.booking is :connecting(_) and game.tour is none {
+          "This one doesn't count."
+        } else {
+          "{caption(trip.booking, @worn.size)}"
+        }
         <small>"{trip.outfit.width()} cm wide · boarded in {trip.clock.to_fixed(1)} s"</small>
       </figcaption>
     } else {
@@ -55,21 +98,19 @@ view Polaroid(trip: Trip, flight: Flight) {
   </figure>
 }
 
-view Kept(trip: Trip) {
-  live worn = trip.outfit.worn
-
+view Kept(worn: [Garment], is_aboard: Bool) {
   <section class="panel kept">
     <hgroup>
       <h2>
-        if trip.outcome == :boarded { "On the plane" } else { "Still wearing" }
+        if is_aboard { "On the plane" } else { "Still wearing" }
       </h2>
       <p>
-        "{@worn.size.with_noun("garment", "garments")}, worth ${total_price(@worn).with_commas()}"
+        "{worn.size.with_noun("garment", "garments")}, worth ${total_price(worn).with_commas()}"
       </p>
     </hgroup>
-    if @worn.is_empty() { <p>"Just the leotard."</p> }
+    if worn.is_empty() { <p>"Just the leotard."</p> }
     <ul>
-      for garment in @worn { <li><GarmentIcon garment={garment}/>{garment.label}</li> }
+      for garment in worn { <li><GarmentIcon garment={garment}/>{garment.label}</li> }
     </ul>
   </section>
 }

@@ -1,13 +1,9 @@
 import test_tabs { BrowserTab, becomes_true, css, open_tab, wait }
 
 import ../flights { Flight }
-import ./playing { colors_of, drawn_at, fills, follow_the_tips, her_x, hold, start_run }
+import ./playing { colors_of, column, drawn_at, fills, follow_the_tips, her_x, hold, start_run }
 
 with test_tabs
-
-fn column(tab: BrowserTab, number: Int) -> List<Text> {
-  tab.texts(css(".lost-property tbody td:nth-child({number})"))
-}
 
 // How many degrees each of her neighbors in the photo leans away from her.
 fn leans(tab: BrowserTab) -> List<F64> {

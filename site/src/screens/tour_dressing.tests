@@ -80,7 +80,11 @@ test "an attempt's drops are forgotten unless she boards" {
 
   setback = each(Setback.all)
   match setback {
-    :missed => wait(82s)
+    :missed => {
+      wait(82s)
+      expect tab.is_visible("3 garments, worth $47") and tab.count(css(".kept li")) == 27
+      tab.click("Change the order")
+    }
     :reload => tab.reload()
     :start_over | :change_the_order => {
       tab.press("escape")
