@@ -8,7 +8,7 @@ import ./input { Command, Input }
 import ./logbook
 import ./packing { Packing }
 import ./pose { Pose }
-import ./records { Record }
+import ./records { record_for }
 import ./sound
 import ./tour { Tour }
 import ./trip { Happenings, Trip }
@@ -110,10 +110,8 @@ task play {
 }
 
 fn finish() {
-  record = Record { lost_value: @trip.outfit.lost_value(), seconds: @trip.clock }
-  @is_new_best =
-    @trip.outcome == :boarded and @trip.booking is :single(flight) and records.enter(flight, record)
   @tour = logbook.settle(@trip)
+  @is_new_best = record_for(@trip, @tour) is some(record) and records.enter(@trip.booking, record)
   @stage = :ending
   sound.play(if @trip.outcome == :boarded { :boarded } else { :missed })
 }

@@ -1,8 +1,12 @@
-// The best boarding of each flight, which is kept between visits.
+// The best boarding of each flight and the best finish of each tour, which are kept between visits.
 import json { Json }
 import storage
 
+import ./booking { Booking }
 import ./flights { Flight }
+import ./routes { TourNumber }
+import ./tour { Tour }
+import ./trip { Trip }
 
 pub data Record { lost_value: Int, seconds: F64 }
 pub Record is Json
@@ -14,48 +18,67 @@ live records = storage.slot("records", Records {})
 
 pub fn best(flight: Flight) -> Record? { @records.value.best.get(flight.name) }
 
+pub fn best_tour(number: TourNumber) -> Record? { @records.value.best.get(tour_entry(number)) }
+
+fn tour_entry(number: TourNumber) -> Text { "tour {number}" }
+
+// What a finished trip has to enter, if anything. `tour` is as the trip left it.
+pub fn record_for(trip: Trip, tour: Tour?) -> Record? {
+  // Just what earns stars is entered, so a missed flight and part of a tour aren't.
+  claim (result is not none)
+    == (trip.stars() > 0 or (trip.outcome == :boarded and tour is some(left) and left.stars() > 0))
+
+  if trip.outcome != :boarded { return none }
+  if trip.booking is :single(_) {
+    return Record { lost_value: trip.outfit.lost_value(), seconds: trip.clock }
+  }
+
+  whole = try tour
+  if not whole.is_home() { return none }
+  Record { lost_value: whole.lost_value(), seconds: whole.seconds() }
+}
+
 // Dropping less comes first, and time only settles a tie.
 fn Record.beats(self, other: Record) -> Bool {
   @lost_value < other.lost_value or (@lost_value == other.lost_value and @seconds < other.seconds)
 }
 
-fn Records.enter(edit self, flight: Flight, record: Record) -> Bool {
-  spec before = (old @best).get(flight.name)
+fn Records.enter(edit self, entry: Str, record: Record) -> Bool {
+  spec before = (old @best).get(entry)
   claim result
     == (before is none
       or (before is some(best)
         and (record.lost_value < best.lost_value
           or (record.lost_value == best.lost_value and record.seconds < best.seconds))))
-  claim if result {
-    identical(@best.get(flight.name), some(record))
-  } else {
-    identical(self, old self)
-  }
+  claim if result { identical(@best.get(entry), some(record)) } else { identical(self, old self) }
 
-  claim every name, best in old @best {
-    name == flight.name or identical(@best.get(name), some(best))
-  }
+  claim every name, best in old @best { name == entry or identical(@best.get(name), some(best)) }
 
-  // No flight ever loses its best, or gets a dearer one.
+  // No flight or tour ever loses its best, or gets a dearer one.
   claim every name, best in old @best {
     @best.get(name) is some(now) and now.lost_value <= best.lost_value
   }
 
-  if @best.get(flight.name) is some(known) and not record.beats(known) { return false }
-  @best[flight.name] = record
+  if @best.get(entry) is some(known) and not record.beats(known) { return false }
+  @best[entry] = record
   true
 }
 
-// Returns true if this is the best so far.
-pub fn enter(flight: Flight, record: Record) -> Bool {
-  @records.change(it => it.enter(flight, record))
+// Returns true if this is the best so far. A connection's record is that of its whole tour.
+pub fn enter(booking: Booking, record: Record) -> Bool {
+  entry: Text = match booking {
+    :single(flight) => flight.name
+    :connecting(connection) => tour_entry(connection.number)
+  }
+
+  @records.change(it => it.enter(entry, record))
 }
 
 test "only a cheaper boarding, or as cheap and quicker, replaces the best" {
   var kept = Records {}
-  expect kept.enter(:lisbon, Record { lost_value: 40, seconds: 50.0 })
-  expect not kept.enter(:lisbon, Record { lost_value: 41, seconds: 20.0 })
-  expect kept.enter(:lisbon, Record { lost_value: 40, seconds: 49.0 })
-  expect kept.enter(:lisbon, Record { lost_value: 39, seconds: 59.0 })
-  expect kept.enter(:singapore, Record { lost_value: 500, seconds: 80.0 })
+  expect kept.enter("lisbon", Record { lost_value: 40, seconds: 50.0 })
+  expect not kept.enter("lisbon", Record { lost_value: 41, seconds: 20.0 })
+  expect kept.enter("lisbon", Record { lost_value: 40, seconds: 49.0 })
+  expect kept.enter("lisbon", Record { lost_value: 39, seconds: 59.0 })
+  expect kept.enter("singapore", Record { lost_value: 500, seconds: 80.0 })
 }

@@ -23,15 +23,17 @@ pub fn reckoning(trip: Trip) -> Text {
     return "{shortfall(trip)} At least she didn't pay the ${fee}."
   }
 
-  balance = if lost < fee {
+  "She dodged a ${fee} fee, and left ${lost.with_commas()} of clothes in the terminal. {balance(fee, lost)}"
+}
+
+fn balance(fee: Int, lost: Int) -> Text {
+  if lost < fee {
     "She's ${fee - lost} ahead."
   } else if lost == fee {
     "She broke even."
   } else {
     "The fee would have been ${lost - fee} cheaper."
   }
-
-  "She dodged a ${fee} fee, and left ${lost.with_commas()} of clothes in the terminal. {balance}"
 }
 
 fn shortfall(trip: Trip) -> Text {
@@ -42,10 +44,21 @@ fn shortfall(trip: Trip) -> Text {
 // `tour` is as this trip left it.
 pub fn tour_headline(trip: Trip, tour: Tour) -> Text {
   if trip.outcome != :boarded { return headline(trip) }
-  "Aboard flight {tour.boardings.size} of 5"
+  match tour.stars() {
+    0 => "Aboard flight {tour.boardings.size} of 5"
+    1 => "Home, at a price"
+    2 => "She made it home!"
+    else => "She beat the airline!"
+  }
+}
+
+pub fn homecoming(tour: Tour) -> Text {
+  (layers, lost) = (tour.packing.layers.size.with_noun("layer", "layers"), tour.lost_value())
+  "She's home in {layers}, after {tour.seconds().to_fixed(1)} s of running. She dodged a ${tour_fee} fee, and left ${lost.with_commas()} of clothes around the world. {balance(tour_fee, lost)}"
 }
 
 pub fn tour_reckoning(trip: Trip, tour: Tour) -> Text {
+  if tour.is_home() { return homecoming(tour) }
   so_far =
     "So far she has lost ${tour.lost_value().with_commas()} of clothes, against a ${tour_fee} fee."
   if trip.outcome == :boarded { return so_far }

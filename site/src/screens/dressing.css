@@ -11,6 +11,10 @@
 
 .plan { display: grid; grid-template: minmax(0, 1fr) / minmax(0, 1.15fr) minmax(0, 1fr) minmax(25.5rem, 1.1fr); gap: 1rem; margin: 0; padding: 0; }
 
+/* A finished tour is read from top to bottom, so the page scrolls. */
+.dressing:has(.at-home) { height: auto; }
+.at-home { --star: var(--ink); --no-star: var(--ink); display: grid; grid-column: 1 / -1; grid-template-columns: minmax(0, 1fr); gap: 1rem; }
+
 header { display: flex; flex-wrap: wrap; gap: 1rem; align-items: center; justify-content: space-between; color: #fff; }
 h1 { font-size: clamp(1.7rem, 3.2vw, 2.7rem); font-weight: 900; letter-spacing: -0.03em; line-height: 1.05; }
 h1 em { color: var(--sign); font-style: normal; }

@@ -1,14 +1,20 @@
 // The first screen, where the player picks a flight and an order.
 import widgets/tabs
 
+import ../booking { tour_fee }
 import ../closet
-import ../flights { Flight }
+import ../flights { Flight, stars_for }
 import ../game
 import ../logbook
 import ../records
+import ../tour { Tour }
+import ../verdict { homecoming }
+import ./album { Album }
 import ./layers { Layers }
+import ./lost_property { LostProperty, visits_of }
 import ./mirror { Mirror }
-import ./route { Route }
+import ./report { Kept }
+import ./route { Best, Route }
 import ./stars { Stars }
 
 pub view Dressing() {
@@ -40,6 +46,8 @@ pub view Dressing() {
         </Mirror>
         <Route booking={booking}/>
         <Layers booking={booking}/>
+      } else {
+        <AtHome tour={logbook.tour}/>
       }
     </tabs.Panel>
   </div>
@@ -57,5 +65,26 @@ view TourTile() {
   <span class="flight">
     <small>"No. {logbook.tour.number} · Five flights"</small>
     <b>"World tour"</b>
+    <Stars
+      count={
+        records.best_tour(logbook.tour.number).map(best => stars_for(tour_fee, best.lost_value))
+          else 0
+      }
+    />
   </span>
+}
+
+view AtHome(tour: Tour) {
+  <div class="at-home">
+    <section class="panel">
+      <hgroup>
+        <h2>"Home again " <Stars count={tour.stars()}/></h2>
+        <p>"{homecoming(tour)}"</p>
+        <Best record={records.best_tour(tour.number)}/>
+      </hgroup>
+    </section>
+    <Album tour={tour}/>
+    <LostProperty visits={visits_of(tour)}/>
+    <Kept worn={tour.packing.layers} is_aboard={false}/>
+  </div>
 }

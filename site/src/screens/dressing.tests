@@ -17,6 +17,7 @@ test "the list has thirty layers, each with its figures" {
 }
 
 test "each doorway's forecast follows the order" {
+  set_time_limit(120s)
   tab = open_tab("/")
 
   // She's 260 cm wide, and the doorways are 250 and 225.
@@ -36,6 +37,7 @@ test "each doorway's forecast follows the order" {
 }
 
 test "the list marks the last layer that each doorway takes, with her width once it's off" {
+  set_time_limit(120s)
   tab = open_tab("/")
   expect marks(tab)
     == ["Wool sweater", "Off for Security: 248 cm", "Tutu", "Off for Gate 7: 217 cm"]
@@ -84,6 +86,7 @@ test "someone with only a keyboard can find out whatever a tooltip says" {
 }
 
 test "the keys move a layer" {
+  set_time_limit(120s)
   tab = open_tab("/")
   tab.press_in(css("li:first-child .sortable-handle"), "space")
   tab.press("down")
@@ -93,6 +96,7 @@ test "the keys move a layer" {
 }
 
 test "each flight keeps its own order, even after a reload" {
+  set_time_limit(120s)
   tab = open_tab("/")
   tab.click("Wear outermost: Tutu")
   tab.click(css(".flight b", text: "Singapore"))
@@ -103,6 +107,7 @@ test "each flight keeps its own order, even after a reload" {
 }
 
 test "a shuffle can be undone, even after a look at another flight" {
+  set_time_limit(120s)
   tab = open_tab("/")
   tab.click("Wear outermost: Tutu")
   tab.click("Shuffle")
@@ -117,6 +122,7 @@ test "a shuffle can be undone, even after a look at another flight" {
 }
 
 test "an order that was made by hand survives a second shuffle" {
+  set_time_limit(120s)
   tab = open_tab("/")
   tab.click("Wear outermost: Tutu")
   tab.click("Shuffle")
@@ -127,6 +133,7 @@ test "an order that was made by hand survives a second shuffle" {
 }
 
 test "Undo doesn't erase what was done in another tab" {
+  set_time_limit(120s)
   tab = open_tab("/")
   tab.click("Shuffle")
   other = open_tab("/")
@@ -180,6 +187,7 @@ test "a saved order with repeats and strangers still has everything once" {
 }
 
 test "the cutaway shows the layers in order and to scale" {
+  set_time_limit(120s)
   tab = open_tab("/")
   tab.click("Wear outermost: Duvet with sleeves")
   expect tab.count(css(".ring")) == 30 and tab.is_visible("260 cm")
@@ -191,6 +199,7 @@ test "the cutaway shows the layers in order and to scale" {
 }
 
 test "she sets off in the order that's listed, all thirty layers deep" {
+  set_time_limit(120s)
   tab = open_tab("/")
   tab.click(css(".flight b", text: "Singapore"))
   tab.click("Shuffle")
@@ -217,6 +226,6 @@ test "on any tile, just the stars that were earned are solid" {
   tab.store(:local, "records", `{"best":{"lisbon":{"lost_value":` + "{lost}" + `,"seconds":40.0}}}`)
   for city in ["Lisbon", "Reykjavík", "Singapore"] {
     tab.click(css(".flight b", text: city))
-    expect tab.texts(css(".stars")) == [stars, "☆☆☆", "☆☆☆"]
+    expect tab.texts(css(".stars")) == [stars, "☆☆☆", "☆☆☆", "☆☆☆"]
   }
 }

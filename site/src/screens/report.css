@@ -1,6 +1,12 @@
 .report { display: grid; grid-template-columns: minmax(0, 29rem) minmax(0, 1fr); gap: 2.5rem; align-items: start; max-width: 78rem; margin: auto; padding: 2rem; }
 .findings { display: grid; grid-template-columns: minmax(0, 1fr); gap: 1rem; }
 
+/* The five photos need the whole width, so the rest goes under them. */
+.report.home { grid-template-columns: minmax(0, 1fr); gap: 1.5rem; }
+.photos { position: relative; }
+.home .findings { grid-template-columns: repeat(auto-fit, minmax(min(100%, 28rem), 1fr)); align-items: start; }
+.home header { grid-column: 1 / -1; }
+
 header { display: grid; gap: 0.7rem; padding-bottom: 0.4rem; color: #fff; }
 h1 { outline: none; font-size: clamp(1.7rem, 3.2vw, 2.6rem); font-weight: 900; letter-spacing: -0.03em; line-height: 1.1; }
 .reckoning { color: #d9dff5; font-size: 1.1rem; }

@@ -7,12 +7,19 @@ import ../garments { Garment, total_price }
 import ../tour { Tour }
 import ../trip { Trip }
 import ../verdict { caption, headline, hint, moved_on, reckoning, tour_headline, tour_reckoning }
+import ./album { Album }
 import ./lost_property { LostProperty, Visit, visits_of }
 import ./stars { Stars }
 
 pub view Report(trip: Trip) {
-  <div class="report">
-    <Polaroid trip={trip}/>
+  live is_home = game.tour is some(tour) and tour.is_home()
+
+  <div class="report" class.home={@is_home}>
+    if @is_home and game.tour is some(tour) {
+      <div class="photos"><Stamp/><Album tour={tour}/></div>
+    } else {
+      <Polaroid trip={trip}/>
+    }
     <div class="findings">
       if trip.booking is :single(flight) {
         <FlightFindings trip={trip} flight={flight}/>
@@ -50,7 +57,10 @@ view FlightFindings(trip: Trip, flight: Flight) {
 // Its lists go by the tour, so a missed flight's drops are back on her.
 view TourFindings(trip: Trip, tour: Tour) {
   <header>
-    <h1 tabindex="-1" autofocus>{tour_headline(trip, tour)}</h1>
+    <h1 tabindex="-1" autofocus>
+      {tour_headline(trip, tour)}
+      if tour.is_home() { " " <Stars count={tour.stars()}/> }
+    </h1>
     <p class="reckoning">{tour_reckoning(trip, tour)}</p>
     if trip.outcome != :boarded {
       <p class="hint">{hint(trip)}</p>
@@ -72,12 +82,16 @@ view TryAgain() {
   <button class="other" on.click={game.start_again()}>"Run it again"</button>
 }
 
+view Stamp() {
+  if game.is_new_best { <p class="stamp">"Your best yet"</p> }
+}
+
 view Polaroid(trip: Trip) {
   live worn = trip.outfit.worn
   live layers = @worn.size.with_noun("layer", "layers")
 
   <figure>
-    if game.is_new_best { <p class="stamp">"Your best yet"</p> }
+    <Stamp/>
     if trip.outcome == :boarded {
       <Photo worn={@worn} label="Boarding photo: the traveler in {@layers}"/>
       <div class="stickers">
@@ -98,7 +112,7 @@ view Polaroid(trip: Trip) {
   </figure>
 }
 
-view Kept(worn: [Garment], is_aboard: Bool) {
+pub view Kept(worn: [Garment], is_aboard: Bool) {
   <section class="panel kept">
     <hgroup>
       <h2>

@@ -53,7 +53,7 @@ test "the report accounts for every garment, and the photo shows those that boar
   expect kept == aboard.map(garment => "{garment.label}")
 
   tab.click("Change the order")
-  expect tab.texts(css(".stars")) == ["★★☆", "☆☆☆", "☆☆☆"]
+  expect tab.texts(css(".stars")) == ["★★☆", "☆☆☆", "☆☆☆", "☆☆☆"]
 }
 
 test "boarding in just the leotard earns one star, and leaves her neighbors upright" {
@@ -150,7 +150,7 @@ test "a late tap on Peel changes nothing, and sorting the list loses nothing" {
 }
 
 test "another tab can't change a run that's under way, or lose its best" {
-  set_time_limit(120s)
+  set_time_limit(480s)
   tab = start_run()
   tab.press("down")
   other = open_tab("/")

@@ -1,4 +1,4 @@
-.route .best { color: var(--ink); font-weight: 700; }
+:global(.panel) .best { color: var(--ink); font-weight: 700; }
 
 ol { display: flex; flex: 1; flex-direction: column; min-height: 0; margin: 0; padding: 0; overflow-y: auto; list-style: none; }
 li { position: relative; display: grid; flex: 1 0 auto; grid-template-columns: 1fr auto; align-content: start; align-items: center; gap: 0.1rem 0.5rem; margin: 0; padding: 0 0 0.55rem 1.6rem; line-height: 1.25; }

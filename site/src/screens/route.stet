@@ -4,7 +4,7 @@ import ../booking { Booking }
 import ../closet
 import ../garments { total_price }
 import ../outfit { peels_to_fit }
-import ../records
+import ../records { Record }
 import ../terminal { Stretch }
 
 pub view Route(booking: Booking) {
@@ -16,17 +16,14 @@ pub view Route(booking: Booking) {
           <p>
             "Board within {flight.seconds} seconds. For three stars, drop less than the ${flight.fee} fee."
           </p>
-          if records.best(flight) is some(best) {
-            <p class="best">
-              "Your best: ${best.lost_value} dropped, in {best.seconds.to_fixed(1)} s."
-            </p>
-          }
+          <Best record={records.best(flight)}/>
         }
         :connecting(connection) => {
           <h2>"The way through {connection.airport.city}"</h2>
           <p>
             "Board within {booking.seconds()} seconds. What she drops stays lost. For three stars, drop less than the ${booking.fee()} fee on the whole tour."
           </p>
+          <Best record={records.best_tour(connection.number)}/>
         }
       }
     </hgroup>
@@ -36,6 +33,12 @@ pub view Route(booking: Booking) {
       }
     </ol>
   </section>
+}
+
+pub view Best(record: Record?) {
+  best = record else return
+
+  <p class="best">"Your best: ${best.lost_value} dropped, in {best.seconds.to_fixed(1)} s."</p>
 }
 
 view Stop(stretch: Stretch) {

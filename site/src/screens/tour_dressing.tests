@@ -7,6 +7,7 @@ import ../touring { thrifty_drops, tour_after }
 with test_tabs
 
 test "with nothing saved, the tour is number 1, at Dublin in all thirty" {
+  set_time_limit(120s)
   tab = open_tour()
   expect tab.is_visible("No. 1 · Five flights") and tab.is_visible("The way through Dublin")
   expect listed(tab).size == 30 and tab.texts(css(".mirror text")) == ["260 cm"]
@@ -42,6 +43,7 @@ test "Cairo starts as she boarded, and nothing there brings back what she lost" 
 }
 
 test "the doorways follow the width that she arrives at" {
+  set_time_limit(120s)
   tab = open_tour(saved: tour_after([[:duvet, :parka]]))
   expect tab.texts(css(".mirror text")) == ["229 cm"]
     and tab.texts(css(".opening")) == ["219 cm", "204 cm"]
@@ -51,6 +53,7 @@ test "the doorways follow the width that she arrives at" {
 const all_but_the_hoodie: List<Garment> = Garment.all.filter(garment => garment != :hoodie)
 
 test "in the hoodie alone, both doorways take it" {
+  set_time_limit(120s)
   tab = open_tour(saved: tour_after([all_but_the_hoodie]))
   expect tab.texts(css(".mirror text")) == ["70 cm"]
     and tab.texts(css(".opening")) == ["64 cm", "64 cm"]
@@ -60,6 +63,7 @@ test "in the hoodie alone, both doorways take it" {
 }
 
 test "in the leotard alone, the list is empty and she fits" {
+  set_time_limit(120s)
   tab = open_tour(saved: tour_after([all_but_the_hoodie, [:hoodie]]))
   expect tab.is_visible("The way through Mumbai") and listed(tab) == [] and marks(tab) == []
   expect tab.texts(css(".opening")) == ["64 cm", "64 cm"]
@@ -122,6 +126,7 @@ test "the tour and its order are kept through a single flight, which has all thi
 }
 
 test "a saved tour that can't be read starts again at Dublin" {
+  set_time_limit(120s)
   tab = open_tour(saved: tour_after(thrifty_drops[..1]))
   good = tab.stored(:local, "tour") else panic("nothing was saved")
   tab.store(

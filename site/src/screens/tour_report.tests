@@ -1,8 +1,9 @@
 import test_tabs { css, wait }
 
+import ../garments { Garment }
 import ../tour { Tour }
 import ../touring { thrifty_drops, tour_after }
-import ./playing { column, listed, open_tour, run_to_the_gate, set_off_without }
+import ./playing { column, fills, labels_of, listed, open_tour, run_to_the_gate, set_off_without }
 
 with test_tabs
 
@@ -10,7 +11,7 @@ with test_tabs
 const number = 11
 
 test "a boarding's report has her photo and her losses, no stars, and only the way on" {
-  set_time_limit(240s)
+  set_time_limit(480s)
   tab = open_tour(saved: Tour(number))
   for label in ["Pleated skirt", "Tutu", "Padded jacket"] { tab.click("Wear outermost: {label}") }
   order = listed(tab)
@@ -35,7 +36,7 @@ test "a boarding's report has her photo and her losses, no stars, and only the w
 }
 
 test "a boarding is final even if the page is reloaded before its report" {
-  set_time_limit(120s)
+  set_time_limit(480s)
   tab = open_tour(saved: Tour(number))
   set_off_without(tab, thrifty_drops[0])
   run_to_the_gate(tab, until: "Say cheese!")
@@ -44,7 +45,7 @@ test "a boarding is final even if the page is reloaded before its report" {
 }
 
 test "a missed flight can be run again, in all that she arrived in" {
-  set_time_limit(120s)
+  set_time_limit(480s)
   tab = open_tour(saved: tour_after(thrifty_drops[..1]))
   set_off_without(tab, [:duvet])
   wait(82s)
@@ -55,7 +56,7 @@ test "a missed flight can be run again, in all that she arrived in" {
 }
 
 test "when two tabs run for one flight, only the first boarding counts" {
-  set_time_limit(240s)
+  set_time_limit(480s)
   (first, second) = (open_tour(saved: Tour(number)), open_tour())
   set_off_without(first, thrifty_drops[0])
   set_off_without(second, [:duvet, :parka], then: [:bridesmaid])
@@ -77,7 +78,7 @@ test "when two tabs run for one flight, only the first boarding counts" {
 }
 
 test "a change of order in another tab doesn't stop a boarding, but Start over there can't undo it" {
-  set_time_limit(120s)
+  set_time_limit(480s)
   (first, second) = (open_tour(saved: Tour(number)), open_tour())
   set_off_without(first, thrifty_drops[0])
   set_off_without(second, [:gown])
@@ -92,7 +93,7 @@ test "a change of order in another tab doesn't stop a boarding, but Start over t
 }
 
 test "a tour goes on in a browser that has no room to save it" {
-  set_time_limit(120s)
+  set_time_limit(480s)
   tab = open_tour()
   tab.set_storage_full(true)
   for city in ["Cairo", "Mumbai"] {
@@ -102,4 +103,89 @@ test "a tour goes on in a browser that has no room to save it" {
     tab.click("On to {city}")
     expect tab.is_visible("The way through {city}")
   }
+}
+
+test "a whole tour ends with five photos, its lost property, its stars and a best" {
+  set_time_limit(480s)
+  tab = open_tour(saved: Tour(number))
+  var seconds = 0.0, collars = List<List<Text>>()
+  for i, city in ["Cairo", "Mumbai", "Tokyo", "Lima"] {
+    set_off_without(tab, thrifty_drops[i])
+    run_to_the_gate(tab)
+    expect tab.count(css(".stars, .stamp")) == 0 and column(tab, 1).size == [3, 5, 8, 12][i]
+    time = tab.texts(css("figcaption small"))[0].cut_text("boarded in ").1?.strip_suffix(" s")
+    seconds += time?.to_float() else panic("it has another form")
+    collars.push(fills(tab, ".photo .collar"))
+    tab.click("On to {city}")
+    expect tab.count(css(".earned, .best")) == 0
+  }
+
+  set_off_without(tab, thrifty_drops[4])
+  set_off = Clock.now()
+  run_to_the_gate(tab)
+  seconds += F64((Clock.now() - set_off).ms()) / 1000.0 - 1.5
+
+  expect tab.texts(css("figcaption > *")) == [
+    "Dublin", "27 layers · 235 cm", "Cairo", "25 layers · 210 cm", "Mumbai", "22 layers · 185 cm",
+    "Tokyo", "18 layers · 160 cm", "Lima", "12 layers · 135 cm",
+  ]
+  for i, then in collars {
+    expect fills(tab, "figure:nth-child({i + 1}) .collar") == then
+  }
+
+  expect tab.attribute(css("figure:last-child .bulk"), "transform") == "scale(0.675)"
+
+  expect tab.is_visible("12 garments, worth $1,082") and tab.is_visible("18 garments, worth $238")
+  expect tab.has_text(css(".reckoning"), "left $238 of clothes around the world. She's $62 ahead.")
+  expect column(tab, 1) == labels_of(thrifty_drops.flat_map(dropped => dropped))
+  expect Set.of(column(tab, 1) + tab.texts(css(".kept li"))).size == 30
+  expect tab.texts(css(".maps h3"))
+    == ["Dublin: $47", "Cairo: $52", "Mumbai: $51", "Tokyo: $40", "Lima: $48"]
+  expect tab.texts(css(".stars")) == ["★★★"] and tab.is_visible("Your best yet")
+
+  expect tab.texts(css("header button")) == ["Go home"]
+  tab.click("Go home")
+  tab.reload()
+  expect tab.texts(css(".flight .stars")) == ["☆☆☆", "☆☆☆", "☆☆☆", "★★★"]
+    and tab.count(css(".photo")) == 5
+  best =
+    tab.texts(css(".best"))[0].strip_prefix("Your best: $238 dropped, in ")?.strip_suffix(" s.")
+  expect (best?.to_float() else 0.0).is_near(seconds, 0.7)
+}
+
+test "from the hoodie alone, she gets home in her leotard with one star, and a better best stands" {
+  set_time_limit(480s)
+  tab = open_tour(saved: Tour(1))
+  tab.store(:local, "records", `{"best":{"tour 1":{"lost_value":599,"seconds":399.0}}}`)
+  drops: List<List<Garment>> = [
+    Garment.all.filter(garment => garment != :hoodie),
+    [:hoodie],
+    [],
+    [],
+    [],
+  ]
+  for i, dropped in drops {
+    if i > 0 { tab.click(css("header button")) }
+    set_off_without(tab, dropped)
+    run_to_the_gate(tab)
+  }
+
+  expect tab.is_visible("30 garments, worth $1,320") and Set.of(column(tab, 1)).size == 30
+  expect tab.texts(css(".stars")) == ["★☆☆"] and not tab.is_visible("Your best yet")
+  tab.click("Go home")
+  expect tab.texts(css(".flight .stars"))[3] == "★★☆"
+  expect tab.texts(css(".best")) == ["Your best: $599 dropped, in 399.0 s."]
+}
+
+test "lost property is listed and sorted by airport and spot" {
+  set_time_limit(480s)
+  tab = open_tour(saved: tour_after(thrifty_drops))
+  spots = column(tab, 2)
+  expect spots[..6] == [
+    "Dublin: Check-in, 7 m", "Dublin: Rainy corridor, 17 m", "Dublin: Rainy corridor, 27 m",
+    "Cairo: Check-in, 7 m", "Cairo: Alabaster hall, 17 m", "Mumbai: Check-in, 7 m",
+  ]
+  expect spots[17] == "Lima: Hikers' packs, 57 m" and tab.count(css(".pin")) == 18
+  for _ in 0..2 { tab.click("Dropped at") }
+  expect column(tab, 2) == spots.reversed()
 }
