@@ -1,12 +1,15 @@
+import widgets/dialog
 import widgets/toasts
 import widgets/tooltips
 
 import ./game
+import ./logbook
 import ./records
 import ./screens/dressing { Dressing }
 import ./screens/pad { PadButton }
 import ./screens/report { Report }
 import ./screens/running { Running, key_down }
+import ./screens/tour_desk { restart_if_agreed }
 import ./trip { Trip }
 
 // On any screen, only a press takes a layer off, only a key or one of the four buttons makes a
@@ -15,10 +18,15 @@ claim never uses Trip.peel except [game.press]
 claim never uses game.press except [key_down, PadButton]
 claim never uses records.enter except [game.finish]
 
+// Only the end of a run boards a tour's flight, and nothing goes round the question about a restart.
+claim never uses logbook.settle except [game.finish]
+claim never uses logbook.restart except [restart_if_agreed]
+
 view Page() {
   <main class="light" on.keydown={key_down(event)} on.keyup={game.release(event.code)}>
     if game.stage == :dressing {
       <Dressing/>
+      <dialog.ConfirmDialog/>
       <toasts.ToastList/>
       <tooltips.Tooltips/>
     } else if game.stage == :over {

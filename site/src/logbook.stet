@@ -3,6 +3,7 @@ import storage
 
 import ./booking { Connection }
 import ./packing { Packing }
+import ./routes { TourNumber }
 import ./saved_tour { restore, saved_form }
 import ./tour { Tour }
 import ./trip { Trip }
@@ -37,3 +38,8 @@ pub fn settle(trip: Trip) -> Tour? {
     some(newest)
   })
 }
+
+// This looks afresh, since a tab that was asleep may not have heard of another's boarding.
+pub fn is_partway() -> Bool { @saved.change(it => restore(it).is_partway()) }
+
+pub fn restart(number: TourNumber) { @saved.change(it => it = saved_form(restore(it).restarted(number))) }

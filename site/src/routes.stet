@@ -9,6 +9,16 @@ pub const tour_count = 9999
 
 pub type TourNumber = Int where 1 <= it <= tour_count
 
+pub fn read_number(typed: Str) -> TourNumber? { TourNumber.of(try typed.trim().to_int()) }
+
+// Each `draw` gives a different one of the other numbers.
+pub fn other_number(number: TourNumber, draw: Int) -> TourNumber {
+  require 0 <= draw < tour_count - 1
+  claim result != number
+
+  (number + draw) % tour_count + 1
+}
+
 const kinds: List<Kind> = [:corridor, :escalator, :elevator, :luggage, :stairs, :walkway]
 
 // Each of the fifteen ways to choose four of the six kinds.

@@ -9,7 +9,7 @@ pub view Album(tour: Tour) {
         (boarding.airport.city, boarding.outfit.worn.size.with_noun("layer", "layers"))
       <figure>
         <Photo
-          worn={boarding.outfit.worn}
+          worn={copy boarding.outfit.worn}
           label="Boarding photo at {city}: the traveler in {layers}"
         />
         <figcaption>

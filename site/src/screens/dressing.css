@@ -10,6 +10,7 @@
 }
 
 .plan { display: grid; grid-template: minmax(0, 1fr) / minmax(0, 1.15fr) minmax(0, 1fr) minmax(25.5rem, 1.1fr); gap: 1rem; margin: 0; padding: 0; }
+.plan:has(:global(.desk)) { grid-template-rows: auto minmax(0, 1fr); }
 
 /* A finished tour is read from top to bottom, so the page scrolls. */
 .dressing:has(.at-home) { height: auto; }

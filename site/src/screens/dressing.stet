@@ -16,6 +16,7 @@ import ./mirror { Mirror }
 import ./report { Kept }
 import ./route { Best, Route }
 import ./stars { Stars }
+import ./tour_desk { TourDesk }
 
 pub view Dressing() {
   <div class="dressing">
@@ -38,6 +39,7 @@ pub view Dressing() {
       </tabs.Tabs>
     </header>
     <tabs.Panel id="flights" class="plan">
+      if closet.tile == :tour { <TourDesk/> }
       if closet.booking is some(booking) {
         <Mirror layers={closet.packing.layers}>
           <button class="go" on.click={game.start(booking, closet.packing)}>
