@@ -18,7 +18,8 @@ claim never uses Trip.peel except [game.press]
 claim never uses game.press except [key_down, PadButton]
 claim never uses records.enter except [game.finish]
 
-// Only the end of a run boards a tour's flight, and nothing goes round the question about a restart.
+// Only the end of a run boards a tour's flight, and nothing goes round the question about a
+// restart.
 claim never uses logbook.settle except [game.finish]
 claim never uses logbook.restart except [restart_if_agreed]
 

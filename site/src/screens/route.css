@@ -10,3 +10,15 @@ li:not(:last-child)::after { content: ""; position: absolute; top: 0.6rem; botto
 .opening { background: var(--ink); color: var(--sign); }
 li .forecast { color: var(--alarm); }
 li .forecast.fits { color: #1d7348; }
+
+/* With the routes to come, the whole panel scrolls, and not just this route. */
+.route:has(.ahead) { overflow-y: auto; }
+.route:has(.ahead) ol { flex: 1 0 auto; overflow: visible; }
+h3 { margin: 0 0 0.25rem; font-size: 0.95rem; font-weight: 800; }
+details { margin: 0; padding: 0; border: 0; border-top: 1px solid #e5d9c4; }
+summary { gap: 0.3rem; padding: 0.35rem 0; }
+summary b { flex: 0 0 3.6rem; }
+.needs { display: flex; flex: 1; flex-wrap: wrap; gap: 0.2rem; }
+dl { display: grid; grid-template-columns: auto 1fr; gap: 0.15rem 0.6rem; margin: 0 0 0.5rem; font-size: 0.8rem; }
+dt { color: var(--ink); font-weight: 700; }
+dd { margin: 0; color: var(--soft-ink); }

@@ -1,11 +1,13 @@
 // The way to the gate, and what each doorway will take.
+import ../airports { Airport }
 import ../art/clothes { FabricTag }
 import ../booking { Booking }
 import ../closet
 import ../garments { total_price }
 import ../outfit { peels_to_fit }
 import ../records { Record }
-import ../terminal { Stretch }
+import ../routes { route_of, squeeze }
+import ../terminal { Kind, Stretch }
 
 pub view Route(booking: Booking) {
   <section class="panel route">
@@ -32,7 +34,43 @@ pub view Route(booking: Booking) {
         <Stop stretch={stretch}/>
       }
     </ol>
+    if booking is :connecting(connection) and connection.airport.next() is some(next) {
+      <div class="ahead">
+        <h3>"Still to come"</h3>
+        for airport in Airport.all[Int(next)..] {
+          <Preview airport={airport} route={route_of(connection.number, airport)}/>
+        }
+      </div>
+    }
   </section>
+}
+
+// A later route shows the fabrics that it needs, and opens to show its stretches. Its doorways have
+// no widths yet.
+view Preview(airport: Airport, route: [Kind]) {
+  <details>
+    <summary>
+      <b>{airport.city}</b>
+      <span class="needs">
+        for i, fabric in route.filter_map(kind => kind.suits) key i {
+          <span class="fabric fabric-{fabric.name}">{fabric.label}</span>
+        }
+      </span>
+    </summary>
+    <dl>
+      for kind in route {
+        <dt>{airport.name_of(kind)}</dt>
+        <dd>
+          if squeeze(kind) is some(less) {
+            "{less} cm under her arrival width"
+          } else {
+            "{kind.name}"
+          }
+          if kind.suits is some(fabric) { " · {fabric.label} {fabric.knack}" }
+        </dd>
+      }
+    </dl>
+  </details>
 }
 
 pub view Best(record: Record?) {

@@ -50,6 +50,26 @@ test "the doorways follow the width that she arrives at" {
   expect tab.attribute(css(".measure"), "d") == "M-114.5 148v16m0-8h76.5M114.5 148v16m0-8h-76.5"
 }
 
+test "the routes still to come can be read, by keyboard too" {
+  set_time_limit(120s)
+  tab = open_tour(saved: tour_after(thrifty_drops[..1]))
+  expect tab.texts(css(".ahead summary b")) == ["Mumbai", "Tokyo", "Lima"]
+  tab.press_in(css(".ahead details:first-of-type summary"), "enter")
+  expect tab.texts(css(".ahead [open] .fabric")) == ["Wool", "Floaty", "Wool"]
+  expect tab.texts(css(".ahead [open] dt"))
+    == ["Down escalator", "Spice market", "Moving walkway", "Security", "Slow elevator", "Gate 45"]
+  expect tab.texts(css(".ahead [open] dd"))[..4] == [
+    "escalator · Wool clings",
+    "stairs · Floaty glides",
+    "walkway",
+    "10 cm under her arrival width",
+  ]
+
+  foreseen = tab.texts(css(".ahead [open] dt"))
+  expect open_tour(saved: tour_after(thrifty_drops[..2])).texts(css(".route > ol b")) == foreseen
+  expect open_tour(saved: tour_after(thrifty_drops[..4])).count(css(".ahead")) == 0
+}
+
 const all_but_the_hoodie: List<Garment> = Garment.all.filter(garment => garment != :hoodie)
 
 test "in the hoodie alone, both doorways take it" {
