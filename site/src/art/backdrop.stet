@@ -3,6 +3,7 @@ import ../airports { Airport }
 import ../booking { Booking }
 import ../flights { Flight }
 import ../vector { Vector }
+import ./skyline { Skyline }
 
 table sky(flight: Flight) -> (Literal, Literal, Literal) {
   :lisbon    => ("#6cc3ef", "#e3f5fb", "#a3cdb8")
@@ -18,7 +19,24 @@ table sky_over(airport: Airport) -> (Literal, Literal, Literal) {
   :lima   => ("#3f8fe0", "#d9f0ff", "#b98a68")
 }
 
+// The paint on the wall under the windows, and on its seams.
+table wall(airport: Airport?) -> (Literal, Literal) {
+  none          => ("#f1e8d8", "#e5d9c4")
+  some(:dublin) => ("#cfe6cf", "#b4d4b6")
+  some(:cairo)  => ("#f3dcae", "#e3c48a")
+  some(:mumbai) => ("#fbd0ae", "#f0b587")
+  some(:tokyo)  => ("#f8e0e8", "#e9c3d1")
+  some(:lima)   => ("#c9e6e6", "#a9d2d4")
+}
+
 pub view Backdrop(booking: Booking, camera: Vector) {
+  live airport: Airport? = if booking is :connecting(connection) {
+    connection.airport
+  } else {
+    none
+  }
+
+  live paint = wall(@airport)
   live colors = match booking {
     :single(flight) => sky(flight)
     :connecting(connection) => sky_over(connection.airport)
@@ -39,6 +57,11 @@ pub view Backdrop(booking: Booking, camera: Vector) {
       <Cloud x={900.0} y={-440.0}/>
       <Cloud x={1500.0} y={-640.0}/>
     </Tiled>
+    if @airport is some(airport) {
+      <Tiled shift={camera.x * 0.05} period={2000.0}>
+        <g transform="translate(0 -192)"><Skyline airport={airport}/></g>
+      </Tiled>
+    }
     <rect x="-3000" y="-195" width="6000" height="200" fill="#aab4c8"/>
     <Tiled shift={camera.x * 0.16} period={2000.0}>
       <path d="M0-125H2000" stroke="#fff" stroke-width="5" stroke-dasharray="60 40"/>
@@ -47,7 +70,7 @@ pub view Backdrop(booking: Booking, camera: Vector) {
       <path d="M1660-408h80l-5 24h-70Z" fill="#7f93bd"/>
     </Tiled>
     <rect x="-3000" y="-3000" width="6000" height="3000" fill="#fff" opacity="0.2"/>
-    <rect x="-3000" y="-70" width="6000" height="3000" fill="#f1e8d8"/>
+    <rect x="-3000" y="-70" width="6000" height="3000" fill={@paint.0}/>
     <Tiled shift={camera.x * 0.5} period={2000.0}>
       <path
         d="M0-70H2001M0-520H2001M0-970H2001M0-3000V-70M500-3000V-70M1000-3000V-70M1500-3000V-70"
@@ -56,7 +79,7 @@ pub view Backdrop(booking: Booking, camera: Vector) {
       />
       <path
         d="M0-60V2000M500-60V2000M1000-60V2000M1500-60V2000M0 200H2001"
-        stroke="#e5d9c4"
+        stroke={@paint.1}
         stroke-width="6"
       />
     </Tiled>

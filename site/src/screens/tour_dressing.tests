@@ -157,3 +157,17 @@ test "a saved tour that can't be read starts again at Dublin" {
   tab.reload()
   expect tab.is_visible("The way through Dublin") and listed(tab).size == 30
 }
+
+test "each airport has its own skyline and its own sky" {
+  set_time_limit(120s)
+  var skies = Set<Text?>()
+  for i, name in ["dublin", "cairo", "mumbai", "tokyo", "lima"] {
+    tab = open_tour(saved: tour_after(thrifty_drops[..i]))
+    tab.click("Run for the gate")
+    expect tab.count(css(".skyline")) > 0 and tab.count(css(".skyline:not(.skyline-{name})")) == 0
+    skies.add(tab.attribute(css("#sky stop:first-child"), "stop-color"))
+    tab.close()
+  }
+
+  expect skies.size == 5
+}
