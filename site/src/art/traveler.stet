@@ -18,7 +18,9 @@ pub view Traveler(worn: [Garment], pose: Pose, inside: view() = view() {}) {
 
   // The more collars she has on, the deeper her head sinks into them.
   live sunk = 0.75 * F64(worn.size)
-  live neck = 4.0 - @radius + @sunk + pose.tuck * (overhang - @sunk)
+
+  // When she's tiny, a full tuck would put her chin through the floor.
+  live neck = min(4.0 - @radius + @sunk + pose.tuck * (overhang - @sunk), @radius - 10.0)
   live shoulder = @radius - pose.tuck * 36.0
 
   <g

@@ -2,7 +2,9 @@
 import test_tabs { BrowserTab, css, wait }
 
 import ../garments { Garment }
-import ../screens/playing { drawn_at, her_x, start_run }
+import ../routes { TourNumber, route_of }
+import ../screens/playing { drawn_at, her_x, open_tour, set_off_without, start_run }
+import ../touring { tour_after }
 import ../vector { Vector, point }
 
 with test_tabs
@@ -131,4 +133,20 @@ test "stopped at a doorway, she keeps her head out of the wall, and doesn't look
   // The floor is at -450, so the lintel is at -700.
   expect tab.texts(css(".tip")) == ["She's 3 cm too wide for Security. Peel!"]
   expect outline(tab).any(at => at.y < -700.0)
+}
+
+test "she's drawn clear of a tour's narrowest doorways too" {
+  set_time_limit(480s)
+  worn: List<Garment> = each([], [:tee], [:skirt], [:scarf, :tee], [:gown, :duvet, :parka, :vest])
+
+  // This finds a Cairo whose Security is where Lisbon's is.
+  var number: TourNumber = 1
+  while route_of(number, :cairo)[..3] != [:walkway, :corridor, :security] { number += 1 }
+  lost = Garment.all.filter(garment => garment != :ski_pants and not worn.has(garment))
+  tab = open_tour(saved: tour_after([lost], number: number))
+
+  // The ski pants are 10 cm, so she's an exact fit without them.
+  set_off_without(tab, [:ski_pants])
+  run_to(tab, security - 250.0)
+  expect_a_clean_pass(tab)
 }
