@@ -9,7 +9,6 @@ import ./screens/dressing { Dressing }
 import ./screens/pad { PadButton }
 import ./screens/report { Report }
 import ./screens/running { Running, key_down }
-import ./screens/tour_desk { restart_if_agreed }
 import ./trip { Trip }
 
 // On any screen, only a press takes a layer off, only a key or one of the four buttons makes a
@@ -18,10 +17,9 @@ claim never uses Trip.peel except [game.press]
 claim never uses game.press except [key_down, PadButton]
 claim never uses records.enter except [game.finish]
 
-// Only the end of a run boards a tour's flight, and nothing goes round the question about a
-// restart.
+// Only the end of a run boards a tour's flight, and one that's partway is never lost without a yes.
 claim never uses logbook.settle except [game.finish]
-claim never uses logbook.restart except [restart_if_agreed]
+claim before logbook.restart(_) { logbook.is_partway returned false or dialog.confirm returned true }
 
 view Page() {
   <main class="light" on.keydown={key_down(event)} on.keyup={game.release(event.code)}>

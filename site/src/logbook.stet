@@ -40,7 +40,10 @@ pub fn settle(trip: Trip) -> Tour? {
 }
 
 // This looks afresh, since a tab that was asleep may not have heard of another's boarding.
-pub fn is_partway() -> Bool { @saved.change(it => restore(it).is_partway()) }
+pub fn is_partway() -> Bool {
+  @saved.read_again()
+  @tour.is_partway()
+}
 
 pub fn restart(number: TourNumber) {
   @saved.change(it => it = saved_form(restore(it).restarted(number)))

@@ -91,12 +91,7 @@ view Restarts() {
   }
 }
 
-pub fn restart_if_agreed(number: TourNumber) {
-  // A tour that's partway is never lost without a yes.
-  claim before logbook.restart(_) {
-    logbook.is_partway returned false or dialog.confirm returned true
-  }
-
+fn restart_if_agreed(number: TourNumber) {
   if logbook.is_partway() {
     is_agreed = await dialog.confirm(
       "Give up this tour?",
