@@ -19,7 +19,10 @@ claim never uses records.enter except [game.finish]
 
 // Only the end of a run boards a tour's flight, and one that's partway is never lost without a yes.
 claim never uses logbook.settle except [game.finish]
-claim before logbook.restart(_) { logbook.is_partway returned false or dialog.confirm returned true }
+
+claim before logbook.restart(_) {
+  logbook.is_partway returned false or dialog.confirm returned true
+}
 
 view Page() {
   <main class="light" on.keydown={key_down(event)} on.keyup={game.release(event.code)}>

@@ -1,5 +1,8 @@
 import test_tabs { css, open_tab, wait }
 
+import ./screens/playing { open_tour, run_to_the_gate, set_off_without }
+import ./touring { thrifty_drops, tour_after }
+
 with test_tabs
 
 test "every screen fits a phone" {
@@ -19,6 +22,22 @@ test "every screen fits a phone" {
   expect not tab.overflows_horizontally(css("html"))
   price = tab.bounding_box(css("td", text: "$18"))
   expect price.x + price.width <= 360.0
+}
+
+test "every screen of a tour fits 320 px" {
+  set_time_limit(480s)
+  tab = open_tour(saved: tour_after(thrifty_drops[..4], number: 11))
+  tab.resize(320, 568)
+  for part in ["html", ".flights", ".desk", ".route", ".layers"] {
+    expect not tab.overflows_horizontally(css(part))
+  }
+
+  set_off_without(tab, thrifty_drops[4])
+  run_to_the_gate(tab)
+  price = tab.bounding_box(css("td", text: "$38"))
+  expect price.x + price.width <= 320.0 and not tab.overflows_horizontally(css("html"))
+  tab.click("Back to the flights")
+  expect tab.count(css(".photo")) == 5 and not tab.overflows_horizontally(css("html"))
 }
 
 test "at any size, she can be seen, and no part of the controls is covered or cut off" {
@@ -62,4 +81,9 @@ test "random clicks and keys don't break the page" {
   tab = open_tab("/")
   tab.set_frame_rate(10)
   tab.run_random_steps(60)
+}
+
+test "random clicks and keys don't break a tour that's partway" {
+  set_time_limit(240s)
+  open_tour(saved: tour_after(thrifty_drops[..2])).run_random_steps(60)
 }

@@ -17,6 +17,7 @@
 .at-home { --star: var(--ink); --no-star: var(--ink); display: grid; grid-column: 1 / -1; grid-template-columns: minmax(0, 1fr); gap: 1rem; }
 
 header { display: flex; flex-wrap: wrap; gap: 1rem; align-items: center; justify-content: space-between; color: #fff; }
+header hgroup { flex: 1 1 20rem; }
 h1 { font-size: clamp(1.7rem, 3.2vw, 2.7rem); font-weight: 900; letter-spacing: -0.03em; line-height: 1.05; }
 h1 em { color: var(--sign); font-style: normal; }
 header p { color: #c5cdea; }

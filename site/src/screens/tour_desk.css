@@ -9,6 +9,7 @@ li[aria-current] { background: var(--ink); color: var(--sign); }
 .close { position: absolute; top: 0.6rem; right: 0.6rem; }
 
 form { display: flex; flex-direction: row; gap: 0.4rem; align-items: center; margin: 0; }
+form button { align-self: center; }
 label { font-weight: 700; white-space: nowrap; }
 input { width: 5rem; }
 .row { --gap: 0.4rem; }

@@ -103,6 +103,10 @@ test "a tour goes on in a browser that has no room to save it" {
     tab.click("On to {city}")
     expect tab.is_visible("The way through {city}")
   }
+
+  tab.click("Restart tour")
+  tab.click("Keep this tour")
+  expect tab.is_visible("The way through Mumbai")
 }
 
 test "a whole tour ends with five photos, its lost property, its stars and a best" {
@@ -143,8 +147,8 @@ test "a whole tour ends with five photos, its lost property, its stars and a bes
     == ["Dublin: $47", "Cairo: $52", "Mumbai: $51", "Tokyo: $40", "Lima: $48"]
   expect tab.texts(css(".stars")) == ["★★★"] and tab.is_visible("Your best yet")
 
-  expect tab.texts(css("header button")) == ["Go home"]
-  tab.click("Go home")
+  expect tab.texts(css("header button")) == ["Back to the flights"]
+  tab.click("Back to the flights")
   tab.reload()
   expect tab.texts(css(".flight .stars")) == ["☆☆☆", "☆☆☆", "☆☆☆", "★★★"]
     and tab.count(css(".photo")) == 5
@@ -172,7 +176,7 @@ test "from the hoodie alone, she gets home in her leotard with one star, and a b
 
   expect tab.is_visible("30 garments, worth $1,320") and Set.of(column(tab, 1)).size == 30
   expect tab.texts(css(".stars")) == ["★☆☆"] and not tab.is_visible("Your best yet")
-  tab.click("Go home")
+  tab.click("Back to the flights")
   expect tab.texts(css(".flight .stars"))[3] == "★★☆"
   expect tab.texts(css(".best")) == ["Your best: $599 dropped, in 399.0 s."]
 }
