@@ -13,9 +13,9 @@ only been tried in Chromium. It needs Node 22.15 or later.
 
 ## How to play
 
-Pick one of three flights, read its route, and drag the layers into order. Undo goes back through
-that flight's orders, as far as a change in another tab, and doesn't outlast a reload. Then run, with
-the buttons on the screen or with these keys:
+Pick one of three flights or the world tour, read the route, and drag the layers into order. Undo goes
+back through that flight's orders, as far as a change in another tab, and doesn't outlast a reload.
+Then run, with the buttons on the screen or with these keys:
 
 - **→** or **D** runs, and **←** or **A** goes back.
 - **↑**, **W** or **Space** hops, at most four times a second.
@@ -37,8 +37,8 @@ gets that tip, since hopping often helps them.
 
 Boarding earns one star. She gets two if what she dropped is worth less than twice the fee, and
 three if it's worth less than the fee. Stars that she hasn't earned are hollow. A garment that's
-peeled inside the plane's door is lost property like any other. The suggested orders are good for two
-stars. Your orders and best boardings are kept in the browser.
+peeled inside the plane's door is lost property like any other. A single flight's suggested order is good
+for two stars. Your orders and best boardings are kept in the browser.
 
 The list of layers marks the last one that each doorway takes, with her width once it's off. If none
 need go, the doorway's forecast is "She fits."
@@ -55,19 +55,22 @@ Cairo, Mumbai, Tokyo and Lima, and flies home.
 - **Doorways.** The scanner is 10 cm narrower than she arrives, and the plane's door 25 cm narrower,
   but neither is under 64 cm.
 - **Dressing.** You reorder just what she's still wearing. Dublin starts in the suggested order, and
-  later airports as she boarded. Undo stops at the last boarding or restart. Suggest fits this
-  airport's route, and saves nothing for the routes to come, which you can read.
+  later airports as she boarded. Undo stops at the last boarding or restart. Suggest gives each
+  stretch its fabric, if she still has that in something worth $60 or less. It saves nothing for the
+  routes to come, which you can read.
 - **Running.** Dropped shows the tour's total, and no tip offers a peel to reach a fabric for more
   than $60. She's still told to peel, at any price, if she's too wide, too hot or too slippery.
 - **Boarding is final.** After a missed flight, Start over, Change the order or a reload in mid-run,
   she's back at that airport in what she arrived in, and that attempt's drops are forgotten.
 - **Home.** The fee is $300. Stars go by all that she dropped, and come only after Lima. Each number
-  keeps its best finish, timed as the five boardings together.
+  keeps its best finish, timed as the five boardings together. A finished tour stays on show, with
+  its photos, until it's restarted.
 - **Saving.** The browser keeps one tour, with its order. "Restart tour" or a change of number starts
   again at Dublin, and asks first if she has boarded a flight and isn't home yet. A damaged tour starts
-  again at Dublin, and keeps its number if that can be read.
+  again at Dublin, under its own number, or as number 1 if it can't be read at all.
 - **Two tabs.** If another tab has boarded, restarted or changed the number since a run began, that
-  run's boarding changes nothing, and its report says so.
+  run's boarding changes nothing, and its report says so. Start over and "Run it again" then go back
+  to the tour as it now stands.
 
 These must always hold:
 
@@ -79,9 +82,10 @@ These must always hold:
 
 These are proved, for any order and any play. Each says where its proof stops.
 
-- **She sets off in every garment, once each,** in the order that the trip is given. Moving a layer
-  leaves the others in order, and an order's saved names read back as that order. That the page hands
-  over the order on the screen, by way of the browser's storage, is only tested.
+- **She sets off in every garment that a tour hasn't lost, once each,** in the order that the trip is
+  given. Moving a layer leaves the others in order, and a single flight's saved names read back as its
+  order, with all thirty. That the page hands over the order on the screen, by way of the browser's
+  storage, is only tested.
 - **A change to an order can be undone** just while the order is as that change left it, and the
   earlier changes are then still there to undo. That the page records every change, and asks about
   the order on the screen, is only tested.
@@ -103,10 +107,26 @@ These are proved, for any order and any play. Each says where its proof stops.
   the naming of the place, are only tested.
 - **She boards just when she reaches the plane before the gate closes,** and a trip that's over never
   changes. Where the plane is, and that the clock keeps real time, are only tested.
-- **A boarding earns one star,** two just when the prices of what she dropped add up to less than
-  twice the fee, and three just when they add up to less than the fee. Nothing else earns any.
-- **A best boarding is replaced** just by a cheaper one, or one that's as cheap and quicker. That the
-  page enters the right figures, and none for a missed flight, is only tested.
+- **A single flight's boarding earns one star, and so does a tour's fifth.** It's two just when the
+  prices of all that she dropped add up to less than twice the fee, and three just when they add up to
+  less than the fee. Nothing else earns any.
+- **A best is replaced** just by a cheaper one, or one that's as cheap and quicker. A run has a record
+  to enter just when it earns stars. That the page enters the right figures, under the right flight or
+  number, is only tested.
+- **All through a tour, every garment is either worn or listed at one airport,** and never both or
+  twice. She boards at the airports in order, each boarding lists just that run's drops, and it never
+  changes afterward. That a tour reads back from storage as it was saved is only tested.
+- **A run's boarding counts** just when the tour has the number, the airport, the losses and the count
+  of restarts that the run began with, and otherwise changes nothing. Every restart raises that count.
+  That the page goes by the newest saved tour is only tested.
+- **A saved tour opens just as it's written, or else at Dublin in all thirty.** Which saves count as
+  damaged is only tested.
+- **The page restarts a tour** only after finding that it isn't partway, or after a yes. What counts
+  as partway is only tested.
+- **A tour's scanner is 10 cm, and its door 25 cm, under the width that they're given,** down to
+  64 cm. That they're given the width that she arrives at is only tested.
+- **A peel to reach a fabric is worth offering** just when that's one to three layers down, and on a
+  tour those cost $60 at most. That the tips go by this is only tested.
 - **Every hop heats her,** and so does running outside the cold air, while she's under 100%. That's
   proved for a step of 1 to 50 ms. Both rates rise with the warmth that they're given. A peel cools
   her and revives her. Otherwise she wilts at 100% and stays so down to 60%, and meanwhile the
@@ -120,11 +140,13 @@ These are proved, for any order and any play. Each says where its proof stops.
   her. That she's drawn within that height, where the floor is, and that the page fits it all between
   the tip and the buttons, are only tested.
 - A frame that takes no time changes nothing.
-- The number of layers forecast for a doorway is the fewest that lets her fit. That the page asks
-  about the right doorway, and the price that it gives, are only tested.
+- The number of layers forecast for a doorway is the fewest that lets her fit. She's too wide with
+  the marked layer on, and fits without it. That the page asks about the right doorway, and the price
+  that it gives, are only tested.
 
-The claims about presses rest on Stet's experimental model of a page. No rule is left to a check at
-run time.
+The claims about presses and restarts rest on Stet's experimental model of a page. The rule about a
+saved tour holds because it's checked each time that one is opened. No other is left to a check at run
+time.
 
 These are only tested:
 
@@ -134,8 +156,15 @@ These are only tested:
   to within a millimeter, and never passes a doorway that's narrower than she is. Her heat stays
   between 0 and 100%, and what she wore and dropped agrees with a plain list.
 - Wherever she is, one tap on Hop is one hop at most, and a wilt lasts under five seconds.
-- Every doorway is narrower than she is at the start. She ducks for one that she only just fits, so
-  that no part of her is drawn in the wall above it, in any fabric and however she's turned.
+- Every doorway is narrower than she is at the start, unless she arrives in just her leotard. She
+  ducks for one that she only just fits, so that no part of her is drawn in the wall above it, in any
+  fabric and however she's turned.
+- The routes of all 9,999 tours have the right shape, and no two tours have the same ones.
+- No tour is a dead end. In her leotard she catches the flight on each of the 1,080 possible routes,
+  in under 73 seconds, and she can peel down to that at check-in. Suggest and the tips catch every
+  flight of tours 1 to 100.
+- Under generated steps from two tabs, a tour agrees with plain lists of what's worn and lost. Two
+  whole tours are played through the page, and a tour's first and last screens fit 320 px.
 - A simple autopilot catches each flight with two stars in the suggested order, and with three in a
   better one. Given time, it crosses every terminal in the leotard alone. A player who does just what
   the tips say gets two stars too, and in any wool loses no time by holding Hop until told to let go.
@@ -149,7 +178,8 @@ These are only tested:
   move the picture.
 - A held Escape or Space neither opens nor closes the pause dialog by repeating, wherever the focus is.
 - A long gap between frames counts as a tenth of a second. A second tab can't change a run that's
-  under way, and "Run it again" and "Start over" repeat that run's flight and order.
+  under way, and "Run it again" and "Start over" repeat that run's flight and order, unless its tour
+  has moved on.
 
 Nobody has listened to the sounds, and the time limits were set by the autopilot's times and not by
 watching people play.
@@ -160,8 +190,10 @@ It's all in site/src, with each file's tests beside it.
 
 - The rules have no vars or views. `garments`, `packing`, `history`, `outfit` and `trip` have those
   above, `terminal` and `flights` have the routes, and `handling`, `body` and `heat` have the physics.
+- A `booking` is a single flight or one of a tour's. The tour's rules are in `airports`, `routes`,
+  `suggestion`, `tour` and `saved_tour`.
 - `coach` picks the tip, and `camera` and `pose` shape the picture. None of them affects the run.
-- The state is in `game`, `closet`, `records` and `sound`.
+- The state is in `game`, `closet`, `logbook`, `records` and `sound`.
 - screens/ has the three screens, and art/ has the drawings.
 
 The page uses Stet's look, sortable list, data table, tabs, dialog, toasts, tooltips and icons. It
