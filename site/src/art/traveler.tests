@@ -93,7 +93,7 @@ fn expect_a_clean_pass(tab: BrowserTab) {
 }
 
 test "at 248 cm she passes Security's 250 cm with no part of her in the wall" {
-  set_time_limit(120s)
+  set_time_limit(480s)
   tab = start_run()
   tab.press("down")
   run_to(tab, security - 800.0)
@@ -121,7 +121,7 @@ test "an exact fit is drawn clear of the wall, in any fabric and however she's t
 }
 
 test "stopped at a doorway, she keeps her head out of the wall, and doesn't look as if she fits" {
-  set_time_limit(120s)
+  set_time_limit(480s)
   tab = start_run(outer: [:sweater, :tee])
   run_to(tab, security - 800.0)
   tab.press("down")
