@@ -68,7 +68,11 @@ view TourFindings(trip: Trip, tour: Tour) {
     } else {
       <div class="row">
         <button class="go" on.click={game.dress_again()}>
-          if tour.connection() is some(next) { "On to {next.airport.city}" } else { "Back to the flights" }
+          if tour.connection() is some(next) {
+            "On to {next.airport.city}"
+          } else {
+            "Back to the flights"
+          }
         </button>
       </div>
     }
