@@ -19,7 +19,8 @@ Then run, with the buttons on the screen or with these keys:
 
 - **→** or **D** runs, and **←** or **A** goes back.
 - **↑**, **W** or **Space** hops, at most four times a second.
-- **↓** or **S** peels off the outermost layer, which stays where it falls.
+- **↓** or **S** peels off the outermost layer, which lies where it falls unless she puts it back on.
+- **E** puts on the last garment that she dropped, one for each press, however long it's held.
 - **Escape** pauses or resumes, once for each press, however long it's held. Leaving the window
   pauses too.
 
@@ -27,6 +28,16 @@ Slick things slide, wool clings to slopes and walls, padding bounces, skirts and
 the top of stairs, and cotton keeps her cooler. Running and hopping heat her, and faster the more
 she has on. At 100% she can't move until she peels a layer or is down to 60%, which takes under five
 seconds. The scanners and the plane's door are narrower than she is, so something always has to go.
+
+Put on takes back the last garment that she dropped in this run, and no other, even a nearer one. It
+becomes her outermost layer, costs nothing, and leaves the one before it as the last. It has to lie
+within 3 m of her feet, in a straight line, and she mustn't have wilted. Struggling into it heats her
+by all that peeling it can cool her, up to 100%, where she wilts. When she can't put anything on, the
+button is dimmed and a press does nothing, so it doesn't start the clock either.
+
+**She's never past a doorway that's narrower than she is.** That must always hold, so once her middle
+has reached a doorway, she can't put on a garment that would make her too wide for it, however near it
+lies. Short of that she can, and the doorway nudges her back if she needs the room.
 
 The picture pulls back as she bounces or glides, to keep her and the floor below her between the tip
 and the buttons. Where a screen is too small for both, it keeps her and cuts off the floor.
@@ -45,8 +56,8 @@ need go, the doorway's forecast is "She fits."
 
 ## The world tour
 
-The fourth tile is five connecting flights, where what she drops stays lost. She boards at Dublin,
-Cairo, Mumbai, Tokyo and Lima, and flies home.
+The fourth tile is five connecting flights, where what she leaves behind stays lost. She boards at
+Dublin, Cairo, Mumbai, Tokyo and Lima, and flies home.
 
 - **Routes.** A tour's number, from 1 to 9999, alone settles its routes. Type one, or let "New tour"
   draw another. Each airport has four different stretches, with a scanner between two of them, and
