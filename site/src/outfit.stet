@@ -30,8 +30,8 @@ pub type Outfit {
   claim every method { @lost_earlier == old @lost_earlier }
 
   // A garment only ever goes from the outside of what she's wearing to the end of the list, and an
-  // entry in the list never changes.
-  claim every method {
+  // entry in the list never changes. `put_on` alone goes the other way, and claims just how.
+  claim every method except [put_on] {
     @dropped.starts_with(old @dropped)
       and (old @worn) == @dropped[(old @dropped).size..].map(drop => drop.garment) + @worn
   }
@@ -103,7 +103,7 @@ pub proof fn knacks_go_by_fabric(handling: Handling, worn: [Garment]) {
   claim (handling.top_speed() > 1000.0) == (handling.fabric == :slick)
 }
 
-// Takes off the outermost layer, and returns it. This is the only way that an outfit changes.
+// Takes off the outermost layer, and returns it. This is the only way that anything comes off.
 pub fn Outfit.peel(edit self, at: Int) -> Garment? {
   claim result == (old @worn).first()
   claim if result is some(garment) {
@@ -120,6 +120,27 @@ pub fn Outfit.peel(edit self, at: Int) -> Garment? {
   garment = @worn.remove(0)
   @dropped.push(Drop { garment, at })
   garment
+}
+
+// Takes back the last garment that she dropped, as her outermost layer, and returns it.
+pub fn Outfit.put_on(edit self) -> Garment? {
+  claim result == (old @dropped).last()?.garment
+  claim if result is some(garment) {
+    @worn == [garment] + old @worn and @dropped == (old @dropped)[..(old @dropped).size - 1]
+  } else {
+    identical(self, old self)
+  }
+
+  // It costs nothing, and it's listed nowhere.
+  claim if result is some(garment) {
+    @total_lost_value() == old @total_lost_value() - garment.price
+      and @dropped.all(drop => drop.garment != garment)
+      and not @lost_earlier.has(garment)
+  }
+
+  last = try @dropped.pop()
+  @worn.insert(0, last.garment)
+  last.garment
 }
 
 // The fewest layers that have to come off for her to be no wider than `opening`.

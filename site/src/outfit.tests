@@ -41,3 +41,24 @@ test "what she dropped before a boarding stays lost, whatever the next order" {
   expect second.lost_value() == 38 and second.total_lost_value() == 72
   expect second.carried_on().lost == [:puffer, :tutu, :duvet]
 }
+
+test "garments go back on from the last that she dropped, until she's as she began" {
+  began = Outfit(Packing([:raincoat, :puffer]))
+  var outfit = copy began
+  for at in [700, 1200] { _ = outfit.peel(at) }
+
+  expect outfit.put_on() == some(:puffer)
+  expect outfit.width() == 255 and outfit.lost_value() == 18
+  expect outfit.handling() == Handling { fabric: :padded, grip: 46, bounce: 78 }
+  expect outfit.dropped == [Drop { garment: :raincoat, at: 700 }]
+
+  expect outfit.put_on() == some(:raincoat) and outfit == began
+  expect outfit.put_on() is none and outfit == began
+}
+
+test "what she left at an earlier airport can't go back on" {
+  var first = Outfit(Packing([:puffer]))
+  _ = first.peel(700)
+  var second = Outfit(first.carried_on())
+  expect second.put_on() is none and second.total_lost_value() == 26
+}
