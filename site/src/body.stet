@@ -82,6 +82,9 @@ pub fn Body.shrink(edit self, loss: F64) {
   if @footing is some(footing) { @position -= footing.normal * loss }
 }
 
+// Moves her out of whatever she overlaps, now that her radius has grown to the setting's.
+pub fn Body.make_room(edit self, setting: Setting) { @meet_terminal(setting, 0.0) }
+
 fn Body.feet(self, setting: Setting) -> Vector { @position + point(0.0, setting.radius) }
 
 fn Body.can_hop(self, setting: Setting) -> Bool {

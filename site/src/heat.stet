@@ -57,13 +57,19 @@ pub fn Heat.add(edit self, change: F64) {
   @is_wilted = @level >= 100.0 or (@is_wilted and @level > recovered)
 }
 
+// The most that peeling a layer of this `warmth` can cool her.
+fn relief(warmth: Int) -> F64 { 5.0 + 2.0 * F64(warmth) }
+
 // A layer of this `warmth` has come off.
 pub fn Heat.vent(edit self, warmth: Int) {
   claim if warmth >= 0 and 0.0 < old @level <= 100.0 { @level < old @level and not @is_wilted }
 
   @is_wilted = false
-  @add(-5.0 - 2.0 * F64(warmth))
+  @add(-relief(warmth))
 }
+
+// A layer of this `warmth` has gone back on.
+pub fn Heat.struggle(edit self, warmth: Int) { @add(relief(warmth)) }
 
 test "she wilts at 100, and stays so down to 60" {
   var heat = Heat()

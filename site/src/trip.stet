@@ -13,6 +13,9 @@ pub const start_x = 700.0
 // In a step this short she moves much less than her own radius, so she can't pass through a wall.
 const longest_step = 0.01
 
+// She can pick up a garment that lies this far from her feet.
+const reach = 300.0
+
 pub type Outcome = underway | boarded | missed
 
 // `packing` is the order that she set off in.
@@ -33,8 +36,8 @@ pub type Trip {
       and identical(@packing, old @packing)
   }
 
-  // Nothing but a peel changes what she's wearing, or what's listed.
-  claim every method except [peel] { identical(@outfit, old @outfit) }
+  // Nothing but Peel and Put on changes what she's wearing, or what's listed.
+  claim every method except [peel, put_on] { identical(@outfit, old @outfit) }
 
   // A trip that's over stays as it ended, so the photo and the list can't drift from its stars.
   claim every method except [step] {
@@ -128,6 +131,32 @@ pub fn Trip.peel(edit self) -> Garment? {
   garment = try @outfit.peel(@spot())
   @heat.vent(garment.warmth)
   @body.shrink(F64(garment.bulk) / 2.0)
+  garment
+}
+
+pub fn Trip.can_put_on(self) -> Bool {
+  last = @outfit.dropped.last() else return false
+  @outcome == :underway and not @heat.is_wilted and @distance_to(last) <= reach
+}
+
+// From her feet to the floor where a garment lies, which may be the elevator's.
+fn Trip.distance_to(self, drop: Drop) -> F64 {
+  lying = point(F64(drop.at), @terminal.floor_at(F64(drop.at), @clock))
+  (lying - (@body.position + point(0.0, @radius()))).length()
+}
+
+// Puts on the last garment that she dropped, if she can, and returns it.
+pub fn Trip.put_on(edit self) -> Garment? {
+  if not @can_put_on() { return none }
+  garment = try @outfit.put_on()
+  @heat.struggle(garment.warmth)
+  @body.make_room(Setting {
+    terminal: @terminal,
+    handling: @outfit.handling(),
+    radius: @radius(),
+    clock: @clock,
+  })
+
   garment
 }
 
