@@ -1,6 +1,8 @@
-import ./autopilot { obey }
+import ./autopilot { obey, wants_to_hop, wants_to_peel }
+import ./body { Controls }
 import ./suggestion { suggest }
 import ./touring { thrifty_drops, tour_after }
+import ./trip { Trip }
 
 fn read_back(tour: Tour) -> Tour {
   restore(json.decode<SavedTour>(json.encode(saved_form(tour))))
@@ -21,6 +23,27 @@ test "a tour that's really played reads back as it was, all the way home" (
   }
 
   expect read_back(tour) == tour
+}
+
+test "a tour still reads back if she snatches at her clothes from inside the plane's door" {
+  var tour = Tour(11)
+  connection = tour.connection() else panic("she's home")
+  var trip = Trip(:connecting(connection), tour.packing)
+  door = trip.terminal.doorways().last() else panic("there's no door")
+  while trip.outcome == :underway {
+    x = trip.body.position.x
+    if x > trip.terminal.finish() - 10.0 {
+      _ = trip.put_on()
+    } else if x > door.foot.x - 100.0 or x < door.foot.x - 1000.0 {
+      if wants_to_peel(trip) { _ = trip.peel() }
+    }
+
+    _ = trip.advance(0.01, Controls { steer: 1.0, hop: wants_to_hop(trip) })
+  }
+
+  expect trip.outcome == :boarded
+    and F64(trip.outfit.dropped.last()?.at else 0) > door.foot.x - 100.0
+  expect tour.board(connection, trip.outfit, trip.clock) and read_back(tour) == tour
 }
 
 test "a tour in just the leotard reads back too" {

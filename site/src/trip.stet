@@ -136,7 +136,15 @@ pub fn Trip.peel(edit self) -> Garment? {
 
 pub fn Trip.can_put_on(self) -> Bool {
   last = @outfit.dropped.last() else return false
-  @outcome == :underway and not @heat.is_wilted and @distance_to(last) <= reach
+  @outcome == :underway
+    and not @heat.is_wilted
+    and @distance_to(last) <= reach
+    and @could_be_here_at(@outfit.width() + last.garment.bulk)
+}
+
+// Otherwise she could reach back through the plane's door for all that it took.
+fn Trip.could_be_here_at(self, width: Int) -> Bool {
+  @terminal.doorways().all(doorway => @body.position.x < doorway.foot.x or width <= doorway.opening)
 }
 
 // From her feet to the floor where a garment lies, which may be the elevator's.

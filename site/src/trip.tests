@@ -258,6 +258,40 @@ test "a garment that goes on against a wall pushes her clear of it" {
   expect_in_bounds(trip)
 }
 
+// Lisbon's scanner is 250 cm high, at 99 m. She drops `outer` a meter before it.
+fn at_the_scanner(outer: [Garment]) -> Trip {
+  var trip = Trip(:single(:lisbon), Packing(outer))
+  stand_at(edit trip, 9800.0)
+  for _ in outer { _ = trip.peel() }
+  trip
+}
+
+test "in or past a doorway, she can't put on what would make her too wide for it" {
+  var trip = at_the_scanner([:duvet])
+  stand_at(edit trip, each(9900.0, 9950.0, 10_090.0))
+  expect_refusal(trip)
+
+  stand_at(edit trip, 9700.0)
+  expect trip.put_on() == some(:duvet)
+}
+
+test "in or past a doorway, she can put on whatever still lets her fit it, even exactly" {
+  x = each(9900.0, 9950.0, 10_090.0)
+  var trip = at_the_scanner([:ski_pants, :duvet])
+  stand_at(edit trip, x)
+  expect trip.put_on() == some(:duvet) and trip.outfit.width() == 250
+  expect trip.body.position == point(x, -450.0 - 125.0)
+  expect_refusal(trip)
+}
+
+test "just short of a doorway she can put on anything, and it nudges her back and stops her" {
+  var trip = at_the_scanner([:duvet])
+  stand_at(edit trip, 9899.0)
+  expect trip.put_on() == some(:duvet) and trip.body.position == point(9850.0, -450.0 - 130.0)
+  hold(edit trip, run, 1)
+  expect trip.body.position.x <= 9850.0
+}
+
 test "the suggested order catches each flight with two stars" (flight: Flight) {
   expect fly(flight, flight.suggested(), wants_to_peel).stars() == 2
 }
@@ -384,7 +418,7 @@ fn expect_in_bounds(trip: Trip) {
   expect 0.0 <= trip.heat.level <= 100.0
 }
 
-data Move { is_backward: Bool, hop: Bool, peel: Bool, frame_ms: u8 }
+data Move { is_backward: Bool, hop: Bool, peel: Bool, put_on: Bool, frame_ms: u8 }
 
 fn somewhere(flight: Flight, outer: [Garment], peels: u8, stretch: u8, clock: u8) -> Trip {
   var trip = Trip(:single(flight), Packing(outer))
@@ -411,6 +445,7 @@ test "however she's steered, she stays out of floors and walls, and behind any d
   set_time_limit(120s)
   var trip = somewhere(flight, outer, peels, stretch, clock)
   for move in moves {
+    if move.put_on and trip.put_on() is not none { expect_in_bounds(trip) }
     if move.peel { _ = trip.peel() }
     for _ in 0..20 {
       _ = trip.advance(F64(move.frame_ms % 101) / 1000.0, Controls {
@@ -439,6 +474,18 @@ test "one tap is never two hops, wherever she is and at any frame rate" (
   }
 }
 
+// The README's rule for Put on, if she's `width` wide and `last` is the last thing that she
+// dropped.
+fn is_free_to_take(trip: Trip, last: Drop, width: Int) -> Bool {
+  center = trip.body.position
+  across = F64(last.at) - center.x
+  down = trip.terminal.floor_at(F64(last.at), trip.clock) - (center.y + F64(width) / 2.0)
+  passed = trip.terminal.doorways().filter(doorway => doorway.foot.x <= center.x)
+  across * across + down * down <= 90_000.0
+    and not trip.heat.is_wilted
+    and not passed.any(doorway => doorway.opening < width + last.garment.bulk)
+}
+
 test "a whole erratic run agrees with a plain list of what she wore and dropped" (
   flight: Flight,
   seed: u32,
@@ -458,6 +505,21 @@ test "a whole erratic run agrees with a plain list of what she wore and dropped"
       width -= garment.bulk
       lost += garment.price
       expect trip.peel() == garment
+    }
+
+    if rng.below(4) == 0 {
+      if dropped.last() is some(last) and is_free_to_take(trip, last, width) {
+        garment = last.garment
+        worn.insert(0, garment)
+        _ = dropped.pop()
+        width += garment.bulk
+        lost -= garment.price
+        heat = min(trip.heat.level + F64(5 + 2 * garment.warmth), 100.0)
+        expect trip.put_on() == garment and trip.heat.level == heat
+        expect_in_bounds(trip)
+      } else {
+        expect_refusal(trip)
+      }
     }
 
     controls = Controls {
@@ -486,6 +548,7 @@ test "on a tour's routes too, an erratic run keeps out of floors, walls and narr
   var rng = random.new(seed), trip = Trip(:connecting(connection), wearing_only(worn))
   while trip.outcome == :underway {
     if wants_to_peel(trip) and rng.below(8) == 0 { _ = trip.peel() }
+    if rng.below(16) == 0 and trip.put_on() is not none { expect_in_bounds(trip) }
     controls = Controls {
       steer: if rng.below(10) == 0 { -1.0 } else { 1.0 },
       hop: wants_to_hop(trip) or rng.below(6) == 0,
@@ -562,6 +625,7 @@ test "the order of the layers that never come outermost makes no difference to a
   other.body.position = start
   for move in moves {
     if move.peel and one.outfit.dropped.size < 3 { expect one.peel() == other.peel() }
+    if move.put_on { expect one.put_on() == other.put_on() }
     controls = Controls { steer: if move.is_backward { -1.0 } else { 1.0 }, hop: move.hop }
     expect one.advance(0.5, controls) == other.advance(0.5, controls)
     expect one.body == other.body and one.heat == other.heat
