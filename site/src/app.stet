@@ -11,9 +11,10 @@ import ./screens/report { Report }
 import ./screens/running { Running, key_down }
 import ./trip { Trip }
 
-// On any screen, only a press takes a layer off, only a key or one of the four buttons makes a
-// press, and only the end of a run enters a best.
+// On any screen, only a press takes a layer off or puts one on, only a key or one of the five
+// buttons makes a press, and only the end of a run enters a best.
 claim never uses Trip.peel except [game.press]
+claim never uses Trip.put_on except [game.press]
 claim never uses game.press except [key_down, PadButton]
 claim never uses records.enter except [game.finish]
 

@@ -52,10 +52,32 @@ test "at any size, she can be seen, and no part of the controls is covered or cu
     tab.resize(size.0, size.1)
     parts = tab.bounding_boxes(css(".her, .gauges, .tip, .key, .outermost, .stack-card li"))
       .filter(part => part.width > 0.0)
-    expect parts.size >= 9 and not tab.overflows_horizontally(css(".stack-card"))
+    expect parts.size >= 10 and not tab.overflows_horizontally(css(".stack-card"))
     for i, part in parts {
       expect part.x + part.width <= F64(size.0) and part.y + part.height <= F64(size.1)
       expect not parts[..i].any(other => other.overlaps(part))
+    }
+  }
+}
+
+test "from 320 px up, all five buttons suit a thumb, in one row" {
+  set_time_limit(120s)
+  tab = open_tab("/")
+  tab.click("Run for the gate")
+  for size in [
+    (320, 568), (390, 844), (480, 320), (568, 320), (640, 500), (768, 1024), (1280, 720),
+  ] {
+    tab.resize(size.0, size.1)
+    keys = tab.bounding_boxes(css(".key"))
+    expect keys.size == 5
+    for i, key in keys {
+      expect key.width >= 48.0 and key.height >= 48.0 and key.y == keys[0].y
+      expect key.x >= (if i == 0 { 0.0 } else { keys[i - 1].x + keys[i - 1].width + 4.0 })
+      expect key.x + key.width <= F64(size.0)
+    }
+
+    for label in ["Back", "Run", "Put on", "Hop", "Peel"] {
+      expect not tab.overflows_horizontally(label)
     }
   }
 }

@@ -65,13 +65,28 @@ pub fn press(source: Str, command: Command) {
   claim Trip.peel.calls.size <= 1
   claim before Trip.peel(_) { command == :peel }
 
-  if not @takes_commands { return }
+  // Likewise, one press of Put on is one garment at most.
+  claim Trip.put_on.calls.size <= 1
+  claim before Trip.put_on(_) { command == :put_on }
+
+  // While Put on is dimmed, it doesn't even start the clock.
+  if not @takes_commands or (command == :put_on and not @trip.can_put_on()) { return }
   @stage = :running
-  if command == :peel { peel() } else { @input.press(source, command) }
+  match command {
+    :peel => peel()
+    :put_on => put_on()
+    :back | :forward | :hop => @input.press(source, command)
+  }
 }
 
 fn peel() {
   if @trip.peel() is not none { sound.play(:peel) }
+}
+
+fn put_on() {
+  if @trip.put_on() is not none {
+    sound.play(if @trip.heat.is_wilted { :wilt } else { :put_on })
+  }
 }
 
 pub fn release(source: Str) { @input.release(source) }

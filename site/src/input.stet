@@ -1,7 +1,7 @@
 // What the player is holding down, on the keyboard or on the screen.
 import ./body { Controls }
 
-pub type Command = back | forward | hop | peel
+pub type Command = back | forward | hop | peel | put_on
 
 // Keys go by their position, so that WASD works on any layout.
 pub table command_for(code: Str) -> Command? {
@@ -9,6 +9,7 @@ pub table command_for(code: Str) -> Command? {
   "ArrowRight" or "KeyD"         => :forward
   "ArrowUp" or "KeyW" or "Space" => :hop
   "ArrowDown" or "KeyS"          => :peel
+  "KeyE"                         => :put_on
   else                           => none
 }
 

@@ -2,7 +2,7 @@
 import browser
 import storage
 
-pub type Sound = hop(bounce: Int) | bump(bounce: Int) | peel | wilt | boarded | missed
+pub type Sound = hop(bounce: Int) | bump(bounce: Int) | peel | put_on | wilt | boarded | missed
 
 live muted = storage.slot("muted", false)
 pub live is_muted = @muted.value
@@ -18,6 +18,7 @@ pub fn play(sound: Sound) {
     :hop(bounce) => tone(170.0, 300.0 + 4.0 * F64(bounce), 0.2)
     :bump(bounce) => tone(120.0, 50.0 + 3.0 * F64(bounce), 0.16)
     :peel => tone(1100.0, 220.0, 0.22)
+    :put_on => tone(220.0, 1100.0, 0.22)
     :wilt => tone(420.0, 130.0, 0.8)
     :boarded => chime([523.0, 659.0, 784.0, 1047.0])
     :missed => chime([392.0, 311.0, 233.0])

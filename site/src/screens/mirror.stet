@@ -36,7 +36,7 @@ pub view Mirror(layers: [Garment], children: view()) {
       <text y="162" text-anchor="middle">"{width_of(layers)} cm"</text>
     </svg>
     <p>
-      "Whatever is outermost decides how she handles. Peel it off to cool down, slim down and handle like the next layer, but it stays where it falls."
+      "Whatever is outermost decides how she handles. Peel it off to cool down, slim down and handle like the next layer, but what she leaves behind is lost. From within 3 m she can put the last one back on, which heats her up."
     </p>
     children()
   </section>

@@ -6,9 +6,9 @@ import ../game
 import ../garments { Garment }
 import ../input { Command }
 
-pub view Pad(worn: [Garment], says_peel: Bool) {
+pub view Pad(worn: [Garment], says_peel: Bool, can_put_on: Bool) {
   <div class="pad">
-    <div class="pair">
+    <div class="keys">
       <PadButton command={:back} label="Back" hint="←">
         <Icon name={icons.chevrons_left}/>
       </PadButton>
@@ -17,7 +17,10 @@ pub view Pad(worn: [Garment], says_peel: Bool) {
       </PadButton>
     </div>
     <Stack worn={worn}/>
-    <div class="pair">
+    <div class="keys">
+      <PadButton command={:put_on} label="Put on" hint="E" is_disabled={not can_put_on}>
+        <Icon name={icons.undo_2}/>
+      </PadButton>
       <PadButton command={:hop} label="Hop" hint="↑"><Icon name={icons.chevrons_up}/></PadButton>
       <PadButton
         command={:peel}
@@ -55,7 +58,8 @@ pub view PadButton(
     on.keydown.enter={if not event.repeat { game.press(event.code, command) }}
   >
     children()
-    <span>{label} <kbd>{hint}</kbd></span>
+    <span>{label}</span>
+    <kbd>{hint}</kbd>
   </button>
 }
 

@@ -53,6 +53,8 @@ pub fn drawn_at(tab: BrowserTab, selector: Str) -> (F64, F64) {
 
 pub fn her_x(tab: BrowserTab) -> F64 { drawn_at(tab, ".her").0 }
 
+pub fn gauges(tab: BrowserTab) -> List<Text> { tab.texts(css(".gauges dt + dd")) }
+
 // The color of each of a row of `siblings`, or of the `part` inside each.
 pub fn fills(tab: BrowserTab, siblings: Str, part: Str = "") -> List<Text> {
   List.filled_by(

@@ -23,7 +23,7 @@ pub view Route(booking: Booking) {
         :connecting(connection) => {
           <h2>"The way through {connection.airport.city}"</h2>
           <p>
-            "Board within {booking.seconds()} seconds. What she drops stays lost. For three stars, drop less than the ${booking.fee()} fee on the whole tour."
+            "Board within {booking.seconds()} seconds. What she leaves behind stays lost. For three stars, drop less than the ${booking.fee()} fee on the whole tour."
           </p>
           <Best record={records.best_tour(connection.number)}/>
         }

@@ -22,8 +22,8 @@ pub fn key_down(event: KeyEvent) {
   command = command_for(event.code) else return
   event.prevent_default()
 
-  // A held key repeats, and must not strip her of layer after layer.
-  if not (event.repeat and command == :peel) { game.press(event.code, command) }
+  // A held key repeats, and must not take layer after layer off her, or put them all back.
+  if not (event.repeat and command is :peel | :put_on) { game.press(event.code, command) }
 }
 
 pub view Running() {
@@ -53,7 +53,7 @@ pub view Running() {
         <p class="tip" class.urgent={@tip.says_peel} role="status">{@tip.text}</p>
       </div>
       <div class="clearing"><Scene trip={game.trip} camera={game.camera} pose={game.pose}/></div>
-      <Pad worn={@worn} says_peel={@tip.says_peel}/>
+      <Pad worn={@worn} says_peel={@tip.says_peel} can_put_on={game.trip.can_put_on()}/>
     </div>
     if game.stage == :ending {
       <p class="ending">

@@ -1,7 +1,7 @@
 import test_tabs { BrowserTab, becomes_true, css, wait }
 
 import ../garments { Garment }
-import ./playing { drawn_at, her_x, hold, start_run }
+import ./playing { drawn_at, gauges, her_x, hold, start_run }
 
 with test_tabs
 
@@ -136,8 +136,6 @@ test "an exact fit counts as a fit" {
   tab.press("down")
   expect tab.texts(css(".width dd")) == ["250 cm"] and tab.texts(css(".arch.fits")) == ["250 cm"]
 }
-
-fn gauges(tab: BrowserTab) -> List<Text> { tab.texts(css(".gauges dt + dd")) }
 
 test "the clock waits for her first move, and the gauges follow her" {
   tab = start_run()
