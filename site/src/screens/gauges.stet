@@ -28,7 +28,10 @@ pub view Gauges(trip: Trip, children: view()) {
       <div class="width"><dt>"Width"</dt><dd>"{trip.outfit.width()} cm"</dd></div>
       <div class="lost" class.alarming={trip.outfit.total_lost_value() >= trip.booking.fee()}>
         <dt>"Dropped"</dt>
-        <dd>"${trip.outfit.total_lost_value()}" <small>" vs ${trip.booking.fee()} fee"</small></dd>
+        <dd>
+          "${trip.outfit.total_lost_value().with_commas()}"
+          <small>" vs ${trip.booking.fee()} fee"</small>
+        </dd>
       </div>
     </dl>
     children()

@@ -166,7 +166,7 @@ test "the leotard stays on" {
   tab = start_run()
   for _ in 0..31 { tab.press("down") }
   expect tab.is_visible("Just her leotard") and tab.is_disabled("Peel")
-  expect gauges(tab)[3..] == ["64 cm", "$1320 vs $50 fee"] and tab.count(css(".litter")) == 30
+  expect gauges(tab)[3..] == ["64 cm", "$1,320 vs $50 fee"] and tab.count(css(".litter")) == 30
 }
 
 test "one finger runs while another peels, and an interrupted touch lets go" {
