@@ -116,3 +116,13 @@ pub fn run_to_the_gate(tab: BrowserTab, until: Str? = none) {
 
   tab.key_up("right")
 }
+
+pub fn expect_stamp_to_be_off_her(tab: BrowserTab) {
+  for width in [320, 360, 390, 430, 560, 768, 900, 1000, 1280, 1920] {
+    tab.resize(width, 844)
+    stamp = tab.bounding_box(css(".stamp"))
+    expect 0.0 <= stamp.x and stamp.x + stamp.width <= F64(width) and 0.0 <= stamp.y
+    expect (width, tab.bounding_boxes(css(".seated")).count(her => her.overlaps(stamp)))
+      == (width, 0)
+  }
+}

@@ -3,7 +3,6 @@
 
 /* The five photos need the whole width, so the rest goes under them. */
 .report.home { grid-template-columns: minmax(0, 1fr); gap: 1.5rem; }
-.photos { position: relative; }
 .home .findings { grid-template-columns: repeat(auto-fit, minmax(min(100%, 28rem), 1fr)); align-items: start; }
 .home header { grid-column: 1 / -1; }
 
@@ -17,7 +16,11 @@ h1 { outline: none; font-size: clamp(1.7rem, 3.2vw, 2.6rem); font-weight: 900; l
 
 figure { position: sticky; top: 2rem; margin: 0; padding: 1rem; border-radius: 0.3rem; background: #fff; box-shadow: 0 1rem 2.5rem #0007; rotate: -2deg; animation: land 0.6s ease-out; }
 figure :global(.photo) { display: block; width: 100%; animation: develop 1.6s ease-out; }
-.stamp { position: absolute; z-index: 1; top: 1.8rem; right: -0.7rem; padding: 0.3rem 0.9rem; border-radius: 0.3rem; background: var(--alarm); color: #fff; font-weight: 900; rotate: 9deg; }
+.stamp { position: absolute; z-index: 1; top: -0.4rem; right: -0.5rem; padding: 0.3rem 0.9rem; border-radius: 0.3rem; background: var(--alarm); color: #fff; font-weight: 900; rotate: 6deg; }
+
+/* The album's photos are too small to share with the stamp, so it has a row above them. */
+.photos .stamp { position: relative; inset: 0; width: fit-content; margin: 0 0 -0.6rem auto; }
+
 .stickers { display: flex; flex-wrap: wrap; justify-content: center; gap: 0.15rem; margin-top: 0.7rem; }
 figcaption { display: grid; margin: 0.7rem 0 0.3rem; color: var(--ink); font: italic 700 1.55rem/1.3 Georgia, serif; text-align: center; }
 figcaption small { color: var(--soft-ink); font-size: 1rem; font-weight: 400; }

@@ -1,7 +1,10 @@
 import test_tabs { BrowserTab, becomes_true, css, open_tab, wait }
 
 import ../flights { Flight }
-import ./playing { colors_of, column, drawn_at, fills, follow_the_tips, her_x, hold, start_run }
+import ./playing {
+  colors_of, column, drawn_at, fills, expect_stamp_to_be_off_her, follow_the_tips, her_x, hold,
+  start_run,
+}
 
 with test_tabs
 
@@ -101,6 +104,15 @@ test "a boarding is kept as the best, and a worse one doesn't replace it" {
   tab.click(css(".flight b", text: "Lisbon"))
   expect tab.texts(css(".best")) == ["Your best: $35 dropped, in {seconds}."]
     and tab.count(css(".earned")) == 3
+}
+
+test "the stamp of a best is off her, even as wide as a single flight can take her" {
+  set_time_limit(240s)
+  tab = start_run(outer: [:raincoat, :sweater, :puffer, :skirt, :waders])
+  follow_the_tips(tab)
+  wait(2s)
+  expect tab.has_text(css("figcaption"), "225 cm wide")
+  expect_stamp_to_be_off_her(tab)
 }
 
 test "a missed flight has an empty seat, and still lists what she dropped and where" {

@@ -3,7 +3,10 @@ import test_tabs { css, wait }
 import ../garments { Garment }
 import ../tour { Tour }
 import ../touring { thrifty_drops, tour_after }
-import ./playing { column, fills, labels_of, listed, open_tour, run_to_the_gate, set_off_without }
+import ./playing {
+  column, expect_stamp_to_be_off_her, fills, labels_of, listed, open_tour, run_to_the_gate,
+  set_off_without,
+}
 
 with test_tabs
 
@@ -155,6 +158,15 @@ test "a whole tour ends with five photos, its lost property, its stars and a bes
   best =
     tab.texts(css(".best"))[0].strip_prefix("Your best: $238 dropped, in ")?.strip_suffix(" s.")
   expect (best?.to_float() else 0.0).is_near(seconds, 0.7)
+}
+
+test "the stamp of a best is off her in all five photos" {
+  set_time_limit(480s)
+  tab = open_tour(saved: tour_after(thrifty_drops[..4], number: number))
+  set_off_without(tab, thrifty_drops[4])
+  run_to_the_gate(tab)
+  expect tab.count(css(".seated")) == 5
+  expect_stamp_to_be_off_her(tab)
 }
 
 test "from the hoodie alone, she gets home in her leotard with one star, and a better best stands" {
