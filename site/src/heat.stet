@@ -58,11 +58,14 @@ pub fn Heat.add(edit self, change: F64) {
 }
 
 // The most that peeling a layer of this `warmth` can cool her.
-fn relief(warmth: Int) -> F64 { 5.0 + 2.0 * F64(warmth) }
+pub fn relief(warmth: Int) -> F64 { 5.0 + 2.0 * F64(warmth) }
 
 // A layer of this `warmth` has come off.
 pub fn Heat.vent(edit self, warmth: Int) {
   claim if warmth >= 0 and 0.0 < old @level <= 100.0 { @level < old @level and not @is_wilted }
+  claim if warmth >= 0 and 0.0 <= old @level <= 100.0 {
+    @level == max(old @level - relief(warmth), 0.0)
+  }
 
   @is_wilted = false
   @add(-relief(warmth))

@@ -2,7 +2,7 @@
 import ./body { Body, Controls, Setting, stopping_point }
 import ./booking { Booking }
 import ./garments { Garment }
-import ./heat { Effort, Heat, gain, heating, hop_heat }
+import ./heat { Effort, Heat, gain, heating, hop_heat, relief }
 import ./outfit { Drop, Outfit, is_handling_of }
 import ./packing { Packing }
 import ./terminal { Doorway, Terminal }
@@ -134,7 +134,23 @@ pub fn Trip.peel(edit self) -> Garment? {
   garment
 }
 
+// Whether the floor at `at` is within 3 m of her feet, in a straight line.
+spec fn Trip.is_within_reach(self, at: Int) -> Bool {
+  across = F64(at) - @body.position.x
+  down = @terminal.floor_at(F64(at), @clock) - (@body.position.y + half_width(@outfit.worn))
+  (across * across + down * down).sqrt() <= 300.0
+}
+
 pub fn Trip.can_put_on(self) -> Bool {
+  claim result
+    == (@outcome == :underway
+      and not @heat.is_wilted
+      and @outfit.dropped.last() is some(drop)
+      and @is_within_reach(drop.at)
+      and every doorway in @terminal.doorways() {
+        @body.position.x < doorway.foot.x or @outfit.width() + drop.garment.bulk <= doorway.opening
+      })
+
   last = @outfit.dropped.last() else return false
   @outcome == :underway
     and not @heat.is_wilted
@@ -155,6 +171,30 @@ fn Trip.distance_to(self, drop: Drop) -> F64 {
 
 // Puts on the last garment that she dropped, if she can, and returns it.
 pub fn Trip.put_on(edit self) -> Garment? {
+  claim result == (if old @can_put_on() { (old @outfit.dropped).last()?.garment } else { none })
+  claim if result is some(garment) {
+    @outfit.worn == [garment] + old @outfit.worn
+      and @outfit.dropped == (old @outfit.dropped)[..(old @outfit.dropped).size - 1]
+  } else {
+    identical(self, old self)
+  }
+
+  // It neither stops the clock nor gets her aboard.
+  claim identical(@clock, old @clock) and @outcome == old @outcome
+
+  // It heats her by all that a peel of it can cool her, up to 100, where she wilts.
+  claim if result is some(garment) and 0.0 <= old @heat.level <= 100.0 {
+    @heat.level == min(old @heat.level + relief(garment.warmth), 100.0)
+      and @heat.is_wilted == (@heat.level == 100.0)
+  }
+
+  // She never wins back a layer that a doorway behind her took.
+  claim if result is not none {
+    every doorway in @terminal.doorways() {
+      if old @body.position.x >= doorway.foot.x { @outfit.width() <= doorway.opening }
+    }
+  }
+
   if not @can_put_on() { return none }
   garment = try @outfit.put_on()
   @heat.struggle(garment.warmth)
