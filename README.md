@@ -101,21 +101,28 @@ These are proved, for any order and any play. Each says where its proof stops.
   earlier changes are then still there to undo. That the page records every change, and asks about
   the order on the screen, is only tested.
 - **Only the outermost garment can come off.** A peel leaves the rest in order, and nothing else in
-  a trip changes what she's wearing. The page peels only on a press of Peel, from a key or a button,
-  and then one layer at most. Which keys and buttons are Peel, that holding one doesn't repeat, and
-  that the page keeps to one trip through a run and its pauses, are only tested.
+  a trip but Put on changes what she's wearing. The page peels only on a press of Peel, and puts on only
+  at a press of Put on, from a key or a button, and then one layer at most. Which keys and buttons those
+  are, that holding one doesn't repeat, and that the page keeps to one trip through a run and its
+  pauses, are only tested.
+- **Put on works** just when the run is under way, she hasn't wilted, the last garment that she dropped
+  in it is within 3 m of her feet, and with that on she'd fit every doorway that her middle has reached.
+  Otherwise it leaves the trip as it was. That garment becomes her outermost, is listed nowhere and
+  comes off the total dropped, and the other layers and entries stay as they were. It heats her by the
+  figure that a peel of it cools her by, up to 100%, where she wilts. That figure, where the floor and
+  the doorways are, how she's moved to make room, and the dimming of the button, are only tested.
 - **Her grip and bounce are those of the outermost garment.** With all thirty off, they're those of
   her leotard, which stays on. Each step of her motion is worked out from that garment's grip, bounce
   and fabric, and sees the other layers only as her width and whether she has wilted. More grip means
   more traction and friction, and more bounce means a faster hop and rebound. Just wool clings, just
   floaty things glide, and just slick things have the high top speed. What the physics makes of those
-  figures, and that nothing but those steps and a peel moves her, are only tested.
+  figures, and that nothing but those steps, a peel and Put on moves her, are only tested.
 - **Her width is 64 cm plus the bulk of the layers still on,** and her body moves as a ball of that
   width. Every peel makes her narrower and changes her grip. How wide she's drawn is only tested.
 - **Every garment is either worn or listed as dropped,** and never both or twice. It's listed at her
   body's distance from the entrance when it came off, rounded down to a centimeter, and that entry
-  never changes. The distance is proved for the first 10 km. That she stays inside the terminal, and
-  the naming of the place, are only tested.
+  never changes, unless Put on removes it. The distance is proved for the first 10 km. That she stays
+  inside the terminal, and the naming of the place, are only tested.
 - **She boards just when she reaches the plane before the gate closes,** and a trip that's over never
   changes. Where the plane is, and that the clock keeps real time, are only tested.
 - **A single flight's boarding earns one star, and so does a tour's fifth.** It's two just when the
@@ -163,9 +170,9 @@ These are only tested:
 
 - The motion. Every garment's start, stop, hop and bounce is measured over several inner layers, and
   reordering the inner layers leaves a run exactly the same.
-- Under generated steering, at any width and through whole runs, she stays out of floors and walls
-  to within a millimeter, and never passes a doorway that's narrower than she is. Her heat stays
-  between 0 and 100%, and what she wore and dropped agrees with a plain list.
+- Under generated steering, peeling and putting on, at any width and through whole runs, she stays out
+  of floors and walls to within a millimeter, and is never past a doorway that's narrower than she is.
+  Her heat stays between 0 and 100%, and what she wore and dropped agrees with a plain list.
 - Wherever she is, one tap on Hop is one hop at most, and a wilt lasts under five seconds.
 - Every doorway is narrower than she is at the start, unless she arrives in just her leotard. She
   ducks for one that she only just fits, so that no part of her is drawn in the wall above it, in any
@@ -182,7 +189,8 @@ These are only tested:
 - What the page shows and does: the list, the forecasts, the gauges, the drawing, the boarding photo
   and its layout by her width, the lost property list, the keys, touch, pausing and saving. A
   keyboard reaches all that the tooltips say, and a run starts with nothing covered at seven sizes
-  from 320 px up.
+  from 320 px up. At seven sizes, each of the five buttons is at least 48 px each way. At ten widths,
+  "Your best yet" is off her in every photo.
 - Under generated steering the camera keeps her in view and never jerks. Through Lisbon's bounces and
   its glide, she and the floor are uncovered in every frame at 1280x800. Ten other sizes take turns
   at those frames, and the five small ones need only show her. A tip or a gauge that changes doesn't
