@@ -91,82 +91,91 @@ These must always hold:
 
 ## The rules, and how they're checked
 
-These are proved, for any order and any play. Each says where its proof stops.
+The rules below are proved, for any order and any play, apart from what each calls only tested. They
+share two gaps:
 
-- **She sets off in every garment that a tour hasn't lost, once each,** in the order that the trip is
-  given. Moving a layer leaves the others in order, and a single flight's saved names read back as its
-  order, with all thirty. That the page hands over the order on the screen, by way of the browser's
-  storage, is only tested.
-- **A change to an order can be undone** just while the order is as that change left it, and the
-  earlier changes are then still there to undo. That the page records every change, and asks about
-  the order on the screen, is only tested.
-- **Only the outermost garment can come off.** A peel leaves the rest in order, and nothing else in
-  a trip but Put on changes what she's wearing. The page peels only on a press of Peel, and puts on only
-  at a press of Put on, from a key or a button, and then one layer at most. Which keys and buttons those
-  are, that holding one doesn't repeat, and that the page keeps to one trip through a run and its
-  pauses, are only tested.
-- **Put on works** just when the run is under way, she hasn't wilted, the last garment that she dropped
-  in it is within 3 m of her feet, and with that on she'd fit every doorway that her middle has reached.
-  Otherwise it leaves the trip as it was. That garment becomes her outermost, is listed nowhere and
-  comes off the total dropped, and the other layers and entries stay as they were. It heats her by the
-  figure that a peel of it cools her by, up to 100%, where she wilts. That figure, where the floor and
-  the doorways are, how she's moved to make room, and the dimming of the button, are only tested.
-- **Her grip and bounce are those of the outermost garment.** With all thirty off, they're those of
-  her leotard, which stays on. Each step of her motion is worked out from that garment's grip, bounce
-  and fabric, and sees the other layers only as her width and whether she has wilted. More grip means
-  more traction and friction, and more bounce means a faster hop and rebound. Just wool clings, just
-  floaty things glide, and just slick things have the high top speed. What the physics makes of those
-  figures, and that nothing but those steps, a peel and Put on moves her, are only tested.
-- **Her width is 64 cm plus the bulk of the layers still on,** and her body moves as a ball of that
-  width. Every peel makes her narrower and changes her grip. How wide she's drawn is only tested.
+- **The page's use of a rule is only tested:** that it applies the rule at the right moment, to the
+  right order, flight or tour, and then shows and saves the answer. The two rules that begin "The page"
+  are the exceptions.
+- **The physics is only tested:** how she really moves, and where the floors, the doorways and the
+  plane are.
+
+### Dressing
+
+- **She sets off in every garment that a tour hasn't lost,** once each, in the chosen order. Moving a
+  layer leaves the others in order. A single flight's order reads back from its saved names, with all
+  thirty.
+- **Undo takes back one change,** just when the order is still as that change left it. The earlier
+  changes can then be undone too.
+- **A doorway's forecast is the fewest layers that let her fit.** She's too wide with the marked layer
+  on, and fits without it. The forecast's price is only tested.
+
+### Running
+
+- **Only the outermost garment can come off,** and the rest stay in order. Nothing but Peel and Put on
+  changes what she's wearing during a run.
+- **Put on works just when all of these hold:** the run is under way, she hasn't wilted, the last
+  garment that she dropped in this run is within 3 m of her feet, and with it on she'd fit every doorway
+  that her middle has reached. Otherwise it changes nothing.
+- **A garment that she puts back on costs nothing.** It becomes her outermost, is listed nowhere, and
+  comes off the total dropped. Her other layers and drops stay as they were.
+- **The page peels or puts on only at a press** of Peel or Put on, and one layer at most for each
+  press. Which keys and buttons those are, and that a tap or a hold is just one press, are only tested.
+- **Her grip and bounce are those of the outermost garment,** or of her leotard once all thirty are off.
+  The inner layers affect her motion only through her width and whether she has wilted. More grip means
+  harder starts and stops, and more bounce means faster hops and rebounds. Just wool clings, just floaty
+  things glide, and just slick things have the high top speed. That's proved of the figures that the
+  physics is given.
+- **Her width is 64 cm plus the bulk of the layers still on,** and she moves as a ball of that width.
+  Every peel makes her narrower and changes her grip.
 - **Every garment is either worn or listed as dropped,** and never both or twice. It's listed at her
-  body's distance from the entrance when it came off, rounded down to a centimeter, and that entry
-  never changes, unless Put on removes it. The distance is proved for the first 10 km. That she stays
-  inside the terminal, and the naming of the place, are only tested.
-- **She boards just when she reaches the plane before the gate closes,** and a trip that's over never
-  changes. Where the plane is, and that the clock keeps real time, are only tested.
-- **A single flight's boarding earns one star, and so does a tour's fifth.** It's two just when the
-  prices of all that she dropped add up to less than twice the fee, and three just when they add up to
-  less than the fee. Nothing else earns any.
-- **A best is replaced** just by a cheaper one, or one that's as cheap and quicker. A run has a record
-  to enter just when it earns stars. That the page enters the right figures, under the right flight or
-  number, is only tested.
-- **All through a tour, every garment is either worn or listed at one airport,** and never both or
-  twice. She boards at the airports in order, each boarding lists just that run's drops, and it never
-  changes afterward. That a tour reads back from storage as it was saved is only tested.
-- **A run's boarding counts** just when the tour has the number, the airport, the losses and the count
-  of restarts that the run began with, and otherwise changes nothing. Every restart raises that count.
-  That the page goes by the newest saved tour is only tested.
-- **A saved tour opens just as it's written, or else at Dublin in all thirty.** Which saves count as
-  damaged is only tested.
-- **The page restarts a tour** only after finding that it isn't partway, or after a yes. What counts
-  as partway is only tested.
-- **A tour's scanner is 10 cm, and its door 25 cm, under the width that they're given,** down to
-  64 cm. That they're given the width that she arrives at is only tested.
-- **A peel to reach a fabric is worth offering** just when that's one to three layers down, and on a
-  tour those cost $60 at most. That the tips go by this is only tested.
-- **Every hop heats her,** and so does running outside the cold air, while she's under 100%. That's
-  proved for a step of 1 to 50 ms. Both rates rise with the warmth that they're given. A peel cools
-  her and revives her. Otherwise she wilts at 100% and stays so down to 60%, and meanwhile the
-  controls don't move her. The amounts are only tested, and so are the two things that these proofs
-  take for granted: the length of the game's steps, and that her heat stays in its range.
+  distance from the entrance when it came off, rounded down to a centimeter, and stays so unless she
+  puts it back on. That distance is proved for the first 10 km. That she stays inside the terminal, and
+  the name of the place, are only tested.
+- **Hopping heats her, and so does running outside the cold air,** at rates that rise with warmth. Put
+  on heats her too, up to 100%. She wilts at 100%, and the controls don't move her until she's down to
+  60% or peels a layer, which always cools her. All the amounts are only tested, including that Put on
+  heats her by as much as a peel can cool her. So are two things that these proofs assume: that her heat
+  stays from 0 to 100%, and that the game moves in steps of 1 to 50 ms.
+- **She boards just when she reaches the plane before the gate closes.** A run that's over never
+  changes, and a frame that takes no time doesn't change a run.
+- **A peel to reach a fabric is worth a tip** just when that fabric is one to three layers down, and on
+  a tour the layers over it cost $60 at most. That the tips go by this is only tested.
 - **The tip says to let go of Hop** just while Hop is held in wool, on an escalator, an elevator or
-  luggage, and Peel isn't called for. That's proved for a stretch with no doorway, and none of those
-  has one. Holding Hop changes no tip to peel or that she's too hot, and never lights up Peel. Which
-  keys and buttons hold Hop, and that the page tells the coach, are only tested.
-- **After each frame, the camera reaches** from 64 cm above her ball down to the floor straight below
-  her. That she's drawn within that height, where the floor is, and that the page fits it all between
-  the tip and the buttons, are only tested.
-- A frame that takes no time changes nothing.
-- The number of layers forecast for a doorway is the fewest that lets her fit. She's too wide with
-  the marked layer on, and fits without it. That the page asks about the right doorway, and the price
-  that it gives, are only tested.
+  luggage, and Peel isn't called for. That assumes that none of those has a doorway, and none does.
+  Holding Hop never changes a tip to peel or that she's too hot, and never lights up Peel.
+- **Whenever the camera moves, it takes in** everything from 64 cm above her ball down to the floor below
+  her. That it moves with every frame, and that all this fits between the tip and the buttons, are only
+  tested.
 
-The claims about presses and restarts rest on Stet's experimental model of a page. The rule about a
-saved tour holds because it's checked each time that one is opened. No other is left to a check at run
-time.
+### Scoring
 
-These are only tested:
+- **Stars come only from boarding a single flight, or a tour's fifth.** That earns one. It's two just
+  when all that she dropped is worth less than twice the fee, and three just when it's worth less than
+  the fee.
+- **A best is replaced** just by a cheaper one, or one that's as cheap and quicker. A run can set a best
+  just when it earns stars. The price and the time that are entered for it are only tested.
+
+### The tour
+
+- **Every garment is either worn or listed at one airport,** and never both or twice. She boards at the
+  airports in order, and each boarding lists just that run's drops, which never change afterward.
+- **A boarding counts just when the tour hasn't moved on** since the run began: it has the same number,
+  airport, losses and count of restarts. Otherwise it changes nothing. That a missed flight never counts
+  as a boarding, and that the page counts every restart and goes by the newest saved tour, are only
+  tested.
+- **The scanner is 10 cm narrower than she arrives, and the door 25 cm,** down to 64 cm. That each
+  airport goes by the right width for her is only tested.
+- **A damaged tour is never patched up.** A save opens just as it's written, or else at Dublin in all
+  thirty, without asking. That's checked each time that one is opened. Which saves count as damaged,
+  and that a sound one never does, are only tested.
+- **The page restarts a tour for the player** only if it isn't partway, or after a yes. What counts as
+  partway is only tested.
+
+The two rules that begin "The page" rest on Stet's experimental model of a page. Only the rule about a
+damaged tour depends on a check at run time.
+
+### Only tested
 
 - The motion. Every garment's start, stop, hop and bounce is measured over several inner layers, and
   reordering the inner layers leaves a run exactly the same.
