@@ -51,3 +51,59 @@ Five slips were planted together in a copy, and `stet prove` still passed: a pee
 wrong amount, a missed flight that counts as a tour's boarding, a restart that isn't counted, a key
 that presses twice, and a camera that skips frames. The committed code has none of them. README.md now
 says that those things are only tested.
+
+## 2027-01-09, at cc8a115, a second look
+
+**Three bugs found,** none of which loses data.
+
+### Bugs
+
+1. **Suggest leaves a stretch without a fabric that she has.**
+   - Input: with nothing saved, play tour 1 by Suggest and the tips. She reaches Lima in 13 layers,
+     among them the yellow raincoat ($18). Lima's Misty corridor needs something slick, and comes after
+     Security. Press Suggest.
+   - Right: she crosses the corridor in the raincoat. README.md says that Suggest "gives each stretch
+     its fabric, if she still has that in something worth $60 or less". It can be done: down parka,
+     raincoat and flamenco skirt boards in 34.5 s with $218 dropped.
+   - Seen: the order begins Hawaiian shirt, raincoat, overalls, flamenco skirt, and Security takes the
+     first three. She crosses the corridor in the skirt, and boards in 48.5 s with $259 dropped.
+   - Played that way, 32 of tours 1 to 100 have such a flight, where the scanner takes her last cheap
+     garment of a fabric before the first stretch that needs it. On tour 11 it's the ski pants, before
+     Lima's luggage.
+2. **On a phone, Suggest and Shuffle hide "Run for the gate".**
+   - Input: at 390x844, tap Shuffle, then Suggest, and then "Run for the gate".
+   - Right: the run begins. That's the natural next tap, and it's the only way to set off.
+   - Seen: "Back to the suggested order." lies over the button, hiding its label and all but its edge,
+     and the tap does nothing. That lasts about five seconds, unless the message is closed. Shuffle's
+     message covers it too, at 320x568, 360x740 and 430x932. With storage blocked, "Your changes
+     couldn't be saved" covers it as well, and was still there after eight seconds.
+3. **Two sums still lack their comma.**
+   - Input: play tour 1 to Lima, peel everything at check-in, and board. Then go back to the flights.
+   - Right: "$1,020" and "$1,320", as in the sums beside them. The last ticket called "$1320" wrong on
+     the Dropped gauge.
+   - Seen: the report says "left $1,320 of clothes around the world. The fee would have been $1020
+     cheaper." The first screen says "Your best: $1320 dropped" and "Lost property: $1,320".
+
+### For the owner to decide
+
+- **Pause ignores a second finger.** At 390x664, hold Run and tap Pause with another finger. Nothing
+  happens, and the clock runs on. It works once Run is let go. This was with emulated touch.
+
+### Also tried, and sound
+
+In Chromium, partly on the site that `stet release` writes:
+
+- Dragging layers by mouse, touch and keyboard, to the end of the list, out of it, and given up midway.
+  Then Undo back to the start, and a reload.
+- The keys after each way out of a pause, and after Peel is dimmed under the focus. A held Enter on
+  Pause, and a mouse that slides off Run.
+- Where a double tap on "New tour" or "Restart tour" would land in the question, at eleven sizes, and
+  that question left open while another tab chose a flight.
+- Blocked storage, dark mode, a 24 px default font, and a finished tour's lost property on a phone.
+
+In tests that aren't committed:
+
+- Fourteen frame rates from 24 to 1,000 a second. By the tips, each single flight dropped the same and
+  took the same time to within 0.8 s, and tours 1 to 40 missed no flight.
+- 726 runs through a plane's door that she fits exactly, and 3,000 shuffled orders played by the tips.
+  She never stuck in the door, or went over 14 s without getting further.
