@@ -1,5 +1,8 @@
 import test_tabs { BrowserTab, css, open_tab, wait }
 
+import ../touring { thrifty_drops, tour_after }
+import ./playing { open_tour }
+
 with test_tabs
 
 const unsaved = "Your changes couldn't be saved on this device."
@@ -35,4 +38,49 @@ test "on a phone, she can set off straight after Shuffle and Suggest, even with 
   tab.tap("Run for the gate")
   expect tab.is_visible("Peel") and tab.has_text(css("body"), unsaved) == is_full
   if is_full { expect_messages_off(tab, ".key", size) }
+}
+
+// Both sides of each change of layout, upright and on its side.
+const sizes: List<(Int, Int)> = [320, 390, 480, 568, 740, 992, 1000, 1280, 1920].flat_map(
+  width => [320, 480, 568, 844, 1080].map(height => (width, height))
+)
+
+fn expect_messages_off_at_any_size(tab: BrowserTab, controls: Str) {
+  expect tab.has_text(css("body"), unsaved)
+  for size in sizes {
+    tab.resize(size.0, size.1)
+
+    // A page that scrolls has to bring its messages along with the button.
+    if tab.count(css(".go")) == 1 { tab.hover(css(".go")) }
+    expect_messages_off(tab, controls, size)
+  }
+}
+
+test "at any size, all the messages at once can be read, and none is over the way to set off" {
+  set_time_limit(240s)
+  tab = if each(false, true) {
+    open_tour(saved: tour_after(thrifty_drops[..1]))
+  } else {
+    open_tab("/")
+  }
+
+  tab.set_storage_full(true)
+  for button in ["Shuffle", "Suggest", "Shuffle", "Suggest"] { tab.click(button) }
+  wait(400ms)
+  expect_messages_off_at_any_size(tab, ".go")
+  expect tab.count(css(".toast")) == 3
+}
+
+test "at any size, a warning covers nothing in a run, nor the ways to start another" {
+  set_time_limit(240s)
+  tab = open_tab("/")
+  tab.set_frame_rate(10)
+  tab.set_storage_full(true)
+  tab.click("Run for the gate")
+  tab.click("Turn sound off")
+  expect_messages_off_at_any_size(tab, ".key, .gauges, .tip, .stack-card, .her")
+
+  tab.press("down")
+  wait(62s)
+  expect_messages_off_at_any_size(tab, "header button")
 }
