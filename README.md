@@ -51,6 +51,10 @@ three if it's worth less than the fee. Stars that she hasn't earned are hollow. 
 peeled inside the plane's door is lost property like any other. A single flight's suggested order is good
 for two stars. Your orders and best boardings are kept in the browser.
 
+No message covers "Run for the gate" or the run's five buttons. Where that button is at the foot of the
+window, messages go above it. The warning that changes couldn't be saved has a row of its own on each
+screen, so in a run the picture makes room for it.
+
 The list of layers marks the last one that each doorway takes, with her width once it's off. If none
 need go, the doorway's forecast is "She fits."
 
@@ -200,6 +204,8 @@ damaged tour depends on a check at run time.
   keyboard reaches all that the tooltips say, and a run starts with nothing covered at seven sizes
   from 320 px up. At seven sizes, each of the five buttons is at least 48 px each way. At ten widths,
   "Your best yet" is off her in every photo.
+- At 45 sizes from 320x320 up, three toasts and the warning about saving can all be read at once, and
+  none covers "Run for the gate". The warning covers nothing in a run, nor the report's buttons.
 - Under generated steering the camera keeps her in view and never jerks. Through Lisbon's bounces and
   its glide, she and the floor are uncovered in every frame at 1280x800. Ten other sizes take turns
   at those frames, and the five small ones need only show her. A tip or a gauge that changes doesn't

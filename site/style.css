@@ -31,6 +31,16 @@ h1, h2, p { margin: 0; }
 .fabric-floaty { background: #ffcbe2; }
 .fabric-cotton { background: #d3ecb8; }
 
+/* Here "Run for the gate" is at the foot of the window, so toasts go above it and any warning. A
+   browser that can't anchor them leaves room for both. */
+@media (max-width: 62rem) {
+  .toasts { --toasts-inset: auto 1rem 9rem auto; }
+
+  @supports (anchor-name: --way-out) {
+    .toasts { --toasts-inset: auto 1rem calc(anchor(--way-out top, 0.5rem) + 0.5rem) auto; }
+  }
+}
+
 @media (prefers-reduced-motion: reduce) {
   * { animation: none !important; }
 }

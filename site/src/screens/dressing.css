@@ -12,6 +12,8 @@
 .plan { display: grid; grid-template: minmax(0, 1fr) / minmax(0, 1.15fr) minmax(0, 1fr) minmax(25.5rem, 1.1fr); gap: 1rem; margin: 0; padding: 0; }
 .plan:has(:global(.desk)) { grid-template-rows: auto minmax(0, 1fr); }
 
+.way-out { display: grid; gap: 0.5rem; }
+
 /* A finished tour is read from top to bottom, so the page scrolls. */
 .dressing:has(.at-home) { height: auto; }
 .at-home { --star: var(--ink); --no-star: var(--ink); display: grid; grid-column: 1 / -1; grid-template-columns: minmax(0, 1fr); gap: 1rem; }
@@ -37,7 +39,10 @@ header p { color: #c5cdea; }
   .flight b { font-size: 1rem; }
 
   /* The list is long, so the way out of it stays in reach. */
-  .go { position: fixed; z-index: 2; inset: auto 0 1rem; width: min(100% - 3rem, 30rem); margin: auto; }
+  .way-out { anchor-name: --way-out; position: fixed; z-index: 2; inset: auto 0 1rem; width: min(100% - 3rem, 30rem); margin: auto; }
+
+  /* The page ends far enough down for its last row to be scrolled clear of a warning. */
+  .dressing:has(.way-out :global(.messages)) { padding-bottom: 9.5rem; }
 }
 
 @media (max-width: 36rem) {

@@ -12,6 +12,7 @@ import ../verdict { homecoming }
 import ./album { Album }
 import ./layers { Layers }
 import ./lost_property { LostProperty, visits_of }
+import ./messages { Messages }
 import ./mirror { Mirror }
 import ./report { Kept }
 import ./route { Best, Route }
@@ -42,9 +43,12 @@ pub view Dressing() {
       if closet.tile == :tour { <TourDesk/> }
       if closet.booking is some(booking) {
         <Mirror layers={closet.packing.layers}>
-          <button class="go" on.click={game.start(booking, closet.packing)}>
-            "Run for the gate"
-          </button>
+          <div class="way-out">
+            <Messages/>
+            <button class="go" on.click={game.start(booking, closet.packing)}>
+              "Run for the gate"
+            </button>
+          </div>
         </Mirror>
         <Route booking={booking}/>
         <Layers booking={booking}/>
@@ -78,6 +82,7 @@ view TourTile() {
 
 view AtHome(tour: Tour) {
   <div class="at-home">
+    <Messages/>
     <section class="panel">
       <hgroup>
         <h2>"Home again " <Stars count={tour.stars()}/></h2>

@@ -15,7 +15,9 @@ fn expect_messages_off(tab: BrowserTab, controls: Str, size: (Int, Int)) {
   messages = tab.bounding_boxes(css(any_message))
   buttons = tab.bounding_boxes(css(controls))
   for i, box in messages {
-    is_whole = 0.0 <= box.x <= F64(size.0) - box.width and 0.0 <= box.y <= F64(size.1) - box.height
+    // A page scrolls by whole pixels.
+    (top, bottom) = (box.y.round(), (box.y + box.height).round())
+    is_whole = 0.0 <= box.x <= F64(size.0) - box.width and 0.0 <= top and bottom <= F64(size.1)
     covered = (buttons + messages[..i]).filter(other => other.overlaps(box))
     expect (size, is_whole, covered) == (size, true, [])
   }
@@ -50,8 +52,9 @@ fn expect_messages_off_at_any_size(tab: BrowserTab, controls: Str) {
   for size in sizes {
     tab.resize(size.0, size.1)
 
-    // A page that scrolls has to bring its messages along with the button.
+    // These scroll the page as far as they need to, and fail if something is in the way.
     if tab.count(css(".go")) == 1 { tab.hover(css(".go")) }
+    tab.hover(css("[role=alert]"))
     expect_messages_off(tab, controls, size)
   }
 }

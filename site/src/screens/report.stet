@@ -9,6 +9,7 @@ import ../trip { Trip }
 import ../verdict { caption, headline, hint, moved_on, reckoning, tour_headline, tour_reckoning }
 import ./album { Album }
 import ./lost_property { LostProperty, Visit, visits_of }
+import ./messages { Messages }
 import ./stars { Stars }
 
 pub view Report(trip: Trip) {
@@ -21,6 +22,7 @@ pub view Report(trip: Trip) {
       <Polaroid trip={trip}/>
     }
     <div class="findings">
+      <Messages/>
       if trip.booking is :single(flight) {
         <FlightFindings trip={trip} flight={flight}/>
       } else if game.tour is some(tour) {

@@ -23,3 +23,8 @@ footer { display: flex; flex-wrap: wrap; gap: 0.5rem; justify-content: flex-end;
   .overlay { gap: 0.25rem; padding: 0.3rem 0.6rem; }
   .tip { padding-block: 0.1rem; font-size: 0.85rem; }
 }
+
+/* A tiny window has no room for both a warning and the card of her layers. */
+@media (max-height: 24rem) and (orientation: portrait) {
+  .overlay:has(:global(.messages)) :global(.stack-card) { display: none; }
+}

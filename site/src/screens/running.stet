@@ -9,6 +9,7 @@ import ../game
 import ../input { command_for }
 import ../sound
 import ./gauges { Gauges }
+import ./messages { Messages }
 import ./pad { Pad }
 
 pub fn key_down(event: KeyEvent) {
@@ -53,6 +54,7 @@ pub view Running() {
         <p class="tip" class.urgent={@tip.says_peel} role="status">{@tip.text}</p>
       </div>
       <div class="clearing"><Scene trip={game.trip} camera={game.camera} pose={game.pose}/></div>
+      <Messages/>
       <Pad worn={@worn} says_peel={@tip.says_peel} can_put_on={game.trip.can_put_on()}/>
     </div>
     if game.stage == :ending {
