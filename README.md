@@ -70,9 +70,14 @@ Dublin, Cairo, Mumbai, Tokyo and Lima, and flies home.
 - **Doorways.** The scanner is 10 cm narrower than she arrives, and the plane's door 25 cm narrower,
   but neither is under 64 cm.
 - **Dressing.** You reorder just what she's still wearing. Dublin starts in the suggested order, and
-  later airports as she boarded. Undo stops at the last boarding or restart. Suggest gives each
-  stretch its fabric, if she still has that in something worth $60 or less. It saves nothing for the
-  routes to come, which you can read.
+  later airports as she boarded. Undo stops at the last boarding or restart.
+- **Suggest** gives each stretch in turn its fabric, if she has that left in something worth $60 or
+  less, and gives the doorways what's cheapest for its bulk. Where a fabric is first needed after the
+  scanner, it leaves her one such garment past the scanner, even if dearer things go in its place. If
+  she couldn't fit with one of each of those fabrics on, the scanner just takes what's cheapest.
+- **Suggest's limits.** It doesn't look for the best order, or make one garment serve two stretches, and
+  it saves nothing for the routes to come, which you can read. It goes by the forecast, so a tip to peel
+  on the way, as when she's too hot, can still take a garment that it saved.
 - **Running.** Dropped shows the tour's total, and no tip offers a peel to reach a fabric for more
   than $60. She's still told to peel, at any price, if she's too wide, too hot or too slippery.
 - **Boarding is final.** After a missed flight, Start over, Change the order or a reload in mid-run,
@@ -194,6 +199,8 @@ damaged tour depends on a check at run time.
 - No tour is a dead end. In her leotard she catches the flight on each of the 1,080 possible routes,
   in under 73 seconds, and she can peel down to that at check-in. Suggest and the tips catch every
   flight of tours 1 to 100.
+- For 10,000 drawn outfits and airports, Suggest leaves her the fabrics to come whenever she can fit the
+  scanner in them, and departs from the thriftiest order only for that.
 - Under generated steps from two tabs, a tour agrees with plain lists of what's worn and lost. Two
   whole tours are played through the page, and a tour's first and last screens fit 320 px.
 - A simple autopilot catches each flight with two stars in the suggested order, and with three in a

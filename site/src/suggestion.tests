@@ -24,7 +24,7 @@ test "each stretch gets its fabric in turn, with cheap things for the scanner to
 
 test "a fabric that she has lost, or has only in something dear, is left out" {
   expect suggest(dublin, wearing_only([:cardigan, :duvet, :flamenco, :hoodie, :denim])).layers
-    == [:hoodie, :duvet, :flamenco, :denim, :cardigan]
+    == [:hoodie, :denim, :flamenco, :duvet, :cardigan]
   expect suggest(dublin, wearing_only([])).layers == []
 }
 

@@ -42,6 +42,26 @@ test "Cairo starts as she boarded, and nothing there brings back what she lost" 
   expect listed(tab) == boarded and tab.is_disabled("Undo")
 }
 
+test "on tour 11, Suggest keeps the raincoat and the ski pants out of Security's forecast at Lima" {
+  set_time_limit(120s)
+  tab = open_tour(
+    saved: tour_after(
+      [
+        [:puffer, :tutu, :skirt, :tee, :poncho],
+        [:duvet, :housecoat, :sundress],
+        [:vest, :bridesmaid, :sweater, :hoodie],
+        [:reindeer, :waders, :windbreaker, :scarf, :flamenco],
+      ],
+      number: 11,
+    )
+  )
+  expect tab.texts(css(".mirror text")) == ["143 cm"]
+  tab.click("Suggest")
+  expect tab.texts(css(".forecast"))[0] == "To fit, her first 3 layers must go: $181."
+  expect listed(tab)[..5]
+    == ["Hawaiian shirt", "Overalls", "Down parka", "Yellow raincoat", "Ski pants"]
+}
+
 test "the doorways follow the width that she arrives at" {
   set_time_limit(120s)
   tab = open_tour(saved: tour_after([[:duvet, :parka]]))
