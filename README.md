@@ -24,6 +24,11 @@ Then run, with the buttons on the screen or with these keys:
 - **Escape** pauses or resumes, once for each press, however long it's held. Leaving the window
   pauses too.
 
+For the first half second of a new run, a touch or a click on the five buttons does nothing, so a double
+tap can't peel a layer or start the clock. A finger or the mouse that's still holding Back, Run or Hop
+then counts from that moment. The keys work at once, and resuming from a pause has no wait, even within
+that half second.
+
 Slick things slide, wool clings to slopes and walls, padding bounces, skirts and dresses glide from
 the top of stairs, and cotton keeps her cooler. Running and hopping heat her, and faster the more
 she has on. At 100% she can't move until she peels a layer or is down to 60%, which takes under five
@@ -217,6 +222,7 @@ damaged tour depends on a check at run time.
   its glide, she and the floor are uncovered in every frame at 1280x800. Ten other sizes take turns
   at those frames, and the five small ones need only show her. A tip or a gauge that changes doesn't
   move the picture.
+- However a run begins, no button takes a tap or a click in its first half second, and the keys work.
 - A held Escape or Space neither opens nor closes the pause dialog by repeating, wherever the focus is.
 - A long gap between frames counts as a tenth of a second. A second tab can't change a run that's
   under way, and "Run it again" and "Start over" repeat that run's flight and order, unless its tour

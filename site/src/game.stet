@@ -28,6 +28,10 @@ pub var is_new_best = false
 // The tour as the last run left it, which no other tab can change under its report.
 pub var tour: Tour? = none
 
+// Just after a run begins, a tap may be the second half of the one that began it. So until
+// `wake_buttons` ends that time, this only notes which fingers are on Back, Run or Hop.
+var early_touches: Map<Text, Command>? = none
+
 pub live takes_commands = @stage is :ready | :running
 
 pub fn start(booking: Booking, packing: Packing) {
@@ -37,6 +41,7 @@ pub fn start(booking: Booking, packing: Packing) {
   @input = Input()
   @pose = Pose {}
   @camera = Camera(@trip)
+  @early_touches = Map<Text, Command>()
   @stage = :ready
 }
 
@@ -79,6 +84,26 @@ pub fn press(source: Str, command: Command) {
   }
 }
 
+// A finger or the mouse has come down on one of the five buttons.
+pub fn touch(source: Str, command: Command) {
+  if edit @early_touches is some(held) {
+    if command is :back | :forward | :hop { held[source] = command }
+  } else {
+    press(source, command)
+  }
+}
+
+task wake_buttons {
+  run while @early_touches is not none
+
+  await sleep(500ms)
+  held = @early_touches.take() else return
+  for source, command in held {
+    @stage = :running
+    @input.press(source, command)
+  }
+}
+
 fn peel() {
   if @trip.peel() is not none { sound.play(:peel) }
 }
@@ -89,12 +114,17 @@ fn put_on() {
   }
 }
 
-pub fn release(source: Str) { @input.release(source) }
+pub fn release(source: Str) {
+  @input.release(source)
+  if edit @early_touches is some(held) { _ = held.swap_remove(source) }
+}
 
-// A key that's let go during a pause is never reported, so they're all let go now.
+// A key that's let go during a pause is never reported, so they're all let go now. The buttons work
+// as soon as she resumes.
 pub fn pause() {
   if not @takes_commands { return }
   @input = Input()
+  @early_touches = none
   @stage = :paused
 }
 

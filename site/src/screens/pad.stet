@@ -49,7 +49,7 @@ pub view PadButton(
     class.urged={is_urged and not is_disabled}
     aria-label={label}
     disabled={is_disabled}
-    on.pointerdown={if event.button == 0 { game.press("pointer {event.id}", command) }}
+    on.pointerdown={if event.button == 0 { game.touch("pointer {event.id}", command) }}
     // With a move handler, the button hears of a release even after the pointer has slid off it.
     on.pointermove={}
     on.pointerup={game.release("pointer {event.id}")}

@@ -182,6 +182,7 @@ test "on a tour, she can take back what she dropped here, and nothing from an ea
   tab = open_tour(saved: tour_after(thrifty_drops[..1]))
   set_off_without(tab, [:duvet])
   expect width_and_loss(tab) == "219 cm, $85 vs $300 fee"
+  wait(1s)
   tab.click("Put on")
   expect width_and_loss(tab) == "235 cm, $47 vs $300 fee"
   expect_refusal(tab)

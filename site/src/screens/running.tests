@@ -171,6 +171,7 @@ test "the leotard stays on" {
 
 test "one finger runs while another peels, and an interrupted touch lets go" {
   tab = start_run(outer: [:scarf, :sweater])
+  wait(1s)
   tab.finger_down("Run", 10.0, 10.0)
   tab.finger_down("Peel", 10.0, 10.0, finger: 2)
   tab.finger_up(finger: 2)
@@ -186,6 +187,7 @@ test "one finger runs while another peels, and an interrupted touch lets go" {
 
 test "a mouse that slides off Run still lets go of it" {
   tab = start_run()
+  wait(1s)
   tab.point_at("Run", 10.0, 10.0)
   tab.pointer_down()
   expect tab.count(css(".key.held")) == 1
