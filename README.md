@@ -24,6 +24,8 @@ Then run, with the buttons on the screen or with these keys:
 - **Escape** pauses or resumes, once for each press, however long it's held. Leaving the window
   pauses too.
 
+Pause and the sound button act once for each tap, as the finger lifts, whatever else is held.
+
 For the first half second of a new run, a touch or a click on the five buttons does nothing, so a double
 tap can't peel a layer or start the clock. A finger or the mouse that's still holding Back, Run or Hop
 then counts from that moment. The keys work at once, and resuming from a pause has no wait, even within
@@ -223,6 +225,8 @@ damaged tour depends on a check at run time.
   at those frames, and the five small ones need only show her. A tip or a gauge that changes doesn't
   move the picture.
 - However a run begins, no button takes a tap or a click in its first half second, and the keys work.
+- Pause and the sound button act once for a finger, the mouse or Enter, with another finger, the mouse or
+  a key held, and whichever lifts first. Lifting presses nothing in the pause dialog.
 - A held Escape or Space neither opens nor closes the pause dialog by repeating, wherever the focus is.
 - A long gap between frames counts as a tenth of a second. A second tab can't change a run that's
   under way, and "Run it again" and "Start over" repeat that run's flight and order, unless its tour

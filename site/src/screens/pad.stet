@@ -54,6 +54,8 @@ pub view PadButton(
     on.pointermove={}
     on.pointerup={game.release("pointer {event.id}")}
     on.pointercancel={game.release("pointer {event.id}")}
+    // The click that a browser makes of a touch would cancel one that the mouse has begun on Pause.
+    on.touchend.prevent={}
     on.contextmenu.prevent={}
     on.keydown.enter={if not event.repeat { game.press(event.code, command) }}
   >

@@ -3,7 +3,7 @@ footer { display: flex; flex-wrap: wrap; gap: 0.5rem; justify-content: flex-end;
 
 .overlay { position: absolute; inset: 0; display: flex; flex-direction: column; gap: 0.5rem; align-items: center; padding: 0.6rem 0.6rem 1rem; }
 .clearing { position: relative; flex: 1; align-self: stretch; margin-block: -0.25rem; }
-.icon { color: #fff; }
+.icon { color: #fff; touch-action: none; }
 .icon:hover { background: #3a477d; }
 .tip { padding: 0.4rem 1rem; border: 2px solid var(--ink); border-radius: 1.2rem; background: var(--paper); font-size: 1.05rem; font-weight: 700; text-align: center; }
 .tip.urgent { background: var(--sign); }

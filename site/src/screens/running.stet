@@ -39,16 +39,13 @@ pub view Running() {
   <div class="running" tabindex="-1" autofocus>
     <div class="overlay">
       <Gauges trip={game.trip}>
-        <button
-          class="icon ghost"
-          aria-label={if sound.is_muted { "Turn sound on" } else { "Turn sound off" }}
-          on.click={sound.toggle()}
+        <TapButton
+          label={if sound.is_muted { "Turn sound on" } else { "Turn sound off" }}
+          on.tap={sound.toggle()}
         >
           <Icon name={if sound.is_muted { icons.volume_x } else { icons.volume_2 }}/>
-        </button>
-        <button class="icon ghost" aria-label="Pause" on.click={game.pause()}>
-          <Icon name={icons.pause}/>
-        </button>
+        </TapButton>
+        <TapButton label="Pause" on.tap={game.pause()}><Icon name={icons.pause}/></TapButton>
       </Gauges>
       <div class="tip-slot">
         <p class="tip" class.urgent={@tip.says_peel} role="status">{@tip.text}</p>
@@ -64,6 +61,30 @@ pub view Running() {
     }
     if game.stage == :paused { <Paused/> }
   </div>
+}
+
+// A browser sends no click for a tap that shared the screen with another finger, so this takes the
+// lifting of the finger for one.
+view TapButton(label: Str, children: view(), on.tap) {
+  var is_shared = false
+
+  task count_fingers {
+    window.on_touchstart(event => @is_shared = event.touches.size > 1, capture: true)
+  }
+
+  <button
+    class="icon ghost"
+    aria-label={label}
+    on.click={on.tap()}
+    on.pointerup={
+      is_inside = 0.0 <= event.x <= event.width and 0.0 <= event.y <= event.height
+      if event.touch and @is_shared and is_inside { on.tap() }
+    }
+    // If a browser did send that click, the button would act twice.
+    on.touchend={if @is_shared { event.prevent_default() }}
+  >
+    children()
+  </button>
 }
 
 view Paused() {
