@@ -1,0 +1,34 @@
+// Sums of $1,000 or more, on every screen that can show one.
+import json
+import test_tabs { css, open_tab }
+
+import ../touring { thrifty_drops, tour_after }
+import ./playing { open_tour, run_to_the_gate }
+
+with test_tabs
+
+test "a tour that loses everything has commas in its report and its best" {
+  set_time_limit(240s)
+  tab = open_tour(saved: tour_after(thrifty_drops[..4]))
+  tab.click("Run for the gate")
+  for _ in 0..18 { tab.press("down") }
+  run_to_the_gate(tab)
+  expect tab.has_text(css(".reckoning"), "The fee would have been $1,020 cheaper.")
+  tab.click("Back to the flights")
+  expect tab.has_text(css(".best"), "Your best: $1,320 dropped")
+}
+
+test "a doorway's forecast has its comma" {
+  set_time_limit(120s)
+  outer: List<Text> = [
+    "cardigan", "cashmere", "pajamas", "trench", "blazer", "gown", "tweed", "denim", "flamenco",
+    "parka",
+  ]
+  tab = open_tab("/")
+  tab.store(
+    :local,
+    "choices",
+    `{"flight":"singapore","orders":{"singapore":` + json.encode(outer) + "}}",
+  )
+  expect tab.texts(css(".forecast"))[1] == "To fit, her first 10 layers must go: $1,020."
+}
