@@ -32,7 +32,7 @@ fn balance(fee: Int, lost: Int) -> Text {
   } else if lost == fee {
     "She broke even."
   } else {
-    "The fee would have been ${lost - fee} cheaper."
+    "The fee would have been ${(lost - fee).with_commas()} cheaper."
   }
 }
 

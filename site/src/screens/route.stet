@@ -76,7 +76,7 @@ view Preview(airport: Airport, route: [Kind]) {
 pub view Best(record: Record?) {
   best = record else return
 
-  <p class="best">"Your best: ${best.lost_value} dropped, in {best.seconds.to_fixed(1)} s."</p>
+  <p class="best">"Your best: ${best.lost_value.with_commas()} dropped, in {best.seconds.to_fixed(1)} s."</p>
 }
 
 view Stop(stretch: Stretch) {
@@ -90,7 +90,7 @@ view Stop(stretch: Stretch) {
         if peels == 0 {
           "She fits."
         } else {
-          "To fit, her first {layers} must go: ${total_price(closet.packing.layers[..peels])}."
+          "To fit, her first {layers} must go: ${total_price(closet.packing.layers[..peels]).with_commas()}."
         }
       </small>
     } else {
