@@ -26,10 +26,10 @@ Then run, with the buttons on the screen or with these keys:
 
 Pause and the sound button act once for each tap, as the finger lifts, whatever else is held.
 
-For the first half second of a new run, a touch or a click on the five buttons does nothing, so a double
-tap can't peel a layer or start the clock. A finger or the mouse that's still holding Back, Run or Hop
-then counts from that moment. The keys work at once, and resuming from a pause has no wait, even within
-that half second.
+**The tap that starts a run never costs her a garment.** For the first half second of a new run, a touch
+or a click on the five buttons does nothing, and doesn't start the clock. A finger or the mouse that's
+still holding Back, Run or Hop then counts from that moment. The keys work at once, and resuming from a
+pause has no wait, even within that half second.
 
 Slick things slide, wool clings to slopes and walls, padding bounces, skirts and dresses glide from
 the top of stairs, and cotton keeps her cooler. Running and hopping heat her, and faster the more
@@ -56,11 +56,13 @@ gets that tip, since hopping often helps them.
 Boarding earns one star. She gets two if what she dropped is worth less than twice the fee, and
 three if it's worth less than the fee. Stars that she hasn't earned are hollow. A garment that's
 peeled inside the plane's door is lost property like any other. A single flight's suggested order is good
-for two stars. Your orders and best boardings are kept in the browser.
+for two stars. Your orders and best boardings are kept in the browser. Every sum of $1,000 or more has
+its comma.
 
-No message covers "Run for the gate" or the run's five buttons. Where that button is at the foot of the
-window, messages go above it. The warning that changes couldn't be saved has a row of its own on each
-screen, so in a run the picture makes room for it.
+**No message keeps you from setting off.** None covers "Run for the gate" or the run's five buttons. Where
+that button is at the foot of the window, messages go above it. The warning that changes couldn't be
+saved has a row of its own on each screen. In a run the picture makes room for it, and in a tiny window
+so does the card of her layers.
 
 The list of layers marks the last one that each doorway takes, with her width once it's off. If none
 need go, the doorway's forecast is "She fits."
@@ -224,7 +226,8 @@ damaged tour depends on a check at run time.
   its glide, she and the floor are uncovered in every frame at 1280x800. Ten other sizes take turns
   at those frames, and the five small ones need only show her. A tip or a gauge that changes doesn't
   move the picture.
-- However a run begins, no button takes a tap or a click in its first half second, and the keys work.
+- However a run begins, none of the five buttons takes a tap or a click in its first half second, and
+  the keys work.
 - Pause and the sound button act once for a finger, the mouse or Enter, with another finger, the mouse or
   a key held, and whichever lifts first. Lifting presses nothing in the pause dialog.
 - A held Escape or Space neither opens nor closes the pause dialog by repeating, wherever the focus is.
@@ -247,6 +250,6 @@ It's all in site/src, with each file's tests beside it.
 - The state is in `game`, `closet`, `logbook`, `records` and `sound`.
 - screens/ has the three screens, and art/ has the drawings.
 
-The page uses Stet's look, sortable list, data table, tabs, dialog, toasts, tooltips and icons. It
-leaves out widgets/shortcuts, which runs a command at each press, where steering has to know which
-keys are being held.
+The page uses Stet's look, sortable list, data table, tabs, dialog, toasts, notices, tooltips and
+icons. It leaves out widgets/shortcuts, which runs a command at each press, where steering has to know
+which keys are being held.

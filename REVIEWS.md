@@ -1,5 +1,9 @@
 # Reviews
 
+Nothing below is still open. The three bugs, the double tap and Pause's second finger are fixed. The owner
+has settled the rest as it stands: Put on stays dimmed at a doorway that she'd no longer fit, Peel and Put
+on in turn may keep her going at full heat, and a finished or damaged tour may restart without a question.
+
 ## 2027-01-09, at 5acf0fb, after Put on
 
 **No bug found.**
