@@ -77,7 +77,7 @@ test "boarding in just the leotard earns one star, and leaves her neighbors upri
   expect column(tab, 1) == Flight.lisbon.suggested().layers.map(garment => "{garment.label}")
 
   tab.click("Change the order")
-  expect tab.has_text(css(".best"), "Your best: $1320 dropped") and tab.count(css(".earned")) == 1
+  expect tab.has_text(css(".best"), "Your best: $1,320 dropped") and tab.count(css(".earned")) == 1
 }
 
 test "a boarding is kept as the best, and a worse one doesn't replace it" {
