@@ -76,7 +76,9 @@ view Preview(airport: Airport, route: [Kind]) {
 pub view Best(record: Record?) {
   best = record else return
 
-  <p class="best">"Your best: ${best.lost_value.with_commas()} dropped, in {best.seconds.to_fixed(1)} s."</p>
+  <p class="best">
+    "Your best: ${best.lost_value.with_commas()} dropped, in {best.seconds.to_fixed(1)} s."
+  </p>
 }
 
 view Stop(stretch: Stretch) {
