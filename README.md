@@ -41,6 +41,8 @@ becomes her outermost layer, costs nothing, and leaves the one before it as the 
 within 3 m of her feet, in a straight line, and she mustn't have wilted. Struggling into it heats her
 by all that peeling it can cool her, up to 100%, where she wilts. When she can't put anything on, the
 button is dimmed and a press does nothing, so it doesn't start the clock either.
+Heat over 100% is forgotten and each peel revives her, so Peel and Put on in turn can keep her going
+at full heat.
 
 **She's never past a doorway that's narrower than she is.** That must always hold, so once her middle
 has reached a doorway, she can't put on a garment that would make her too wide for it, however near it
