@@ -1,6 +1,7 @@
 import test_tabs { css, open_tab, wait }
 
-import ./screens/playing { open_tour, run_to_the_gate, set_off_without }
+import ./screens/player { play }
+import ./screens/playing { open_tour, set_off_without }
 import ./touring { thrifty_drops, tour_after }
 
 with test_tabs
@@ -33,7 +34,7 @@ test "every screen of a tour fits 320 px" {
   }
 
   set_off_without(tab, thrifty_drops[4])
-  run_to_the_gate(tab)
+  play(tab, :without_peeling)
   price = tab.bounding_box(css("td", text: "$38"))
   expect price.x + price.width <= 320.0 and not tab.overflows_horizontally(css("html"))
   tab.click("Back to the flights")

@@ -1,7 +1,8 @@
 // What can be seen of the terminal, between the tip and the buttons.
-import test_tabs { BoundingBox, BrowserTab, css, wait }
+import test_tabs { BoundingBox, BrowserTab, css }
 
 import ../flights { Flight }
+import ../screens/player { play_until }
 import ../screens/playing { drawn_at, her_x, start_run }
 
 with test_tabs
@@ -32,22 +33,15 @@ fn floor_below(tab: BrowserTab) -> BoundingBox {
   }
 }
 
-// Follows the tips, and calls `look` at each frame from Lost luggage to the end of Duty-free.
+// Calls `look` at each frame from Lost luggage to the end of Duty-free.
 fn cross_lisbon(tab: BrowserTab, look: fn()) {
-  tab.set_frame_rate(10)
-  tab.key_down("right")
-  var holds_hop = false
-  while her_x(tab) < 18_900.0 {
-    tip = tab.texts(css(".tip"))[0]
-    if tip.contains("Peel") { tab.press("down") }
-    if tip.contains("Hold Hop") and not holds_hop {
-      tab.key_down("up")
-      holds_hop = true
-    }
+  play_until(tab, :bouncing, () => {
+    x = her_x(tab)
+    if x > 10_400.0 { look() }
+    x >= 18_900.0
+  })
 
-    wait(100ms)
-    if her_x(tab) > 10_400.0 { look() }
-  }
+  expect her_x(tab) >= 18_900.0
 }
 
 test "she and the floor below her are in view all through Lisbon's bounces and its glide" {

@@ -3,7 +3,7 @@ import test_tabs { BrowserTab, css, wait }
 
 import ../garments { Garment }
 import ../routes { TourNumber, route_of }
-import ../screens/playing { drawn_at, her_x, open_tour, set_off_without, start_run }
+import ../screens/playing { drawn_at, her_x, open_tour, set_off_without, start_run, tip }
 import ../touring { tour_after }
 import ../vector { Vector, point }
 
@@ -131,7 +131,7 @@ test "stopped at a doorway, she keeps her head out of the wall, and doesn't look
   }
 
   // The floor is at -450, so the lintel is at -700.
-  expect tab.texts(css(".tip")) == ["She's 3 cm too wide for Security. Peel!"]
+  expect tip(tab) == "She's 3 cm too wide for Security. Peel!"
   expect outline(tab).any(at => at.y < -700.0)
 }
 

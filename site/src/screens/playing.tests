@@ -55,6 +55,16 @@ pub fn her_x(tab: BrowserTab) -> F64 { drawn_at(tab, ".her").0 }
 
 pub fn gauges(tab: BrowserTab) -> List<Text> { tab.texts(css(".gauges dt + dd")) }
 
+// How many layers she's drawn in.
+pub fn layers(tab: BrowserTab) -> Int { tab.count(css(".her .collar")) }
+
+// This is empty once the run has left the screen.
+pub fn tip(tab: BrowserTab) -> Text { tab.texts(css(".tip")).join("") }
+
+pub fn is_clock_waiting(tab: BrowserTab) -> Bool {
+  tip(tab).contains("The clock starts when she does.")
+}
+
 // The color of each of a row of `siblings`, or of the `part` inside each.
 pub fn fills(tab: BrowserTab, siblings: Str, part: Str = "") -> List<Text> {
   List.filled_by(
@@ -78,24 +88,6 @@ pub fn hold(tab: BrowserTab, key: Str, time: Duration) {
   tab.key_up(key)
 }
 
-// Holds Run, and does whatever the tip says, until the report appears or a tip mentions `until`.
-pub fn follow_the_tips(tab: BrowserTab, until: Str? = none) {
-  tab.set_frame_rate(10)
-  tab.key_down("right")
-  while tab.texts(css(".tip")) is [tip] {
-    if until is some(words) and tip.contains(words) { break }
-    if tip.contains("Peel") {
-      tab.press("down")
-    } else if tip.contains("Hold Hop") {
-      hold(tab, "up", 1s)
-    } else {
-      wait(500ms)
-    }
-  }
-
-  tab.key_up("right")
-}
-
 // Starts the tour's next flight and peels `dropped` at check-in, which leaves `then` outermost. It
 // reorders them by way of storage, since moving a row needs a real browser, which is slower.
 pub fn set_off_without(tab: BrowserTab, dropped: [Garment], then: List<Garment> = []) {
@@ -104,17 +96,6 @@ pub fn set_off_without(tab: BrowserTab, dropped: [Garment], then: List<Garment> 
   tab.store(:local, "tour", json.encode(saved_form(tour)))
   tab.click("Run for the gate")
   for _ in dropped { tab.press("down") }
-}
-
-// Runs and hops the luggage, but peels nothing, until the report or the words `until` appear.
-pub fn run_to_the_gate(tab: BrowserTab, until: Str? = none) {
-  tab.key_down("right")
-  while tab.texts(css(".tip")) is [tip] {
-    if until is some(words) and tab.is_visible(words) { break }
-    if tip.contains("bounces") { hold(tab, "up", 500ms) } else { wait(500ms) }
-  }
-
-  tab.key_up("right")
 }
 
 pub fn expect_stamp_to_be_off_her(tab: BrowserTab) {

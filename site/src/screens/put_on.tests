@@ -2,8 +2,10 @@
 import test_tabs { BrowserTab, becomes_true, css, wait }
 
 import ../touring { thrifty_drops, tour_after }
+import ./player { play }
 import ./playing {
-  column, drawn_at, follow_the_tips, gauges, her_x, hold, open_tour, set_off_without, start_run,
+  column, drawn_at, gauges, her_x, hold, is_clock_waiting, layers, open_tour, set_off_without,
+  start_run, tip,
 }
 
 with test_tabs
@@ -15,10 +17,10 @@ fn width_and_loss(tab: BrowserTab) -> Text { gauges(tab)[3..].join(", ") }
 fn outermost(tab: BrowserTab) -> Text { tab.texts(css(".outermost b")).join("") }
 
 fn expect_refusal(tab: BrowserTab) {
-  before = (gauges(tab), tab.count(css(".her .collar")), tab.count(css(".litter")))
+  before = (gauges(tab), layers(tab), tab.count(css(".litter")))
   expect tab.is_disabled("Put on")
   tab.press("e")
-  expect (gauges(tab), tab.count(css(".her .collar")), tab.count(css(".litter"))) == before
+  expect (gauges(tab), layers(tab), tab.count(css(".litter"))) == before
 }
 
 // Takes her to within 30 cm of a spot by short taps, in something that grips.
@@ -40,7 +42,7 @@ test "before any peel, Put on is dimmed, and E doesn't even start the clock" {
   expect_refusal(tab)
   wait(3s)
   expect gauges(tab) == ["1:00", "194 m", "0%", "260 cm", "$0 vs $50 fee"]
-  expect tab.has_text(css(".tip"), "The clock starts when she does.")
+  expect is_clock_waiting(tab)
 }
 
 type Way = key | mouse | finger | enter
@@ -62,7 +64,7 @@ test "E or the button puts the raincoat back on, for 13% of heat, and she slides
   }
 
   expect gauges(tab) == ["0:59", "194 m", "13%", "260 cm", "$0 vs $50 fee"]
-  expect tab.count(css(".her .collar")) == 30 and tab.count(css(".litter")) == 0
+  expect layers(tab) == 30 and tab.count(css(".litter")) == 0
   expect outermost(tab) == "Yellow raincoat" and drawn_at(tab, ".her") == (700.0, -130.0)
 
   // The keys still work, though the button that had the focus is now dimmed. Asking for its box
@@ -144,7 +146,7 @@ test "a garment that she puts on and peels again is listed once, where it last f
   tab.press("down")
   tab.press("e")
   expect becomes_true(3s, () => heat(tab) == "0%")
-  follow_the_tips(tab)
+  play(tab, :by_the_tips)
   expect tab.has_text(css("figcaption"), "Off to Lisbon in 24 layers!")
   expect tab.is_visible("6 garments, worth $90") and tab.texts(css(".stars")) == ["★★☆"]
   expect column(tab, 1)[0] == "Yellow raincoat" and not column(tab, 1)[1..].has("Yellow raincoat")
@@ -169,7 +171,7 @@ test "struggling into one garment too many wilts her, and dims Put on until she 
     expect heat(tab) == expected
   }
 
-  expect tab.is_visible("Too hot to move! Wait it out, or peel.")
+  expect tip(tab) == "Too hot to move! Wait it out, or peel."
   wait(4s)
   expect_refusal(tab)
   wait(1s)

@@ -1,9 +1,9 @@
 import test_tabs { BrowserTab, becomes_true, css, open_tab, wait }
 
 import ../flights { Flight }
+import ./player { play, play_until }
 import ./playing {
-  colors_of, column, drawn_at, fills, expect_stamp_to_be_off_her, follow_the_tips, her_x, hold,
-  start_run,
+  colors_of, column, drawn_at, expect_stamp_to_be_off_her, fills, her_x, hold, start_run, tip,
 }
 
 with test_tabs
@@ -20,7 +20,7 @@ fn leans(tab: BrowserTab) -> List<F64> {
 test "the report accounts for every garment, and the photo shows those that boarded" {
   set_time_limit(120s)
   tab = start_run()
-  follow_the_tips(tab)
+  play(tab, :by_the_tips)
   expect tab.texts(css(".reckoning")) == [
     "She dodged a $50 fee, and left $90 of clothes in the terminal. The fee would have been $40 cheaper.",
   ]
@@ -62,9 +62,9 @@ test "the report accounts for every garment, and the photo shows those that boar
 test "boarding in just the leotard earns one star, and leaves her neighbors upright" {
   set_time_limit(120s)
   tab = start_run()
-  follow_the_tips(tab, until: "too wide for Gate 7")
+  play_until(tab, :by_the_tips, () => tip(tab).contains("too wide for Gate 7"))
   for _ in 0..30 { tab.press("down") }
-  follow_the_tips(tab)
+  play(tab, :by_the_tips)
   expect tab.has_text(css("h1"), "Aboard, at a price")
   expect tab.attribute(css(".stars"), "aria-label") == "1 of 3 stars"
     and tab.count(css(".earned")) == 1
@@ -84,7 +84,7 @@ test "a boarding is kept as the best, and a worse one doesn't replace it" {
   set_time_limit(120s)
   tab = start_run(outer: [:poncho, :reindeer, :vest, :bridesmaid, :hoodie, :tutu])
   set_off = Clock.now()
-  follow_the_tips(tab)
+  play(tab, :by_the_tips)
   expect tab.is_visible("Your best yet")
 
   // The report comes 1.2 s after she boards, and the tips are read about every half second.
@@ -95,7 +95,7 @@ test "a boarding is kept as the best, and a worse one doesn't replace it" {
   tab.click("Change the order")
   tab.click("Suggest")
   tab.click("Run for the gate")
-  follow_the_tips(tab)
+  play(tab, :by_the_tips)
   expect not tab.is_visible("Your best yet")
   tab.click("On to Reykjavík")
   expect tab.is_visible("The way to Reykjavík") and tab.count(css(".best")) == 0
@@ -109,7 +109,7 @@ test "a boarding is kept as the best, and a worse one doesn't replace it" {
 test "the stamp of a best is off her, even as wide as a single flight can take her" {
   set_time_limit(240s)
   tab = start_run(outer: [:raincoat, :sweater, :puffer, :skirt, :waders])
-  follow_the_tips(tab)
+  play(tab, :by_the_tips)
   wait(2s)
   expect tab.has_text(css("figcaption"), "225 cm wide")
   expect_stamp_to_be_off_her(tab)
@@ -175,7 +175,7 @@ test "another tab can't change a run that's under way, or lose its best" {
     is_heard: false,
   )
 
-  follow_the_tips(tab)
+  play(tab, :by_the_tips)
   expect tab.has_text(css("figcaption"), "Off to Lisbon")
     and column(tab, 1)[..2] == ["Yellow raincoat", "Wool sweater"]
   other.reload()

@@ -1,7 +1,7 @@
 import test_tabs { BrowserTab, becomes_true, css, wait }
 
 import ../garments { Garment }
-import ./playing { drawn_at, gauges, her_x, hold, start_run }
+import ./playing { drawn_at, gauges, her_x, hold, is_clock_waiting, layers, start_run, tip }
 
 with test_tabs
 
@@ -27,7 +27,7 @@ test "Space hops, and she lands again" {
 
 test "every key does what the README says" {
   set_time_limit(120s)
-  (key, right, up, layers) = each(
+  (key, right, up, worn) = each(
     ("right", 1.0, false, 30),
     ("d", 1.0, false, 30),
     ("left", -1.0, false, 30),
@@ -42,17 +42,17 @@ test "every key does what the README says" {
   hold(tab, key, 400ms)
   (x, y) = drawn_at(tab, ".her")
   expect (x - 700.0).clamp(-1.0, 1.0) == right and (y < -200.0) == up
-  expect tab.count(css(".her .collar")) == layers
+  expect layers(tab) == worn
 }
 
 test "Enter held on the Peel button takes one layer, and a browser's shortcut takes none" {
   tab = start_run()
   tab.press("ctrl+s")
-  expect tab.count(css(".her .collar")) == 30
+  expect layers(tab) == 30
   tab.focus("Peel")
   tab.key_down("enter")
   tab.key_repeat("enter")
-  expect tab.count(css(".her .collar")) == 29
+  expect layers(tab) == 29
 }
 
 test "a held key peels one layer, and she's drawn smaller in the next" {
@@ -61,7 +61,7 @@ test "a held key peels one layer, and she's drawn smaller in the next" {
   tab.key_down("down")
   tab.key_repeat("down")
   tab.key_repeat("down")
-  expect tab.count(css(".her .collar")) == 29
+  expect layers(tab) == 29
   expect tab.attribute(css(".her .bulk"), "transform") == "scale(1.275)"
   expect tab.attribute(css(".her .bundle > circle:first-child"), "fill") == "#e8794a"
 }
@@ -74,10 +74,10 @@ test "a pause stops her, takes no peeling, and lets go of the keys" {
   paused_at = her_x(tab)
   tab.press("down")
   wait(2s)
-  expect her_x(tab) == paused_at and tab.count(css(".her .collar")) == 30
+  expect her_x(tab) == paused_at and layers(tab) == 30
 
   tab.click("Keep going")
-  expect tab.has_text(css(".tip"), "The clock starts when she does.")
+  expect is_clock_waiting(tab)
   tab.press("up")
   wait(4s)
   expect paused_at < her_x(tab) < paused_at + 600.0
@@ -89,7 +89,7 @@ test "starting over puts everything back on" {
   hold(tab, "right", 1s)
   tab.click("Pause")
   tab.click("Start over")
-  expect her_x(tab) == 700.0 and tab.count(css(".her .collar")) == 30
+  expect her_x(tab) == 700.0 and layers(tab) == 30
 }
 
 test "a doorway's lamp turns green once she fits it" {
@@ -217,8 +217,6 @@ test "the sound stays off after a reload, and Space on its button hops and doesn
   tab.click("Run for the gate")
   expect tab.is_visible("Turn sound on")
 }
-
-fn tip(tab: BrowserTab) -> Text { tab.texts(css(".tip")).join("") }
 
 fn wait_for_tip(tab: BrowserTab, words: Str) {
   expect becomes_true(20s, () => tip(tab).contains(words))

@@ -1,7 +1,7 @@
 // Pause and the sound button, while her other thumb is busy.
 import test_tabs { BrowserTab, css, wait }
 
-import ./playing { gauges, her_x, start_run }
+import ./playing { gauges, her_x, layers, start_run }
 
 with test_tabs
 
@@ -95,7 +95,7 @@ test "whatever else is held, and whichever lifts first, a tap acts once and pres
     tap_while(tab, hand, "Pause", other, held, overlap)
     expect (overlap, tab.is_visible("Keep going")) == (overlap, true)
     tab.tap("Keep going")
-    expect tab.count(css("dialog, .key.held")) == 0 and tab.count(css(".her .collar")) == 29
+    expect tab.count(css("dialog, .key.held")) == 0 and layers(tab) == 29
     wait(600ms)
   }
 }

@@ -1,7 +1,7 @@
 // The first half second of a run, when a tap may be the second half of the one that began it.
 import test_tabs { BrowserTab, css, open_tab, wait }
 
-import ./playing { gauges, her_x, open_tour, start_run }
+import ./playing { gauges, her_x, is_clock_waiting, layers, open_tour, start_run }
 
 with test_tabs
 
@@ -73,12 +73,6 @@ fn begin(way: Way) -> BrowserTab {
 
   tab
 }
-
-fn is_clock_waiting(tab: BrowserTab) -> Bool {
-  tab.has_text(css(".tip"), "The clock starts when she does.")
-}
-
-fn layers(tab: BrowserTab) -> Int { tab.count(css(".her .collar")) }
 
 test "however a run begins, no tap or click counts for half a second, and the keys do" {
   set_time_limit(240s)

@@ -3,7 +3,8 @@ import json
 import test_tabs { css, open_tab }
 
 import ../touring { thrifty_drops, tour_after }
-import ./playing { open_tour, run_to_the_gate }
+import ./player { play }
+import ./playing { open_tour }
 
 with test_tabs
 
@@ -12,7 +13,7 @@ test "a tour that loses everything has commas in its report and its best" {
   tab = open_tour(saved: tour_after(thrifty_drops[..4]))
   tab.click("Run for the gate")
   for _ in 0..18 { tab.press("down") }
-  run_to_the_gate(tab)
+  play(tab, :without_peeling)
   expect tab.has_text(css(".reckoning"), "The fee would have been $1,020 cheaper.")
   tab.click("Back to the flights")
   expect tab.has_text(css(".best"), "Your best: $1,320 dropped")

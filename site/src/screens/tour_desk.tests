@@ -4,7 +4,8 @@ import test_tabs { BrowserTab, css }
 import ../saved_tour { saved_form }
 import ../tour { Tour }
 import ../touring { thrifty_drops, tour_after }
-import ./playing { column, listed, open_tour, run_to_the_gate, set_off_without }
+import ./player { play }
+import ./playing { column, listed, open_tour, set_off_without }
 
 with test_tabs
 
@@ -98,7 +99,7 @@ test "a run's boarding changes nothing if another tab has started again, even at
   set_off_without(runner, thrifty_drops[0])
   restart_by(other, each(Restart.same_number, Restart.typed_number))
   saved = other.stored(:local, "tour")
-  run_to_the_gate(runner)
+  play(runner, :without_peeling)
   expect runner.is_visible("This tour has moved on in another tab.")
   expect runner.count(css(".photo .traveler")) == 1 and other.stored(:local, "tour") == saved
 }

@@ -1,7 +1,8 @@
 import test_tabs { css, wait }
 
 import ../garments { Garment }
-import ./playing { follow_the_tips, labels_of, listed, marks, open_tour }
+import ./player { play }
+import ./playing { labels_of, layers, listed, marks, open_tour }
 import ../touring { thrifty_drops, tour_after }
 
 with test_tabs
@@ -142,7 +143,7 @@ test "an attempt's drops are forgotten unless she boards" {
     tab.click("Run for the gate")
   }
 
-  expect tab.texts(css(".lost dd")) == ["$47 vs $300 fee"] and tab.count(css(".her .collar")) == 27
+  expect tab.texts(css(".lost dd")) == ["$47 vs $300 fee"] and layers(tab) == 27
   expect tab.texts(css(".outermost b")) == ["Duvet with sleeves"] and tab.count(css(".litter")) == 0
 }
 
@@ -154,8 +155,8 @@ test "the tour and its order are kept through a single flight, which has all thi
 
   tab.click(css(".flight b", text: "Lisbon"))
   tab.click("Run for the gate")
-  expect tab.count(css(".her .collar")) == 30 and tab.texts(css(".lost dd")) == ["$0 vs $50 fee"]
-  follow_the_tips(tab)
+  expect layers(tab) == 30 and tab.texts(css(".lost dd")) == ["$0 vs $50 fee"]
+  play(tab, :by_the_tips)
   expect tab.has_text(css("figcaption"), "Off to Lisbon in 24 layers!")
 
   tab.reload()

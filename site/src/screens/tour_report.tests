@@ -3,9 +3,9 @@ import test_tabs { css, wait }
 import ../garments { Garment }
 import ../tour { Tour }
 import ../touring { thrifty_drops, tour_after }
+import ./player { play, play_until }
 import ./playing {
-  column, expect_stamp_to_be_off_her, fills, labels_of, listed, open_tour, run_to_the_gate,
-  set_off_without,
+  column, expect_stamp_to_be_off_her, fills, labels_of, layers, listed, open_tour, set_off_without,
 }
 
 with test_tabs
@@ -21,7 +21,7 @@ test "a boarding's report has her photo and her losses, no stars, and only the w
   expect not tab.is_disabled("Undo")
   tab.click("Run for the gate")
   for _ in 0..3 { tab.press("down") }
-  run_to_the_gate(tab)
+  play(tab, :without_peeling)
 
   expect tab.has_text(css("figcaption"), "Off to Cairo in 27 layers!")
   expect tab.count(css(".stars, .stamp")) == 0
@@ -42,7 +42,7 @@ test "a boarding is final even if the page is reloaded before its report" {
   set_time_limit(480s)
   tab = open_tour(saved: Tour(number))
   set_off_without(tab, thrifty_drops[0])
-  run_to_the_gate(tab, until: "Say cheese!")
+  play_until(tab, :without_peeling, () => tab.is_visible("Say cheese!"))
   tab.reload()
   expect tab.is_visible("The way through Cairo") and listed(tab).size == 27
 }
@@ -55,7 +55,7 @@ test "a missed flight can be run again, in all that she arrived in" {
   expect tab.texts(css("h1")) == ["The plane left without her"] and tab.count(css(".stars")) == 0
   expect column(tab, 1) == ["Padded jacket", "Tutu", "Pleated skirt"]
   tab.click("Run it again")
-  expect tab.texts(css(".lost dd")) == ["$47 vs $300 fee"] and tab.count(css(".her .collar")) == 27
+  expect tab.texts(css(".lost dd")) == ["$47 vs $300 fee"] and layers(tab) == 27
 }
 
 test "when two tabs run for one flight, only the first boarding counts" {
@@ -64,12 +64,12 @@ test "when two tabs run for one flight, only the first boarding counts" {
   set_off_without(first, thrifty_drops[0])
   set_off_without(second, [:duvet, :parka], then: [:bridesmaid])
   second.press("escape")
-  run_to_the_gate(first)
+  play(first, :without_peeling)
   expect first.has_text(css("figcaption"), "Off to Cairo in 27 layers!")
   saved = first.stored(:local, "tour")
 
   second.click("Keep going")
-  run_to_the_gate(second)
+  play(second, :without_peeling)
   expect second.is_visible("This tour has moved on in another tab.")
   expect second.has_text(css("figcaption"), "This one doesn't count.")
   expect second.stored(:local, "tour") == saved
@@ -86,7 +86,7 @@ test "a change of order in another tab doesn't stop a boarding, but Start over t
   set_off_without(first, thrifty_drops[0])
   set_off_without(second, [:gown])
   second.press("escape")
-  run_to_the_gate(first)
+  play(first, :without_peeling)
   expect first.has_text(css("figcaption"), "Off to Cairo in 27 layers!")
 
   second.click("Start over")
@@ -102,7 +102,7 @@ test "a tour goes on in a browser that has no room to save it" {
   for city in ["Cairo", "Mumbai"] {
     tab.click("Run for the gate")
     for _ in 0..30 { tab.press("down") }
-    run_to_the_gate(tab)
+    play(tab, :without_peeling)
     tab.click("On to {city}")
     expect tab.is_visible("The way through {city}")
   }
@@ -118,7 +118,7 @@ test "a whole tour ends with five photos, its lost property, its stars and a bes
   var seconds = 0.0, collars = List<List<Text>>()
   for i, city in ["Cairo", "Mumbai", "Tokyo", "Lima"] {
     set_off_without(tab, thrifty_drops[i])
-    run_to_the_gate(tab)
+    play(tab, :without_peeling)
     expect tab.count(css(".stars, .stamp")) == 0 and column(tab, 1).size == [3, 5, 8, 12][i]
     time = tab.texts(css("figcaption small"))[0].cut_text("boarded in ").1?.strip_suffix(" s")
     seconds += time?.to_float() else panic("it has another form")
@@ -129,7 +129,7 @@ test "a whole tour ends with five photos, its lost property, its stars and a bes
 
   set_off_without(tab, thrifty_drops[4])
   set_off = Clock.now()
-  run_to_the_gate(tab)
+  play(tab, :without_peeling)
   seconds += F64((Clock.now() - set_off).ms()) / 1000.0 - 1.5
 
   expect tab.texts(css("figcaption > *")) == [
@@ -164,7 +164,7 @@ test "the stamp of a best is off her in all five photos" {
   set_time_limit(480s)
   tab = open_tour(saved: tour_after(thrifty_drops[..4], number: number))
   set_off_without(tab, thrifty_drops[4])
-  run_to_the_gate(tab)
+  play(tab, :without_peeling)
   expect tab.count(css(".seated")) == 5
   expect_stamp_to_be_off_her(tab)
 }
@@ -183,7 +183,7 @@ test "from the hoodie alone, she gets home in her leotard with one star, and a b
   for i, dropped in drops {
     if i > 0 { tab.click(css("header button")) }
     set_off_without(tab, dropped)
-    run_to_the_gate(tab)
+    play(tab, :without_peeling)
   }
 
   expect tab.is_visible("30 garments, worth $1,320") and Set.of(column(tab, 1)).size == 30
