@@ -1,7 +1,7 @@
 import test_tabs { css, open_tab, wait }
 
 import ./screens/player { play }
-import ./screens/playing { open_tour, set_off_without }
+import ./screens/playing { open_tour, save_order, set_off_without }
 import ./touring { thrifty_drops, tour_after }
 
 with test_tabs
@@ -46,7 +46,7 @@ test "at any size, she can be seen, and no part of the controls is covered or cu
   tab = open_tab("/")
 
   // These have the longest labels.
-  tab.store(:local, "choices", `{"orders":{"lisbon":["duvet","tee","aloha","hoodie"]}}`)
+  save_order(tab, :lisbon, [:duvet, :tee, :aloha, :hoodie])
   tab.click("Run for the gate")
   sizes = [(320, 568), (360, 640), (375, 553), (568, 320), (667, 330), (768, 1024), (1280, 720)]
   for size in sizes {

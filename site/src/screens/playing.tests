@@ -6,25 +6,31 @@ import ../flights { Flight }
 import ../garments { Garment }
 import ../saved_tour { SavedTour, restore, saved_form }
 import ../tour { Tour }
+import ./hands { Hand, press_with }
 
-// Starts a flight, with `outer` on the outside if it's given.
+// Saves the choice of a flight, with `outer` on the outside, as the page would.
+pub fn save_order(tab: BrowserTab, flight: Flight, outer: [Garment]) {
+  (name, names) = (json.encode(flight.name), json.encode(outer.map(garment => "{garment.name}")))
+  tab.store(:local, "choices", `{"flight":` + name + `,"orders":{` + name + ":" + names + "}}")
+}
+
+// Starts a flight, with `outer` on the outside if it's given. `hand` presses "Run for the gate".
 pub fn start_run(
   flight: Flight = :lisbon,
   outer: List<Garment> = [],
   has_sound: Bool = false,
+  window: (Int, Int)? = none,
+  hand: Hand = :mouse,
 ) -> BrowserTab {
   tab = open_tab("/")
   tab.set_frame_rate(20)
+  if window is some((width, height)) { tab.resize(width, height) }
 
   // Sound needs a real browser, which is slower.
   if not has_sound { tab.store(:local, "muted", "true") }
-  if not outer.is_empty() {
-    names = outer.map(garment => "\"{garment.name}\"").join(",")
-    tab.store(:local, "choices", `{"orders":{"` + flight.name + `":[` + names + "]}}")
-  }
-
+  if not outer.is_empty() { save_order(tab, flight, outer) }
   if flight != :lisbon { tab.click(css(".flight b", text: flight.city)) }
-  tab.click("Run for the gate")
+  press_with(tab, hand, "Run for the gate")
   tab
 }
 

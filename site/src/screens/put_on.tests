@@ -2,6 +2,7 @@
 import test_tabs { BrowserTab, becomes_true, css, wait }
 
 import ../touring { thrifty_drops, tour_after }
+import ./hands { Hand, press_with, put_down }
 import ./player { play }
 import ./playing {
   column, drawn_at, gauges, her_x, hold, is_clock_waiting, layers, open_tour, set_off_without,
@@ -45,24 +46,16 @@ test "before any peel, Put on is dimmed, and E doesn't even start the clock" {
   expect is_clock_waiting(tab)
 }
 
-type Way = key | mouse | finger | enter
-
 test "E or the button puts the raincoat back on, for 13% of heat, and she slides again" {
   set_time_limit(120s)
-  way = each(Way.all)
+  hand = each(Hand.key("e"), Hand.mouse, Hand.finger(1), Hand.key("enter"))
   tab = start_run()
   tab.press("down")
   wait(1500ms)
   expect gauges(tab) == ["0:59", "194 m", "0%", "255 cm", "$18 vs $50 fee"]
   expect not tab.is_disabled("Put on")
 
-  match way {
-    :key => tab.press("e")
-    :mouse => tab.click("Put on")
-    :finger => tab.tap("Put on")
-    :enter => tab.press_in("Put on", "enter")
-  }
-
+  press_with(tab, hand, "Put on")
   expect gauges(tab) == ["0:59", "194 m", "13%", "260 cm", "$0 vs $50 fee"]
   expect layers(tab) == 30 and tab.count(css(".litter")) == 0
   expect outermost(tab) == "Yellow raincoat" and drawn_at(tab, ".her") == (700.0, -130.0)
@@ -84,8 +77,7 @@ test "each press is one garment, however long it's held" {
   for _ in 0..3 { tab.press("down") }
   expect width_and_loss(tab) == "236 cm, $66 vs $50 fee"
 
-  if key == "enter" { tab.focus("Put on") }
-  tab.key_down(key)
+  put_down(tab, :key(key), "Put on")
   for _ in 0..10 {
     wait(200ms)
     tab.key_repeat(key)

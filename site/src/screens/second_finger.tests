@@ -1,6 +1,7 @@
 // Pause and the sound button, while her other thumb is busy.
 import test_tabs { BrowserTab, css, wait }
 
+import ./hands { Hand, lift, press_with, put_down }
 import ./playing { gauges, her_x, layers, start_run }
 
 with test_tabs
@@ -12,52 +13,23 @@ fn start_on_a_phone() -> BrowserTab {
   tab
 }
 
-fn tap_with(tab: BrowserTab, button: Str, finger: Int) {
-  tab.finger_down(button, 15.0, 15.0, finger: finger)
-  tab.finger_up(finger: finger)
-}
-
 test "while Run is held, a second finger changes the sound once, and then pauses" {
   set_time_limit(120s)
   tab = start_on_a_phone()
   tab.finger_down("Run", 20.0, 20.0)
   wait(1s)
-  tap_with(tab, "Turn sound on", 2)
+  press_with(tab, :finger(2), "Turn sound on")
   x = her_x(tab)
   wait(1s)
   expect tab.is_visible("Turn sound off") and her_x(tab) > x + 200.0
 
-  tap_with(tab, "Pause", 2)
+  press_with(tab, :finger(2), "Pause")
   expect tab.is_visible("Keep going")
   stopped = gauges(tab)
   wait(2s)
   tab.finger_up()
   wait(2s)
   expect tab.is_visible("Keep going") and gauges(tab) == stopped
-}
-
-type Hand = finger(Int) | mouse | key(Text)
-
-fn put_down(tab: BrowserTab, hand: Hand, target: Str) {
-  match hand {
-    :finger(number) => tab.finger_down(target, 15.0, 15.0, finger: number)
-    :mouse => {
-      tab.point_at(target, 15.0, 15.0)
-      tab.pointer_down()
-    }
-    :key(name) => {
-      if name == "enter" { tab.focus(target) }
-      tab.key_down(name)
-    }
-  }
-}
-
-fn lift(tab: BrowserTab, hand: Hand) {
-  match hand {
-    :finger(number) => tab.finger_up(finger: number)
-    :mouse => tab.pointer_up()
-    :key(name) => tab.key_up(name)
-  }
 }
 
 // When the other hand comes down and lifts, around the tap.
@@ -109,7 +81,8 @@ test "a finger that slides off Pause doesn't press it, and a double tap doesn't 
   expect not tab.is_visible("Keep going")
 
   button = tab.bounding_box("Pause")
-  tap_with(tab, "Pause", 1)
+  put_down(tab, :finger(1), "Pause")
+  lift(tab, :finger(1))
   wait(150ms)
   dialog = tab.bounding_box(css("dialog"))
   tab.finger_down(css("dialog"), button.x + 15.0 - dialog.x, button.y + 15.0 - dialog.y)

@@ -1,24 +1,17 @@
 // The first half second of a run, when a tap may be the second half of the one that began it.
-import test_tabs { BrowserTab, css, open_tab, wait }
+import test_tabs { BrowserTab, css, wait }
 
+import ./hands { Hand, lift, put_down }
 import ./playing { gauges, her_x, is_clock_waiting, layers, open_tour, start_run }
 
 with test_tabs
 
 const untouched: List<Text> = ["1:00", "194 m", "0%", "260 cm", "$0 vs $50 fee"]
-
-fn tap_to_set_off() -> BrowserTab {
-  tab = open_tab("/")
-  tab.resize(390, 844)
-  tab.set_frame_rate(20)
-  tab.store(:local, "muted", "true")
-  tab.tap("Run for the gate")
-  tab
-}
+const phone = (390, 844)
 
 test "a tap on Peel just after setting off or starting over does nothing, and a later one peels" {
   set_time_limit(120s)
-  tab = tap_to_set_off()
+  tab = start_run(window: phone, hand: :finger(1))
   for _ in 0..2 {
     wait(150ms)
     tab.tap("Peel")
@@ -39,7 +32,7 @@ test "a tap on Peel just after setting off or starting over does nothing, and a 
 test "a finger that lands early and stays counts on Run from half a second, and never on Peel" {
   set_time_limit(120s)
   button = each("Run", "Peel")
-  tab = tap_to_set_off()
+  tab = start_run(window: phone, hand: :finger(1))
   wait(150ms)
   tab.finger_down(button, 20.0, 40.0)
   wait(250ms)
@@ -107,21 +100,15 @@ type Meanwhile = nothing | lets_go | presses_a_key | pauses
 
 test "an early press counts from half a second just if it steers or hops, and is still held" {
   set_time_limit(240s)
-  (is_mouse, meanwhile) = (each(false, true), each(Meanwhile.all))
+  (hand, meanwhile) = (each(Hand.finger(1), Hand.mouse), each(Meanwhile.all))
   tab = start_run()
   for button in ["Back", "Run", "Hop", "Peel"] {
     wait(100ms)
-    if is_mouse {
-      tab.hover(button)
-      tab.pointer_down()
-    } else {
-      tab.finger_down(button, 20.0, 20.0)
-    }
-
+    put_down(tab, hand, button)
     wait(100ms)
     match meanwhile {
       :nothing => {}
-      :lets_go => if is_mouse { tab.pointer_up() } else { tab.finger_up() }
+      :lets_go => lift(tab, hand)
       :presses_a_key => tab.press("down")
       :pauses => for _ in 0..2 { tab.press("escape") }
     }
@@ -134,10 +121,7 @@ test "an early press counts from half a second just if it steers or hops, and is
     expect tab.count(css(".held[aria-label=\"{button}\"]")) == tab.count(css(".key.held"))
     expect is_clock_waiting(tab) == (not counts and meanwhile != :presses_a_key)
 
-    if meanwhile != :lets_go {
-      if is_mouse { tab.pointer_up() } else { tab.finger_up() }
-    }
-
+    if meanwhile != :lets_go { lift(tab, hand) }
     expect tab.count(css(".key.held")) == 0
     expect layers(tab) == (if meanwhile == :presses_a_key { 29 } else { 30 })
     tab.press("escape")

@@ -1,10 +1,9 @@
 // Sums of $1,000 or more, on every screen that can show one.
-import json
 import test_tabs { css, open_tab }
 
 import ../touring { thrifty_drops, tour_after }
 import ./player { play }
-import ./playing { open_tour }
+import ./playing { open_tour, save_order }
 
 with test_tabs
 
@@ -21,15 +20,9 @@ test "a tour that loses everything has commas in its report and its best" {
 
 test "a doorway's forecast has its comma" {
   set_time_limit(120s)
-  outer: List<Text> = [
-    "cardigan", "cashmere", "pajamas", "trench", "blazer", "gown", "tweed", "denim", "flamenco",
-    "parka",
-  ]
   tab = open_tab("/")
-  tab.store(
-    :local,
-    "choices",
-    `{"flight":"singapore","orders":{"singapore":` + json.encode(outer) + "}}",
-  )
+  save_order(tab, :singapore, [
+    :cardigan, :cashmere, :pajamas, :trench, :blazer, :gown, :tweed, :denim, :flamenco, :parka,
+  ])
   expect tab.texts(css(".forecast"))[1] == "To fit, her first 10 layers must go: $1,020."
 }
