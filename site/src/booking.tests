@@ -1,4 +1,4 @@
-import ./autopilot { wants_to_hop, wearing_only }
+import ./autopilot { streaker, wearing_only }
 import ./body { Controls }
 import ./garments { Garment }
 import ./trip { Trip }
@@ -15,23 +15,12 @@ fn one_of_each_route() -> List<Connection> {
   found.values()
 }
 
-// She peels whatever she arrived in before she takes a step, and then runs.
-fn streak(connection: Connection, packing: Packing, frame: F64) -> Trip {
-  var trip = Trip(:connecting(connection), packing)
-  for _ in packing.layers { _ = trip.peel() }
-  while trip.outcome == :underway {
-    _ = trip.advance(frame, Controls { steer: 1.0, hop: wants_to_hop(trip) })
-  }
-
-  trip
-}
-
 test "in the leotard alone, she catches the flight on every route of every tour" {
   set_time_limit(240s)
   connections = one_of_each_route()
   expect connections.size == 1080
   for connection in connections {
-    trip = streak(connection, wearing_only([]), 0.05)
+    trip = streaker.fly(:connecting(connection), wearing_only([]))
     expect trip.outcome == :boarded and trip.clock < 73.0
   }
 }
@@ -42,7 +31,8 @@ test "whatever she arrives in, she can peel it all and catch the flight, at any 
   frame_ms: u8,
 ) {
   set_time_limit(120s)
-  expect streak(connection, wearing_only(worn), F64(frame_ms % 97 + 4) / 1000.0).outcome == :boarded
+  frame = F64(frame_ms % 97 + 4) / 1000.0
+  expect streaker.fly(:connecting(connection), wearing_only(worn), frame: frame).outcome == :boarded
 }
 
 test "a tour's gate closes after 80 seconds" {
@@ -54,6 +44,6 @@ test "a tour's gate closes after 80 seconds" {
 }
 
 test "one boarding of a tour earns no stars" {
-  trip = streak(Connection { number: 1, airport: :dublin }, Packing([]), 0.05)
+  trip = streaker.fly(:connecting(Connection { number: 1, airport: :dublin }), Packing([]))
   expect trip.outcome == :boarded and trip.stars() == 0
 }

@@ -1,4 +1,4 @@
-import ./autopilot { fly }
+import ./autopilot { Player }
 import ./body { Controls }
 import ./booking { Booking, Connection }
 import ./flights { Flight }
@@ -25,7 +25,8 @@ test "someone who's stuck is told why" {
 }
 
 test "a player who peels whenever they're told to catches the flight" (flight: Flight) {
-  expect fly(flight, flight.suggested(), trip => tip_for(trip, false).says_peel).stars() == 2
+  player = Player { peeling: :when_told, hopping: :over_luggage }
+  expect player.fly(:single(flight), flight.suggested()).stars() == 2
 }
 
 test "wool isn't told to hop the luggage, since a hop only throws it off" {
@@ -67,6 +68,7 @@ test "in any wool, holding Hop until told to let go costs no time on any climb" 
   expect hopper.body.position.x > 15_000.0
 }
 
+// Unlike a Player, this never peels, and never takes up Hop again.
 fn cross(edit trip: Trip, stretch: Stretch, arrives_holding_hop: Bool) {
   var hop = arrives_holding_hop
   while trip.body.position.x < stretch.end().x and trip.outcome == :underway {
@@ -77,17 +79,12 @@ fn cross(edit trip: Trip, stretch: Stretch, arrives_holding_hop: Bool) {
 
 test "a player who does just what the tips say boards with two stars" {
   (flight, lost_value) = each((Flight.singapore, 184), (Flight.reykjavik, 101), (Flight.lisbon, 90))
-  var trip = Trip(:single(flight), flight.suggested()), hop = false, told_at = List<Text>()
+  var trip = Trip(:single(flight), flight.suggested()), told_at = List<Text>()
+  var player = Player { peeling: :when_told, hopping: :until_told }
   while trip.outcome == :underway {
-    tip = tip_for(trip, hop)
-    if tip.says_peel { _ = trip.peel() }
-    if tip.text.starts_with("Hold Hop") { hop = true }
-    if tip.text.starts_with("Let go of Hop") {
-      hop = false
-      told_at.push(trip.terminal.stretch_at(trip.body.position.x).name)
-    }
-
-    _ = trip.advance(0.05, Controls { steer: 1.0, hop })
+    (held_hop, x) = (player.holds_hop, trip.body.position.x)
+    player.play_frame(edit trip)
+    if held_hop and not player.holds_hop { told_at.push(trip.terminal.stretch_at(x).name) }
   }
 
   expect trip.stars() == 2 and trip.outfit.lost_value() == lost_value

@@ -1,4 +1,4 @@
-import ./autopilot { obey, wants_to_hop, wants_to_peel }
+import ./autopilot { tip_follower, wants_to_hop, wants_to_peel }
 import ./body { Controls }
 import ./suggestion { suggest }
 import ./touring { thrifty_drops, tour_after }
@@ -18,7 +18,7 @@ test "a tour that's really played reads back as it was, all the way home" (
   while tour.connection() is some(connection) {
     tour.reorder(outer)
     expect read_back(tour) == tour
-    trip = obey(:connecting(connection), suggest(:connecting(connection), tour.packing))
+    trip = tip_follower.fly(:connecting(connection), suggest(:connecting(connection), tour.packing))
     expect trip.outcome == :boarded and tour.board(connection, trip.outfit, trip.clock)
   }
 

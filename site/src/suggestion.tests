@@ -1,7 +1,7 @@
 import random
 
 import ./airports { Airport }
-import ./autopilot { obey, wearing_only }
+import ./autopilot { tip_follower, wearing_only }
 import ./booking { Connection }
 import ./garments { Fabric, total_price }
 import ./outfit { peels_to_fit }
@@ -33,11 +33,11 @@ test "on tour 1, she still has the raincoat for the corridor after Lima's scanne
   var packing = Packing([])
   for airport in Airport.all[..4] {
     booking = Booking.connecting(Connection { number: 1, airport })
-    packing = obey(booking, suggest(booking, packing)).outfit.carried_on()
+    packing = tip_follower.fly(booking, suggest(booking, packing)).outfit.carried_on()
   }
 
   expect packing.layers.size == 13 and total_price(packing.lost) == 241
-  trip = obey(lima, suggest(lima, packing))
+  trip = tip_follower.fly(lima, suggest(lima, packing))
   expect trip.outcome == :boarded and trip.outfit.lost_value() <= 218
 
   // What's over it comes off at the scanner, and it stays on until the stairs.
@@ -61,7 +61,7 @@ test "on tour 11, Lima's scanner takes dearer things than the ski pants and the 
 test "if she can't fit the scanner with the fabrics that she needs, it takes them" {
   order = suggest(lima, wearing_only([:raincoat, :flamenco]))
   expect order.layers == [:raincoat, :flamenco]
-  trip = obey(lima, order)
+  trip = tip_follower.fly(lima, order)
   expect trip.outcome == :boarded and trip.outfit.worn == [] and trip.outfit.lost_value() == 78
 }
 
@@ -153,7 +153,7 @@ test "Suggest and the tips catch all five flights of tours 1 to 100, and no scan
     for airport in Airport.all {
       booking = Booking.connecting(Connection { number, airport })
       order = suggest(booking, packing)
-      trip = obey(booking, order, frame: frame)
+      trip = tip_follower.fly(booking, order, frame: frame)
       expect (number, airport, trip.outcome) == (number, airport, :boarded)
       expect (number, airport, wastes_a_fabric(trip.terminal, order.layers))
         == (number, airport, false)

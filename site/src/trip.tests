@@ -1,6 +1,6 @@
 import random
 
-import ./autopilot { fly, wants_to_hop, wants_to_peel, wearing_only }
+import ./autopilot { pilot, streaker, wants_to_hop, wants_to_peel, wearing_only }
 import ./body { Footing }
 import ./input { Input }
 import ./booking { Connection }
@@ -293,33 +293,32 @@ test "just short of a doorway she can put on anything, and it nudges her back an
 }
 
 test "the suggested order catches each flight with two stars" (flight: Flight) {
-  expect fly(flight, flight.suggested(), wants_to_peel).stars() == 2
+  expect pilot.fly(:single(flight), flight.suggested()).stars() == 2
 }
 
 test "each flight can be caught for less than its fee" {
   lisbon = Packing([:poncho, :reindeer, :vest, :bridesmaid, :hoodie, :tutu])
-  expect fly(:lisbon, lisbon, wants_to_peel).stars() == 3
+  expect pilot.fly(:single(:lisbon), lisbon).stars() == 3
 
   reykjavik =
     Packing([:reindeer, :bridesmaid, :hoodie, :vest, :windbreaker, :scarf, :tutu, :housecoat])
-  expect fly(:reykjavik, reykjavik, wants_to_peel).stars() == 3
+  expect pilot.fly(:single(:reykjavik), reykjavik).stars() == 3
 
   singapore = Packing([
     :vest, :reindeer, :hoodie, :tee, :poncho, :bridesmaid, :scarf, :puffer, :windbreaker,
     :housecoat, :tutu, :duvet,
   ])
-  expect fly(:singapore, singapore, wants_to_peel).stars() == 3
+  expect pilot.fly(:single(:singapore), singapore).stars() == 3
 }
 
 test "she's never stuck for good, since her leotard crosses every stretch" (flight: Flight) {
-  var trip = Trip(:single(flight), Packing([]))
-  for _ in 0..30 { _ = trip.peel() }
+  var trip = Trip(:single(flight), Packing([])), player = streaker
   for _ in 0..3000 {
     if trip.outcome == :boarded { break }
 
     // The gate is held open, since this is a slow way to go.
     if trip.clock >= 56.0 { trip.clock -= 56.0 }
-    _ = trip.advance(0.05, Controls { steer: 1.0, hop: wants_to_hop(trip) })
+    player.play_frame(edit trip)
   }
 
   expect trip.outcome == :boarded

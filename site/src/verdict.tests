@@ -1,10 +1,10 @@
-import ./autopilot { fly, wants_to_peel }
+import ./autopilot { pilot }
 import ./flights { Flight }
 import ./packing { Packing }
 
 test "dropping less than the fee leaves her ahead" {
   trip =
-    fly(:lisbon, Packing([:poncho, :reindeer, :vest, :bridesmaid, :hoodie, :tutu]), wants_to_peel)
+    pilot.fly(:single(:lisbon), Packing([:poncho, :reindeer, :vest, :bridesmaid, :hoodie, :tutu]))
   expect headline(trip) == "She beat the airline!"
   expect reckoning(trip)
     == "She dodged a $50 fee, and left $35 of clothes in the terminal. She's $15 ahead."
@@ -12,13 +12,13 @@ test "dropping less than the fee leaves her ahead" {
 
 test "dropping just the fee's worth doesn't beat the airline" {
   trip =
-    fly(:lisbon, Packing([:waders, :reindeer, :vest, :tutu, :tee, :windbreaker]), wants_to_peel)
+    pilot.fly(:single(:lisbon), Packing([:waders, :reindeer, :vest, :tutu, :tee, :windbreaker]))
   expect headline(trip) == "She made it!"
   expect reckoning(trip).ends_with("left $50 of clothes in the terminal. She broke even.")
 }
 
 test "dropping twice the fee's worth still boards, with one star" {
-  trip = fly(:lisbon, Packing([:trench, :cardigan, :parka, :gown]), wants_to_peel)
+  trip = pilot.fly(:single(:lisbon), Packing([:trench, :cardigan, :parka, :gown]))
   expect trip.stars() == 1 and headline(trip) == "Aboard, at a price"
   expect reckoning(trip)
     == "She dodged a $50 fee, and left $565 of clothes in the terminal. The fee would have been $515 cheaper."
