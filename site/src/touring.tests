@@ -13,6 +13,8 @@ pub const thrifty_drops: List<List<Garment>> = [
   [:raincoat, :windbreaker, :scarf, :hoodie, :tee, :aloha],
 ]
 
+pub const all_but_the_hoodie: List<Garment> = Garment.all.filter(garment => garment != :hoodie)
+
 // She drops these at 7 m, 17 m and so on, and boards in 40 seconds.
 pub fn board_without(edit tour: Tour, dropped: [Garment]) {
   tour.reorder(dropped)

@@ -227,6 +227,19 @@ test "any garment heats her by all that peeling it cooled her" {
   expect trip.peel() == trip.put_on() and trip.heat.level == 50.0
 }
 
+test "Peel and Put on in turn keep her going at full heat, for nothing" {
+  var trip = Trip(:single(:lisbon), Packing([:duvet, :sweater]))
+  trip.heat.add(100.0)
+  for _ in 0..5 {
+    x = trip.body.position.x
+    _ = trip.peel()
+    _ = trip.advance(0.25, run)
+    expect trip.put_on() == some(:duvet) and trip.heat.level == 100.0 and trip.body.position.x > x
+  }
+
+  expect trip.body.position.x > start_x + 400.0 and trip.outfit.lost_value() == 0
+}
+
 test "she can't put anything on from when she wilts until she recovers" {
   var trip = Trip(:single(:lisbon), Packing([:puffer]))
   _ = trip.peel()

@@ -71,6 +71,26 @@ test "E or the button puts the raincoat back on, for 13% of heat, and she slides
   expect her_x(tab) > x + 100.0 and gauges(tab)[0] == "0:56"
 }
 
+test "Peel and then Put on keeps her speed, so she ends up where she would have" {
+  ends = [false, true].map(fumbles => {
+    tab = start_run()
+    tab.key_down("right")
+    wait(1s)
+    if fumbles {
+      tab.press("down")
+      expect layers(tab) == 29
+      tab.press("e")
+    }
+
+    wait(1s)
+    x = her_x(tab)
+    tab.close()
+    x
+  })
+
+  expect ends[0] == ends[1] and ends[0].is_near(1945.0, 1.0)
+}
+
 test "each press is one garment, however long it's held" {
   key = each("e", "enter")
   tab = start_run()

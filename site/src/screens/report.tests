@@ -145,6 +145,35 @@ test "a missed flight has an empty seat, and still lists what she dropped and wh
   expect tab.count(css(".best")) == 0 and tab.count(css(".earned")) == 0
 }
 
+test "a missed flight's report says how to catch it, and offers no next flight" {
+  set_time_limit(120s)
+  tab = start_run()
+  tab.set_frame_rate(10)
+  tab.press("up")
+  wait(62s)
+  expect tab.texts(css(".hint"))
+    == ["Put the fabrics in the order that the route needs them, and peel as she gets there."]
+  expect tab.is_visible("She didn't drop a thing.") and tab.is_visible("Wish you were here.")
+  expect tab.texts(css("header button")) == ["Change the order", "Run it again"]
+}
+
+test "a boarding's report says how to get three stars, unless she has them" {
+  set_time_limit(120s)
+  is_thrifty = each(false, true)
+  tab = start_run(
+    outer: if is_thrifty { [:poncho, :reindeer, :vest, :bridesmaid, :hoodie, :tutu] } else { [] }
+  )
+  play(tab, :by_the_tips)
+  expect tab.texts(css("header button")) == ["Change the order", "Run it again", "On to Reykjavík"]
+  if is_thrifty {
+    expect tab.is_visible("6 garments, worth $35") and tab.texts(css(".stars")) == ["★★★"]
+    expect tab.count(css(".hint")) == 0
+  } else {
+    expect tab.texts(css(".hint"))
+      == ["For three stars, put cheaper and bulkier things on the outside."]
+  }
+}
+
 test "a late tap on Peel changes nothing, and sorting the list loses nothing" {
   set_time_limit(480s)
   tab = start_run()

@@ -45,6 +45,25 @@ test "every key does what the README says" {
   expect layers(tab) == worn
 }
 
+test "Back and Run together keep her still and cool while the clock runs, until Back is let go" {
+  tab = start_run()
+  tab.key_down("left")
+  tab.key_down("right")
+  wait(2s)
+  expect her_x(tab) == 700.0 and gauges(tab)[..3] == ["0:58", "194 m", "0%"]
+  tab.key_up("left")
+  wait(1s)
+  expect her_x(tab) > 900.0
+}
+
+test "the right mouse button doesn't peel, or start the clock" {
+  tab = start_run()
+  wait(1s)
+  tab.right_click("Peel")
+  wait(2s)
+  expect gauges(tab) == ["1:00", "194 m", "0%", "260 cm", "$0 vs $50 fee"]
+}
+
 test "Enter held on the Peel button takes one layer, and a browser's shortcut takes none" {
   tab = start_run()
   tab.press("ctrl+s")
@@ -160,6 +179,17 @@ test "the Dropped gauge turns red once the third star has gone" {
   tab = start_run(outer: outer)
   for _ in outer { tab.press("down") }
   expect (tab.count(css(".lost.alarming")) == 1) == is_red
+}
+
+test "the clock turns red at 0:10" {
+  set_time_limit(120s)
+  tab = start_run()
+  tab.set_frame_rate(10)
+  tab.press("up")
+  wait(49500ms)
+  expect gauges(tab)[0] == "0:11" and tab.count(css(".clock.alarming")) == 0
+  wait(1s)
+  expect gauges(tab)[0] == "0:10" and tab.count(css(".clock.alarming")) == 1
 }
 
 test "the leotard stays on" {

@@ -1,9 +1,8 @@
 import test_tabs { css, wait }
 
-import ../garments { Garment }
 import ./player { play }
 import ./playing { labels_of, layers, listed, marks, open_tour }
-import ../touring { thrifty_drops, tour_after }
+import ../touring { all_but_the_hoodie, thrifty_drops, tour_after }
 
 with test_tabs
 
@@ -90,8 +89,6 @@ test "the routes still to come can be read, by keyboard too" {
   expect open_tour(saved: tour_after(thrifty_drops[..2])).texts(css(".route > ol b")) == foreseen
   expect open_tour(saved: tour_after(thrifty_drops[..4])).count(css(".ahead")) == 0
 }
-
-const all_but_the_hoodie: List<Garment> = Garment.all.filter(garment => garment != :hoodie)
 
 test "in the hoodie alone, both doorways take it" {
   set_time_limit(120s)

@@ -2,7 +2,7 @@ import test_tabs { css, wait }
 
 import ../garments { Garment }
 import ../tour { Tour }
-import ../touring { thrifty_drops, tour_after }
+import ../touring { all_but_the_hoodie, thrifty_drops, tour_after }
 import ./player { play, play_until }
 import ./playing {
   column, expect_stamp_to_be_off_her, fills, labels_of, layers, listed, open_tour, set_off_without,
@@ -78,6 +78,21 @@ test "when two tabs run for one flight, only the first boarding counts" {
   expect second.is_visible("The way through Cairo") and listed(second).size == 27
   second.click("Run for the gate")
   expect second.texts(css(".lost dd")) == ["$47 vs $300 fee"]
+}
+
+test "a flight that's missed after the tour has moved on has an empty seat, and only the way back" {
+  set_time_limit(480s)
+  (runner, other) = (open_tour(saved: Tour(number)), open_tour())
+  set_off_without(runner, [:duvet])
+  other.click("Restart tour")
+  wait(82s)
+  expect runner.texts(css("h1, .reckoning, .hint, header button")) == [
+    "This tour has moved on in another tab.",
+    "So this run changes nothing.",
+    "Back to the tour",
+  ]
+  expect runner.texts(css("figcaption")) == ["Wish you were here."]
+  expect runner.count(css(".stars, .lost-property, .kept")) == 0
 }
 
 test "a change of order in another tab doesn't stop a boarding, but Start over there can't undo it" {
@@ -160,6 +175,20 @@ test "a whole tour ends with five photos, its lost property, its stars and a bes
   expect (best?.to_float() else 0.0).is_near(seconds, 0.7)
 }
 
+test "the headline at home goes by the stars" {
+  set_time_limit(480s)
+  tour = tour_after(thrifty_drops[..4], number: number)
+  (dropped, lost, headline) = each(
+    (thrifty_drops[4], "$238", "She beat the airline! ★★★"),
+    (thrifty_drops[4] + [:pajamas], "$308", "She made it home! ★★☆"),
+    (tour.packing.layers, "$1,320", "Home, at a price ★☆☆"),
+  )
+  tab = open_tour(saved: tour)
+  set_off_without(tab, dropped)
+  play(tab, :without_peeling)
+  expect tab.texts(css("h1")) == [headline] and tab.has_text(css(".reckoning"), "left {lost} of")
+}
+
 test "the stamp of a best is off her in all five photos" {
   set_time_limit(480s)
   tab = open_tour(saved: tour_after(thrifty_drops[..4], number: number))
@@ -173,13 +202,7 @@ test "from the hoodie alone, she gets home in her leotard with one star, and a b
   set_time_limit(480s)
   tab = open_tour(saved: Tour(1))
   tab.store(:local, "records", `{"best":{"tour 1":{"lost_value":599,"seconds":399.0}}}`)
-  drops: List<List<Garment>> = [
-    Garment.all.filter(garment => garment != :hoodie),
-    [:hoodie],
-    [],
-    [],
-    [],
-  ]
+  drops: List<List<Garment>> = [all_but_the_hoodie, [:hoodie], [], [], []]
   for i, dropped in drops {
     if i > 0 { tab.click(css("header button")) }
     set_off_without(tab, dropped)
