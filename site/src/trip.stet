@@ -70,7 +70,7 @@ pub fn Trip.new(booking: Booking, packing: Packing) -> Trip {
   claim result.heat.level == 0.0 and not result.heat.is_wilted and result.clock == 0.0
 
   dressed = Outfit(packing)
-  position = point(start_x, -F64(dressed.width()) / 2.0)
+  position = point(start_x, -dressed.radius())
   Trip {
     booking,
     packing,
@@ -84,7 +84,7 @@ pub fn Trip.new(booking: Booking, packing: Packing) -> Trip {
 pub fn Trip.radius(self) -> F64 {
   claim result == half_width(@outfit.worn)
 
-  F64(@outfit.width()) / 2.0
+  @outfit.radius()
 }
 
 pub fn Trip.seconds_left(self) -> F64 { max(F64(@booking.seconds()) - @clock, 0.0) }
@@ -198,14 +198,13 @@ pub fn Trip.put_on(edit self) -> Garment? {
   if not @can_put_on() { return none }
   garment = try @outfit.put_on()
   @heat.struggle(garment.warmth)
-  @body.make_room(Setting {
-    terminal: @terminal,
-    handling: @outfit.handling(),
-    radius: @radius(),
-    clock: @clock,
-  })
-
+  @body.make_room(setting_for(@terminal, @outfit, @clock))
   garment
+}
+
+// This takes a trip's parts, since a borrow of the whole would keep its body from moving.
+fn setting_for(terminal: Terminal, outfit: Outfit, clock: F64) -> Setting {
+  Setting { terminal, handling: outfit.handling(), radius: outfit.radius(), clock }
 }
 
 pub fn Trip.advance(edit self, seconds: F64, controls: Controls) -> Happenings {
@@ -273,12 +272,12 @@ fn Trip.step(edit self, seconds: F64, asked: Controls) -> Bool {
   // The clock goes first, so that she meets the elevator where it's about to be drawn.
   @clock += seconds
   controls = if @heat.is_wilted { Controls {} } else { asked }
-  handling = @outfit.handling()
-  setting = Setting { terminal: @terminal, handling, radius: @radius(), clock: @clock }
+  setting = setting_for(@terminal, @outfit, @clock)
   hopped = @body.step(setting, controls, seconds)
 
   is_chilled = @terminal.is_chilled(@body.position.x)
-  rate = heating(@effort(controls), @outfit.warmth(), handling.fabric == :cotton, is_chilled)
+  breathes = setting.handling.fabric == :cotton
+  rate = heating(@effort(controls), @outfit.warmth(), breathes, is_chilled)
   @heat.add(gain(rate, seconds, if hopped { hop_heat(@outfit.warmth()) } else { 0.0 }))
 
   if @clock >= F64(@booking.seconds()) {
@@ -291,7 +290,8 @@ fn Trip.step(edit self, seconds: F64, asked: Controls) -> Bool {
 }
 
 fn Trip.effort(self, controls: Controls) -> Effort {
-  // Even in the air, which can hold up a skirt for as long as she does nothing.
+  // A wilt counts as a rest even in the air, which can hold up a skirt for as long as she does
+  // nothing. Otherwise she would hardly cool there.
   if @heat.is_wilted { return :resting }
   if @body.footing is none { :aloft } else if controls.steer == 0.0 { :resting } else { :running }
 }
