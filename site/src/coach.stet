@@ -1,6 +1,7 @@
 // The one thing that's most worth telling the player now.
 import ./booking { most_for_a_fabric }
 import ./garments { Fabric, total_price }
+import ./score { dollars }
 import ./trip { Trip }
 
 // `says_peel` lights up the Peel button.
@@ -80,7 +81,7 @@ fn peel_toward(trip: Trip, fabric: Fabric) -> Tip? {
   cost = total_price(trip.outfit.worn[..depth])
   if trip.booking is :connecting(_) and cost > most_for_a_fabric { return none }
   Tip {
-    text: "Peel {depth.with_noun("layer", "layers")} (${cost}) to reach something that {fabric.knack}!",
+    text: "Peel {depth.with_noun("layer", "layers")} ({dollars(cost)}) to reach something that {fabric.knack}!",
     says_peel: true,
   }
 }

@@ -1,6 +1,7 @@
 // What the report says about a finished trip.
 import ./booking { Booking, tour_fee }
 import ./outfit { Drop }
+import ./score { dollars }
 import ./terminal { Terminal }
 import ./tour { Tour }
 import ./trip { Trip }
@@ -20,19 +21,19 @@ pub fn headline(trip: Trip) -> Str {
 pub fn reckoning(trip: Trip) -> Text {
   (fee, lost) = (trip.booking.fee(), trip.outfit.lost_value())
   if trip.outcome != :boarded {
-    return "{shortfall(trip)} At least she didn't pay the ${fee}."
+    return "{shortfall(trip)} At least she didn't pay the {dollars(fee)}."
   }
 
-  "She dodged a ${fee} fee, and left ${lost.with_commas()} of clothes in the terminal. {balance(fee, lost)}"
+  "She dodged a {dollars(fee)} fee, and left {dollars(lost)} of clothes in the terminal. {balance(fee, lost)}"
 }
 
 fn balance(fee: Int, lost: Int) -> Text {
   if lost < fee {
-    "She's ${fee - lost} ahead."
+    "She's {dollars(fee - lost)} ahead."
   } else if lost == fee {
     "She broke even."
   } else {
-    "The fee would have been ${(lost - fee).with_commas()} cheaper."
+    "The fee would have been {dollars(lost - fee)} cheaper."
   }
 }
 
@@ -54,13 +55,12 @@ pub fn tour_headline(trip: Trip, tour: Tour) -> Text {
 
 pub fn homecoming(tour: Tour) -> Text {
   (layers, lost) = (tour.packing.layers.size.with_noun("layer", "layers"), tour.lost_value())
-  "She's home in {layers}, after {tour.seconds().to_fixed(1)} s of running. She dodged a ${tour_fee} fee, and left ${lost.with_commas()} of clothes around the world. {balance(tour_fee, lost)}"
+  "She's home in {layers}, after {tour.seconds().to_fixed(1)} s of running. She dodged a {dollars(tour_fee)} fee, and left {dollars(lost)} of clothes around the world. {balance(tour_fee, lost)}"
 }
 
 pub fn tour_reckoning(trip: Trip, tour: Tour) -> Text {
   if tour.is_home() { return homecoming(tour) }
-  so_far =
-    "So far she has lost ${tour.lost_value().with_commas()} of clothes, against a ${tour_fee} fee."
+  so_far = "So far she has lost {dollars(tour.lost_value())} of clothes, against a {dollars(tour_fee)} fee."
   if trip.outcome == :boarded { return so_far }
   "{shortfall(trip)} She's back at check-in, in all that she arrived in. {so_far}"
 }

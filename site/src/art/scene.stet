@@ -2,6 +2,7 @@
 import ../camera { Camera, essential_height }
 import ../outfit { Drop }
 import ../pose { Pose }
+import ../score { dollars }
 import ../terminal { Stretch }
 import ../trip { Trip }
 import ./backdrop { Backdrop }
@@ -72,7 +73,7 @@ view Litter(drop: Drop, floor: F64) {
         <Flat garment={drop.garment}/>
       </g>
     </g>
-    <text class="price" text-anchor="middle">"−${drop.garment.price}"</text>
+    <text class="price" text-anchor="middle">"−{dollars(drop.garment.price)}"</text>
   </g>
 }
 

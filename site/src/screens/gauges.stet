@@ -1,4 +1,5 @@
 // The figures along the top of the run.
+import ../score { dollars }
 import ../trip { Trip, start_x }
 
 // The clock turns red for this many seconds before the gate closes.
@@ -29,8 +30,8 @@ pub view Gauges(trip: Trip, children: view()) {
       <div class="lost" class.alarming={trip.outfit.total_lost_value() >= trip.booking.fee()}>
         <dt>"Dropped"</dt>
         <dd>
-          "${trip.outfit.total_lost_value().with_commas()}"
-          <small>" vs ${trip.booking.fee()} fee"</small>
+          {dollars(trip.outfit.total_lost_value())}
+          <small>" vs {dollars(trip.booking.fee())} fee"</small>
         </dd>
       </div>
     </dl>

@@ -9,6 +9,7 @@ import ../closet
 import ../garments { Fabric, Garment }
 import ../outfit { last_peel }
 import ../packing { Packing }
+import ../score { dollars }
 import ../suggestion
 
 // `garment` is the last layer that a doorway takes, and `width` is hers once it's off.
@@ -96,7 +97,7 @@ view Layer(garment: Garment, marks: [Mark]) {
         <p class="mark">"Off for {mark.doorway}: {mark.width} cm"</p>
       }
     </div>
-    <div class="figures"><b>"${garment.price}"</b><small>"{garment.bulk} cm"</small></div>
+    <div class="figures"><b>{dollars(garment.price)}</b><small>"{garment.bulk} cm"</small></div>
     <button
       class="icon ghost small"
       data-tip="Wear outermost"

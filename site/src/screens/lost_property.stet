@@ -4,19 +4,20 @@ import extra/data_table
 
 import ../airports { Airport }
 import ../art/clothes { Flat }
-import ../outfit { Drop }
+import ../outfit { Drop, Outfit }
+import ../score { dollars }
 import ../terminal { Terminal }
 import ../tour { Tour }
 import ../verdict { place_of }
 
-// What she dropped in one terminal. Only a tour's has an `airport`.
-pub data Visit { airport: Airport? = none, terminal: Terminal, dropped: List<Drop> }
+// One terminal, and her `outfit` at the end of it. Only a tour's has an `airport`.
+pub data Visit { airport: Airport? = none, terminal: Terminal, outfit: Outfit }
 
 pub fn visits_of(tour: Tour) -> List<Visit> {
   tour.boardings.map(boarding => Visit {
     airport: boarding.airport,
     terminal: tour.terminal_for(boarding),
-    dropped: boarding.outfit.dropped,
+    outfit: boarding.outfit,
   })
 }
 
@@ -38,7 +39,8 @@ pub view LostProperty(visits: [Visit]) {
   // One page has room for everything that she owns.
   var query = data_table.Query { page_size: 30 }
 
-  live items = visits.flat_map(visit => visit.dropped.map(drop => item_for(drop, visit)))
+  live items = visits.flat_map(visit => visit.outfit.dropped.map(drop => item_for(drop, visit)))
+  live lost_value = visits.sum(visit => visit.outfit.lost_value())
   live columns = [
     data_table.column("garment", "Garment"),
     data_table.column("meters", "Dropped at"),
@@ -50,18 +52,14 @@ pub view LostProperty(visits: [Visit]) {
   <section class="panel lost-property">
     <hgroup>
       <h2>"Lost property"</h2>
-      <p>
-        "{@items.size.with_noun("garment", "garments")}, worth ${@items.sum(item => item.price).with_commas()}"
-      </p>
+      <p>"{@items.size.with_noun("garment", "garments")}, worth {dollars(@lost_value)}"</p>
     </hgroup>
     <div class="maps">
       for i, visit in visits key i {
         <div>
-          <RouteMap terminal={visit.terminal} dropped={visit.dropped}/>
+          <RouteMap terminal={visit.terminal} dropped={visit.outfit.dropped}/>
           if visit.airport is some(airport) {
-            <h3>
-              "{airport.city}: ${visit.dropped.sum(drop => drop.garment.price).with_commas()}"
-            </h3>
+            <h3>"{airport.city}: {dollars(visit.outfit.lost_value())}"</h3>
           }
         </div>
       }
@@ -75,7 +73,7 @@ pub view LostProperty(visits: [Visit]) {
       view cell(item, field) {
         match field {
           "meters" => "{item.place}"
-          "price" => "${item.price}"
+          "price" => "{dollars(item.price)}"
           else => "{@table.cell_text(item, field)}"
         }
       }

@@ -5,6 +5,7 @@ import ../art/clothes { FabricTag, GarmentIcon }
 import ../game
 import ../garments { Garment }
 import ../input { Command }
+import ../score { dollars }
 
 pub view Pad(worn: [Garment], says_peel: Bool, can_put_on: Bool) {
   <div class="pad">
@@ -73,7 +74,7 @@ view Stack(worn: [Garment]) {
         <GarmentIcon garment={outer}/>
         <div>
           <b>{outer.label}</b>
-          <span><FabricTag fabric={outer.fabric}/><small>"${outer.price}"</small></span>
+          <span><FabricTag fabric={outer.fabric}/><small>{dollars(outer.price)}</small></span>
         </div>
       </div>
       <ol aria-label="Next layers">

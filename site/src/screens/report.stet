@@ -4,6 +4,7 @@ import ../art/photo { Photo }
 import ../flights { Flight }
 import ../game
 import ../garments { Garment, total_price }
+import ../score { dollars }
 import ../tour { Tour }
 import ../trip { Trip }
 import ../verdict { caption, headline, hint, moved_on, reckoning, tour_headline, tour_reckoning }
@@ -52,7 +53,7 @@ view FlightFindings(trip: Trip, flight: Flight) {
       }
     </div>
   </header>
-  <LostProperty visits={[Visit { terminal: trip.terminal, dropped: trip.outfit.dropped }]}/>
+  <LostProperty visits={[Visit { terminal: trip.terminal, outfit: trip.outfit }]}/>
   <Kept worn={trip.outfit.worn} is_aboard={trip.outcome == :boarded}/>
 }
 
@@ -124,9 +125,7 @@ pub view Kept(worn: [Garment], is_aboard: Bool) {
       <h2>
         if is_aboard { "On the plane" } else { "Still wearing" }
       </h2>
-      <p>
-        "{worn.size.with_noun("garment", "garments")}, worth ${total_price(worn).with_commas()}"
-      </p>
+      <p>"{worn.size.with_noun("garment", "garments")}, worth {dollars(total_price(worn))}"</p>
     </hgroup>
     if worn.is_empty() { <p>"Just the leotard."</p> }
     <ul>

@@ -7,6 +7,7 @@ import ../garments { total_price }
 import ../outfit { peels_to_fit }
 import ../records { Record }
 import ../routes { route_of, squeeze }
+import ../score { dollars }
 import ../terminal { Kind, Stretch }
 
 pub view Route(booking: Booking) {
@@ -16,14 +17,14 @@ pub view Route(booking: Booking) {
         :single(flight) => {
           <h2>"The way to {flight.city}"</h2>
           <p>
-            "Board within {flight.seconds} seconds. For three stars, drop less than the ${flight.fee} fee."
+            "Board within {flight.seconds} seconds. For three stars, drop less than the {dollars(flight.fee)} fee."
           </p>
           <Best record={records.best(flight)}/>
         }
         :connecting(connection) => {
           <h2>"The way through {connection.airport.city}"</h2>
           <p>
-            "Board within {booking.seconds()} seconds. What she leaves behind stays lost. For three stars, drop less than the ${booking.fee()} fee on the whole tour."
+            "Board within {booking.seconds()} seconds. What she leaves behind stays lost. For three stars, drop less than the {dollars(booking.fee())} fee on the whole tour."
           </p>
           <Best record={records.best_tour(connection.number)}/>
         }
@@ -77,7 +78,7 @@ pub view Best(record: Record?) {
   best = record else return
 
   <p class="best">
-    "Your best: ${best.lost_value.with_commas()} dropped, in {best.seconds.to_fixed(1)} s."
+    "Your best: {dollars(best.lost_value)} dropped, in {best.seconds.to_fixed(1)} s."
   </p>
 }
 
@@ -92,7 +93,7 @@ view Stop(stretch: Stretch) {
         if peels == 0 {
           "She fits."
         } else {
-          "To fit, her first {layers} must go: ${total_price(closet.packing.layers[..peels]).with_commas()}."
+          "To fit, her first {layers} must go: {dollars(total_price(closet.packing.layers[..peels]))}."
         }
       </small>
     } else {

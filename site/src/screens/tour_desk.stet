@@ -5,6 +5,7 @@ import widgets/dialog
 import ../airports { Airport }
 import ../logbook
 import ../routes { TourNumber, other_number, read_number, tour_count }
+import ../score { dollars }
 import ./lost_property { LostProperty, visits_of }
 
 pub view TourDesk() {
@@ -23,7 +24,7 @@ pub view TourDesk() {
       }
     </ol>
     <button class="small losses" on.click={@shows_losses = true}>
-      "Lost property: ${logbook.tour.lost_value().with_commas()}"
+      "Lost property: {dollars(logbook.tour.lost_value())}"
     </button>
     <Restarts/>
   </section>
