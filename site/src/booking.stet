@@ -4,9 +4,8 @@ import ./flights { Flight }
 import ./outfit { width_of }
 import ./packing { Packing }
 import ./routes { TourNumber, route_of, terminal_of }
+import ./score { Journey }
 import ./terminal { Kind, Terminal }
-
-pub const tour_fee = 300
 
 // How long each of a tour's gates stays open.
 pub const connection_seconds = 80
@@ -25,9 +24,14 @@ pub fn Booking.seconds(self) -> Int {
   if self is :single(flight) { flight.seconds } else { connection_seconds }
 }
 
-pub fn Booking.fee(self) -> Int {
-  if self is :single(flight) { flight.fee } else { tour_fee }
+pub fn Booking.journey(self) -> Journey {
+  match self {
+    :single(flight) => :single(flight)
+    :connecting(connection) => :tour(connection.number)
+  }
 }
+
+pub fn Booking.fee(self) -> Int { @journey().fee() }
 
 // The terminal that she meets if she arrives in `packing`.
 pub fn Booking.terminal(self, packing: Packing) -> Terminal {

@@ -61,19 +61,3 @@ pub fn Flight.suggested(self) -> Packing {
 
   Packing(outer + Garment.all.sorted_by(garment => garment.price))
 }
-
-// Boarding earns one star. She gets two if what she left is worth less than twice the fee, and
-// three if it's worth less than the fee.
-pub fn stars_for(fee: Int, lost_value: Int) -> Int {
-  if lost_value < fee { 3 } else if lost_value < 2 * fee { 2 } else { 1 }
-}
-
-pub fn Flight.stars(self, lost_value: Int) -> Int {
-  claim 1 <= result <= 3
-  claim (result == 3) == (lost_value < @fee)
-  claim (result >= 2) == (lost_value < 2 * @fee)
-
-  stars_for(@fee, lost_value)
-}
-
-expect [49, 50, 99, 100].map(lost => Flight.lisbon.stars(lost)) == [3, 2, 2, 1]

@@ -156,7 +156,7 @@ task play {
 
 fn finish() {
   @tour = logbook.settle(@trip)
-  @is_new_best = record_for(@trip, @tour) is some(record) and records.enter(@trip.booking, record)
+  @is_new_best = record_for(@trip, @tour) is some(record) and records.enter(@trip.booking.journey(), record)
   @stage = :ending
   sound.play(if @trip.outcome == :boarded { :boarded } else { :missed })
 }

@@ -2,9 +2,7 @@
 import json { Json }
 import storage
 
-import ./booking { Booking }
-import ./flights { Flight }
-import ./routes { TourNumber }
+import ./score { Journey }
 import ./tour { Tour }
 import ./trip { Trip }
 
@@ -16,11 +14,18 @@ Records is Json
 
 live records = storage.slot("records", Records {})
 
-pub fn best(flight: Flight) -> Record? { @records.value.best.get(flight.name) }
+fn saved_name(journey: Journey) -> Text {
+  match journey {
+    :single(flight) => flight.name
+    :tour(number) => "tour {number}"
+  }
+}
 
-pub fn best_tour(number: TourNumber) -> Record? { @records.value.best.get(tour_entry(number)) }
+pub fn best(journey: Journey) -> Record? { @records.value.best.get(saved_name(journey)) }
 
-fn tour_entry(number: TourNumber) -> Text { "tour {number}" }
+pub fn best_stars(journey: Journey) -> Int {
+  if best(journey) is some(record) { journey.stars(record.lost_value) } else { 0 }
+}
 
 // What a finished trip has to enter, if anything. `tour` is as the trip left it.
 pub fn record_for(trip: Trip, tour: Tour?) -> Record? {
@@ -64,14 +69,9 @@ fn Records.enter(edit self, entry: Str, record: Record) -> Bool {
   true
 }
 
-// Returns true if this is the best so far. A connection's record is that of its whole tour.
-pub fn enter(booking: Booking, record: Record) -> Bool {
-  entry: Text = match booking {
-    :single(flight) => flight.name
-    :connecting(connection) => tour_entry(connection.number)
-  }
-
-  @records.change(it => it.enter(entry, record))
+// Returns true if this is the best so far.
+pub fn enter(journey: Journey, record: Record) -> Bool {
+  @records.change(it => it.enter(saved_name(journey), record))
 }
 
 test "only a cheaper boarding, or as cheap and quicker, replaces the best" {

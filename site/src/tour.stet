@@ -1,11 +1,11 @@
 // A world tour: the flights that she has boarded, and what she has on for the next.
 import ./airports { Airport }
-import ./booking { Connection, tour_fee }
-import ./flights { stars_for }
+import ./booking { Connection }
 import ./garments { Garment }
 import ./outfit { Outfit }
 import ./packing { Packing }
 import ./routes { TourNumber, route_of, terminal_of }
+import ./score { Journey }
 import ./suggestion { suggest }
 import ./terminal { Terminal }
 
@@ -108,5 +108,5 @@ pub fn Tour.stars(self) -> Int {
   claim (result >= 2) == (@boardings.size == 5 and lost < 600)
   claim (result == 3) == (@boardings.size == 5 and lost < 300)
 
-  if @is_home() { stars_for(tour_fee, @lost_value()) } else { 0 }
+  if @is_home() { Journey.tour(@number).stars(@lost_value()) } else { 0 }
 }

@@ -305,8 +305,8 @@ pub fn Trip.stars(self) -> Int {
   claim (result >= 2) == (is_scored and lost < 2 * @booking.fee())
   claim (result == 3) == (is_scored and lost < @booking.fee())
 
-  if @outcome == :boarded and @booking is :single(flight) {
-    flight.stars(@outfit.lost_value())
+  if @outcome == :boarded and @booking is :single(_) {
+    @booking.journey().stars(@outfit.lost_value())
   } else {
     0
   }

@@ -1,7 +1,7 @@
 // What the report says about a finished trip.
-import ./booking { Booking, tour_fee }
+import ./booking { Booking }
 import ./outfit { Drop }
-import ./score { dollars }
+import ./score { dollars, tour_fee }
 import ./terminal { Terminal }
 import ./tour { Tour }
 import ./trip { Trip }

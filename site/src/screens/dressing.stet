@@ -1,9 +1,8 @@
 // The first screen, where the player picks a flight and an order.
 import widgets/tabs
 
-import ../booking { tour_fee }
 import ../closet
-import ../flights { Flight, stars_for }
+import ../flights { Flight }
 import ../game
 import ../logbook
 import ../records
@@ -63,7 +62,7 @@ view FlightTile(flight: Flight) {
   <span class="flight">
     <small><span class="wide-only">"{flight.number} · "</span>{flight.grade}</small>
     <b>{flight.city}</b>
-    <Stars count={records.best(flight).map(best => flight.stars(best.lost_value)) else 0}/>
+    <Stars count={records.best_stars(:single(flight))}/>
   </span>
 }
 
@@ -71,12 +70,7 @@ view TourTile() {
   <span class="flight">
     <small>"No. {logbook.tour.number} · Five flights"</small>
     <b>"World tour"</b>
-    <Stars
-      count={
-        records.best_tour(logbook.tour.number).map(best => stars_for(tour_fee, best.lost_value))
-          else 0
-      }
-    />
+    <Stars count={records.best_stars(:tour(logbook.tour.number))}/>
   </span>
 }
 
@@ -87,7 +81,7 @@ view AtHome(tour: Tour) {
       <hgroup>
         <h2>"Home again " <Stars count={tour.stars()}/></h2>
         <p>"{homecoming(tour)}"</p>
-        <Best record={records.best_tour(tour.number)}/>
+        <Best record={records.best(:tour(tour.number))}/>
       </hgroup>
     </section>
     <Album tour={tour}/>

@@ -10,6 +10,7 @@ pub view Gauges(trip: Trip, children: view()) {
   live to_go = max(trip.terminal.finish() - trip.body.position.x, 0.0)
   live progress = 1.0 - @to_go / (trip.terminal.finish() - start_x)
   live heat = trip.heat.level.to_int_clamped(0, 100)
+  live lost = trip.outfit.total_lost_value()
 
   <div class="gauges">
     <dl>
@@ -27,10 +28,10 @@ pub view Gauges(trip: Trip, children: view()) {
         <dd class="bar" aria-hidden="true"><i style.width="{@heat}%"></i></dd>
       </div>
       <div class="width"><dt>"Width"</dt><dd>"{trip.outfit.width()} cm"</dd></div>
-      <div class="lost" class.alarming={trip.outfit.total_lost_value() >= trip.booking.fee()}>
+      <div class="lost" class.alarming={trip.booking.journey().stars(@lost) < 3}>
         <dt>"Dropped"</dt>
         <dd>
-          {dollars(trip.outfit.total_lost_value())}
+          {dollars(@lost)}
           <small>" vs {dollars(trip.booking.fee())} fee"</small>
         </dd>
       </div>

@@ -19,16 +19,15 @@ pub view Route(booking: Booking) {
           <p>
             "Board within {flight.seconds} seconds. For three stars, drop less than the {dollars(flight.fee)} fee."
           </p>
-          <Best record={records.best(flight)}/>
         }
         :connecting(connection) => {
           <h2>"The way through {connection.airport.city}"</h2>
           <p>
             "Board within {booking.seconds()} seconds. What she leaves behind stays lost. For three stars, drop less than the {dollars(booking.fee())} fee on the whole tour."
           </p>
-          <Best record={records.best_tour(connection.number)}/>
         }
       }
+      <Best record={records.best(booking.journey())}/>
     </hgroup>
     <ol>
       for i, stretch in booking.terminal(closet.packing).stretches[1..] key i {
