@@ -9,11 +9,11 @@ import ../records
 import ../tour { Tour }
 import ../verdict { homecoming }
 import ./album { Album }
+import ./kept { Kept }
 import ./layers { Layers }
 import ./lost_property { LostProperty, visits_of }
 import ./messages { Messages }
 import ./mirror { Mirror }
-import ./report { Kept }
 import ./route { Best, Route }
 import ./stars { Stars }
 import ./tour_desk { TourDesk }

@@ -25,10 +25,6 @@ figure :global(.photo) { display: block; width: 100%; animation: develop 1.6s ea
 figcaption { display: grid; margin: 0.7rem 0 0.3rem; color: var(--ink); font: italic 700 1.55rem/1.3 Georgia, serif; text-align: center; }
 figcaption small { color: var(--soft-ink); font-size: 1rem; font-weight: 400; }
 
-ul { display: grid; grid-template-columns: repeat(auto-fill, minmax(9.4rem, 1fr)); gap: 0.25rem 0.5rem; margin: 0; padding: 0; list-style: none; }
-li { display: flex; gap: 0.35rem; align-items: center; margin: 0; font-size: 0.8rem; line-height: 1.15; }
-li :global(.garment-icon) { width: 1.7rem; height: 1.7rem; }
-
 @keyframes land {
   from { rotate: 8deg; scale: 1.25; opacity: 0; }
 }

@@ -3,12 +3,11 @@ import ../art/clothes { GarmentIcon }
 import ../art/photo { Photo }
 import ../flights { Flight }
 import ../game
-import ../garments { Garment, total_price }
-import ../score { dollars }
 import ../tour { Tour }
 import ../trip { Trip }
 import ../verdict { caption, headline, hint, moved_on, reckoning, tour_headline, tour_reckoning }
 import ./album { Album }
+import ./kept { Kept }
 import ./lost_property { LostProperty, Visit, visits_of }
 import ./messages { Messages }
 import ./stars { Stars }
@@ -117,19 +116,4 @@ view Polaroid(trip: Trip) {
       <figcaption>"Wish you were here."</figcaption>
     }
   </figure>
-}
-
-pub view Kept(worn: [Garment], is_aboard: Bool) {
-  <section class="panel kept">
-    <hgroup>
-      <h2>
-        if is_aboard { "On the plane" } else { "Still wearing" }
-      </h2>
-      <p>"{worn.size.with_noun("garment", "garments")}, worth {dollars(total_price(worn))}"</p>
-    </hgroup>
-    if worn.is_empty() { <p>"Just the leotard."</p> }
-    <ul>
-      for garment in worn { <li><GarmentIcon garment={garment}/>{garment.label}</li> }
-    </ul>
-  </section>
 }
