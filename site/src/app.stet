@@ -32,8 +32,8 @@ view Page() {
       <dialog.ConfirmDialog/>
       <toasts.ToastList/>
       <tooltips.Tooltips/>
-    } else if game.stage == :over {
-      <Report trip={game.trip}/>
+    } else if game.stage is :over(ending) {
+      <Report trip={game.trip} ending={ending}/>
     } else {
       <Running/>
     }

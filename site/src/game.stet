@@ -4,19 +4,19 @@ import widgets/toasts
 import ./booking { Booking }
 import ./camera { Camera }
 import ./closet { Tile }
+import ./ending { Ending, single_ending, tour_ending }
 import ./input { Command, Input }
 import ./logbook
 import ./packing { Packing }
 import ./pose { Pose }
 import ./records { record_for }
 import ./sound
-import ./tour { Tour }
 import ./trip { Happenings, Trip }
 import ./verdict { moved_on }
 
 // The clock waits in `ready` for her first move. `ending` is a moment's wait before the report, so
 // that a last tap on Peel doesn't land on one of the report's buttons.
-pub type Stage = dressing | ready | running | paused | ending | over
+pub type Stage = dressing | ready | running | paused | ending(Ending) | over(Ending)
 
 pub var stage = Stage.dressing
 pub var trip = Trip(:single(:lisbon), Packing([]))
@@ -24,9 +24,6 @@ pub var input = Input()
 pub var pose = Pose {}
 pub var camera = Camera(@trip)
 pub var is_new_best = false
-
-// The tour as the last run left it, which no other tab can change under its report.
-pub var tour: Tour? = none
 
 // Just after a run begins, a tap may be the second half of the one that began it. So until
 // `wake_buttons` ends that time, this only notes which fingers are on Back, Run or Hop.
@@ -155,17 +152,22 @@ task play {
 }
 
 fn finish() {
-  @tour = logbook.settle(@trip)
-  @is_new_best = record_for(@trip, @tour) is some(record) and records.enter(@trip.booking.journey(), record)
-  @stage = :ending
+  ending = match @trip.booking {
+    :single(flight) => single_ending(@trip, flight)
+    :connecting(connection) => tour_ending(@trip, logbook.settle(connection, @trip))
+  }
+
+  @is_new_best =
+    record_for(@trip, ending) is some(record) and records.enter(@trip.booking.journey(), record)
+  @stage = :ending(ending)
   sound.play(if @trip.outcome == :boarded { :boarded } else { :missed })
 }
 
 task show_report {
-  run while @stage == :ending
+  run while @stage is :ending(_)
 
   await sleep(1200ms)
-  @stage = :over
+  if @stage is :ending(ending) { @stage = :over(ending) }
 }
 
 fn play_frame(seconds: F64) {

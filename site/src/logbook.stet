@@ -24,9 +24,8 @@ pub fn reorder(connection: Connection, order: Packing) {
 // Whether another tab has boarded or restarted since this was the flight to catch.
 pub fn has_moved_on(connection: Connection) -> Bool { @tour.connection() != connection }
 
-// Returns the tour as a finished run leaves it, or none if it had moved on.
-pub fn settle(trip: Trip) -> Tour? {
-  :connecting(connection) = trip.booking else return none
+// Returns the tour as a finished run for `connection` leaves it, or none if it had moved on.
+pub fn settle(connection: Connection, trip: Trip) -> Tour? {
   if trip.outcome != :boarded {
     return if has_moved_on(connection) { none } else { @tour }
   }

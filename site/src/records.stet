@@ -2,6 +2,7 @@
 import json { Json }
 import storage
 
+import ./ending { Ending, single_ending, tour_ending }
 import ./score { Journey }
 import ./tour { Tour }
 import ./trip { Trip }
@@ -27,20 +28,28 @@ pub fn best_stars(journey: Journey) -> Int {
   if best(journey) is some(record) { journey.stars(record.lost_value) } else { 0 }
 }
 
-// What a finished trip has to enter, if anything. `tour` is as the trip left it.
-pub fn record_for(trip: Trip, tour: Tour?) -> Record? {
-  // Just what earns stars is entered, so a missed flight and part of a tour aren't.
-  claim (result is not none)
-    == (trip.stars() > 0 or (trip.outcome == :boarded and tour is some(left) and left.stars() > 0))
+// What a finished trip has to enter, if anything.
+pub fn record_for(trip: Trip, ending: Ending) -> Record? {
+  match ending {
+    :caught_flight(_) => Record { lost_value: trip.outfit.lost_value(), seconds: trip.clock }
+    :home(tour) => Record { lost_value: tour.lost_value(), seconds: tour.seconds() }
+    else => none
+  }
+}
 
-  if trip.outcome != :boarded { return none }
-  if trip.booking is :single(_) {
-    return Record { lost_value: trip.outfit.lost_value(), seconds: trip.clock }
+// Just what earns stars is entered, so a missed flight and part of a tour aren't.
+pub proof fn just_stars_are_entered(trip: Trip, tour: Tour?) {
+  spec ending = match trip.booking {
+    :single(flight) => single_ending(trip, flight)
+    :connecting(_) => tour_ending(trip, tour)
   }
 
-  whole = try tour
-  if not whole.is_home() { return none }
-  Record { lost_value: whole.lost_value(), seconds: whole.seconds() }
+  claim (record_for(trip, ending) is not none)
+    == (trip.stars() > 0
+      or (trip.booking is :connecting(_)
+        and trip.outcome == :boarded
+        and tour is some(left)
+        and left.stars() > 0))
 }
 
 // Dropping less comes first, and time only settles a tie.

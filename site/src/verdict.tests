@@ -2,25 +2,27 @@ import ./autopilot { pilot }
 import ./flights { Flight }
 import ./packing { Packing }
 
+const caught = Ending.caught_flight(:lisbon)
+
 test "dropping less than the fee leaves her ahead" {
   trip =
     pilot.fly(:single(:lisbon), Packing([:poncho, :reindeer, :vest, :bridesmaid, :hoodie, :tutu]))
-  expect headline(trip) == "She beat the airline!"
-  expect reckoning(trip)
+  expect headline(trip, caught) == "She beat the airline!"
+  expect reckoning(trip, caught)
     == "She dodged a $50 fee, and left $35 of clothes in the terminal. She's $15 ahead."
 }
 
 test "dropping just the fee's worth doesn't beat the airline" {
   trip =
     pilot.fly(:single(:lisbon), Packing([:waders, :reindeer, :vest, :tutu, :tee, :windbreaker]))
-  expect headline(trip) == "She made it!"
-  expect reckoning(trip).ends_with("left $50 of clothes in the terminal. She broke even.")
+  expect headline(trip, caught) == "She made it!"
+  expect reckoning(trip, caught).ends_with("left $50 of clothes in the terminal. She broke even.")
 }
 
 test "dropping twice the fee's worth still boards, with one star" {
   trip = pilot.fly(:single(:lisbon), Packing([:trench, :cardigan, :parka, :gown]))
-  expect trip.stars() == 1 and headline(trip) == "Aboard, at a price"
-  expect reckoning(trip)
+  expect trip.stars() == 1 and headline(trip, caught) == "Aboard, at a price"
+  expect reckoning(trip, caught)
     == "She dodged a $50 fee, and left $565 of clothes in the terminal. The fee would have been $515 cheaper."
 }
 

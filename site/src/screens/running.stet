@@ -54,7 +54,7 @@ pub view Running() {
       <Messages/>
       <Pad worn={@worn} says_peel={@tip.says_peel} can_put_on={game.trip.can_put_on()}/>
     </div>
-    if game.stage == :ending {
+    if game.stage is :ending(_) {
       <p class="ending">
         if game.trip.outcome == :boarded { "Say cheese!" } else { "Gate closed" }
       </p>
