@@ -26,7 +26,7 @@ claim before logbook.restart(_) {
 }
 
 view Page() {
-  <main class="light" on.keydown={key_down(event)} on.keyup={game.release(event.code)}>
+  <main class="light" on.keydown={key_down(event)} on.keyup={game.release(:key(event.code))}>
     if game.stage == :dressing {
       <Dressing/>
       <dialog.ConfirmDialog/>

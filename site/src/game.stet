@@ -5,7 +5,7 @@ import ./booking { Booking }
 import ./camera { Camera }
 import ./closet { Tile }
 import ./ending { Ending, single_ending, tour_ending }
-import ./input { Command, Input }
+import ./input { Command, Input, Source, pointer_wait }
 import ./logbook
 import ./packing { Packing }
 import ./pose { Pose }
@@ -25,20 +25,15 @@ pub var pose = Pose {}
 pub var camera = Camera(@trip)
 pub var is_new_best = false
 
-// Just after a run begins, a tap may be the second half of the one that began it. So until
-// `wake_buttons` ends that time, this only notes which fingers are on Back, Run or Hop.
-var early_touches: Map<Text, Command>? = none
-
 pub live takes_commands = @stage is :ready | :running
 
 pub fn start(booking: Booking, packing: Packing) {
   claim before Trip.new(chosen, order) { chosen == booking and order == packing }
 
   @trip = Trip(booking, packing)
-  @input = Input()
+  @input = Input.waiting()
   @pose = Pose {}
   @camera = Camera(@trip)
-  @early_touches = Map<Text, Command>()
   @stage = :ready
 }
 
@@ -62,7 +57,7 @@ pub fn dress_again() {
   dress_for(if @trip.booking is :single(flight) { :single(flight) } else { :tour })
 }
 
-pub fn press(source: Str, command: Command) {
+pub fn press(source: Source, command: Command) {
   // One press of Peel takes off at most one layer, and no other press takes off any.
   claim Trip.peel.calls.size <= 1
   claim before Trip.peel(_) { command == :peel }
@@ -73,32 +68,17 @@ pub fn press(source: Str, command: Command) {
 
   // While Put on is dimmed, it doesn't even start the clock.
   if not @takes_commands or (command == :put_on and not @trip.can_put_on()) { return }
+  if not @input.press(source, command) { return }
   @stage = :running
-  match command {
-    :peel => peel()
-    :put_on => put_on()
-    :back | :forward | :hop => @input.press(source, command)
-  }
+  if command == :peel { peel() }
+  if command == :put_on { put_on() }
 }
 
-// A finger or the mouse has come down on one of the five buttons.
-pub fn touch(source: Str, command: Command) {
-  if edit @early_touches is some(held) {
-    if command is :back | :forward | :hop { held[source] = command }
-  } else {
-    press(source, command)
-  }
-}
+task wait_for_pointers {
+  run while @input.is_waiting
 
-task wake_buttons {
-  run while @early_touches is not none
-
-  await sleep(500ms)
-  held = @early_touches.take() else return
-  for source, command in held {
-    @stage = :running
-    @input.press(source, command)
-  }
+  await sleep(pointer_wait)
+  if @input.end_wait() { @stage = :running }
 }
 
 fn peel() {
@@ -111,17 +91,13 @@ fn put_on() {
   }
 }
 
-pub fn release(source: Str) {
-  @input.release(source)
-  if edit @early_touches is some(held) { _ = held.swap_remove(source) }
-}
+pub fn release(source: Source) { @input.release(source) }
 
 // A key that's let go during a pause is never reported, so they're all let go now. The buttons work
 // as soon as she resumes.
 pub fn pause() {
   if not @takes_commands { return }
   @input = Input()
-  @early_touches = none
   @stage = :paused
 }
 

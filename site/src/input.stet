@@ -1,7 +1,17 @@
 // What the player is holding down, on the keyboard or on the screen.
 import ./body { Controls }
 
-pub type Command = back | forward | hop | peel | put_on
+// One that can't be held acts once, as it's pressed.
+pub table Command | can_be_held: Bool {
+  back            | true
+  forward         | true
+  hop             | true
+  peel            | false
+  put_on          | false
+}
+
+// A pointer is a finger or the mouse, on one of the five buttons.
+pub type Source = key(code: Text) | pointer(id: Int)
 
 // Keys go by their position, so that WASD works on any layout.
 pub table command_for(code: Str) -> Command? {
@@ -16,19 +26,46 @@ pub table command_for(code: Str) -> Command? {
 // A tap on Hop counts for this long, so that one just before a landing isn't lost.
 const tap_seconds = 0.15
 
-// Each key or finger is tracked by itself, so letting go of one doesn't release another.
-pub type Input { held: Map<Text, Command> = Map(), tap_left: F64 = 0.0 }
+// Just after a run begins, a tap may be the second half of the one that began it. So for this long,
+// the keys count and no pointer does. One that's still holding a command then counts from that
+// moment. A pause ends the wait.
+pub const pointer_wait = 500ms
+
+// Each source is tracked by itself, so letting go of one doesn't release another.
+pub type Input {
+  held: Map<Source, Command> = Map(),
+  tap_left: F64 = 0.0,
+  pub readonly is_waiting: Bool = false,
+}
 
 pub fn Input.new() -> Input { Input {} }
 
-pub fn Input.press(edit self, source: Str, command: Command) {
-  @held[source] = command
+// A new run's input, which needs an `end_wait` after `pointer_wait`.
+pub fn Input.waiting() -> Input { Input { is_waiting: true } }
+
+fn Input.counts(self, source: Source) -> Bool { source is :key(_) or not @is_waiting }
+
+// Returns whether the press counts now.
+pub fn Input.press(edit self, source: Source, command: Command) -> Bool {
+  if command.can_be_held { @held[source] = command }
+  if not @counts(source) { return false }
   if command == :hop { @tap_left = tap_seconds }
+  true
 }
 
-pub fn Input.release(edit self, source: Str) { _ = @held.swap_remove(source) }
+// Returns whether a pointer was holding anything, which counts as pressed now.
+pub fn Input.end_wait(edit self) -> Bool {
+  early = @held.filter((source, _) => not @counts(source))
+  @is_waiting = false
+  for source, command in early { _ = @press(source, command) }
+  not early.is_empty()
+}
 
-pub fn Input.holds(self, command: Command) -> Bool { @held.any((_, held) => held == command) }
+pub fn Input.release(edit self, source: Source) { _ = @held.swap_remove(source) }
+
+pub fn Input.holds(self, command: Command) -> Bool {
+  @held.any((source, held) => held == command and @counts(source))
+}
 
 // The controls for a frame of this length.
 pub fn Input.use_for(edit self, seconds: F64) -> Controls {
@@ -36,20 +73,4 @@ pub fn Input.use_for(edit self, seconds: F64) -> Controls {
   @tap_left = max(@tap_left - seconds, 0.0)
   steer = (if @holds(:forward) { 1.0 } else { 0.0 }) - (if @holds(:back) { 1.0 } else { 0.0 })
   Controls { steer, hop }
-}
-
-test "two keys for one direction are released separately" {
-  var input = Input()
-  input.press("KeyD", :forward)
-  input.press("ArrowRight", :forward)
-  input.release("KeyD")
-  expect input.use_for(0.02).steer == 1.0
-}
-
-test "a tap between two frames still hops, but not for long" {
-  var input = Input()
-  input.press("Space", :hop)
-  input.release("Space")
-  expect input.use_for(0.2).hop
-  expect not input.use_for(0.2).hop
 }

@@ -50,15 +50,15 @@ pub view PadButton(
     class.urged={is_urged and not is_disabled}
     aria-label={label}
     disabled={is_disabled}
-    on.pointerdown={if event.button == 0 { game.touch("pointer {event.id}", command) }}
+    on.pointerdown={if event.button == 0 { game.press(:pointer(event.id), command) }}
     // With a move handler, the button hears of a release even after the pointer has slid off it.
     on.pointermove={}
-    on.pointerup={game.release("pointer {event.id}")}
-    on.pointercancel={game.release("pointer {event.id}")}
+    on.pointerup={game.release(:pointer(event.id))}
+    on.pointercancel={game.release(:pointer(event.id))}
     // The click that a browser makes of a touch would cancel one that the mouse has begun on Pause.
     on.touchend.prevent={}
     on.contextmenu.prevent={}
-    on.keydown.enter={if not event.repeat { game.press(event.code, command) }}
+    on.keydown.enter={if not event.repeat { game.press(:key(event.code), command) }}
   >
     children()
     <span>{label}</span>

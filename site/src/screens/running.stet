@@ -24,7 +24,7 @@ pub fn key_down(event: KeyEvent) {
   event.prevent_default()
 
   // A held key repeats, and must not take layer after layer off her, or put them all back.
-  if not (event.repeat and command is :peel | :put_on) { game.press(event.code, command) }
+  if command.can_be_held or not event.repeat { game.press(:key(event.code), command) }
 }
 
 pub view Running() {

@@ -10,9 +10,9 @@ import ../vector { point }
 // The hops that come of one tap on Hop, while Run is held.
 fn hops_from_a_tap(edit trip: Trip, frame: F64) -> Int {
   var input = Input(), hops = 0
-  input.press("ArrowRight", :forward)
-  input.press("Space", :hop)
-  input.release("Space")
+  _ = input.press(:key("ArrowRight"), :forward)
+  _ = input.press(:key("Space"), :hop)
+  input.release(:key("Space"))
   until = trip.clock + 0.3
   while trip.clock < until {
     if trip.advance(frame, input.use_for(frame)).hopped { hops += 1 }
