@@ -66,8 +66,6 @@ pub fn Outfit.width(self) -> Int {
   width_of(@worn)
 }
 
-pub fn Outfit.radius(self) -> F64 { F64(@width()) / 2.0 }
-
 pub fn Outfit.warmth(self) -> Int {
   claim result == @worn.sum(garment => garment.warmth) and result >= 0
 

@@ -70,7 +70,7 @@ pub fn Trip.new(booking: Booking, packing: Packing) -> Trip {
   claim result.heat.level == 0.0 and not result.heat.is_wilted and result.clock == 0.0
 
   dressed = Outfit(packing)
-  position = point(start_x, -dressed.radius())
+  position = point(start_x, -radius_of(dressed))
   Trip {
     booking,
     packing,
@@ -81,10 +81,16 @@ pub fn Trip.new(booking: Booking, packing: Packing) -> Trip {
   }
 }
 
+fn radius_of(outfit: Outfit) -> F64 {
+  claim result == half_width(outfit.worn)
+
+  F64(outfit.width()) / 2.0
+}
+
 pub fn Trip.radius(self) -> F64 {
   claim result == half_width(@outfit.worn)
 
-  @outfit.radius()
+  radius_of(@outfit)
 }
 
 pub fn Trip.seconds_left(self) -> F64 { max(F64(@booking.seconds()) - @clock, 0.0) }
@@ -204,7 +210,7 @@ pub fn Trip.put_on(edit self) -> Garment? {
 
 // This takes a trip's parts, since a borrow of the whole would keep its body from moving.
 fn setting_for(terminal: Terminal, outfit: Outfit, clock: F64) -> Setting {
-  Setting { terminal, handling: outfit.handling(), radius: outfit.radius(), clock }
+  Setting { terminal, handling: outfit.handling(), radius: radius_of(outfit), clock }
 }
 
 pub fn Trip.advance(edit self, seconds: F64, controls: Controls) -> Happenings {
