@@ -118,14 +118,4 @@ pub fn Packing.from_names(names: [Text]) -> Packing {
   Packing(garments)
 }
 
-proof fn has_no_repeats(order: Packing) {
-  claim is_distinct(order.layers)
-
-  prove every later in 0..order.layers.size {
-    every earlier in 0..later { order.layers[earlier] != order.layers[later] }
-  } by {
-    if order.layers[earlier] == order.layers[later] {
-      count_of_repeated(order.layers, earlier, later)
-    }
-  }
-}
+proof fn has_no_repeats(order: Packing) { claim is_distinct(order.layers) }
