@@ -1,257 +1,270 @@
 # Wearing the Whole Suitcase
 
 To avoid a baggage fee, a traveler has put on all thirty things she owns. You choose the order, and
-then waddle, slide, roll, bounce and glide her through an airport before the gate closes.
+then waddle, slide, roll, bounce and glide her through an airport before the gate closes. Some
+layers have to come off on the way, and the less she leaves behind, the more stars you get.
 
-It's a web page in HTML and SVG, written in Stet. Stet's pages are experimental, and this one has
-only been tried in Chromium. It needs Node 22.15 or later.
+There are three single flights and a world tour. The game is a web page in HTML and SVG, written in
+Stet. Stet's pages are experimental, and this one has only been tried in Chromium.
 
-    stet run --watch    # serves it at http://127.0.0.1:8080
-    stet test           # runs the tests
-    stet prove          # proves the claims
-    stet release        # writes the site to site/dist
+## Your first flight
 
-## How to play
-
-Pick one of three flights or the world tour, read the route, and drag the layers into order. Undo goes
-back through that flight's orders, as far as a change in another tab, and doesn't outlast a reload.
-Then run, with the buttons on the screen or with these keys:
+With Stet and Node 22.15 or later, run `stet run --watch` in this folder, and open
+http://127.0.0.1:8080. Steer with the five buttons on the screen, or with these keys:
 
 - **→** or **D** runs, and **←** or **A** goes back.
-- **↑**, **W** or **Space** hops, at most four times a second.
-- **↓** or **S** peels off the outermost layer, which lies where it falls unless she puts it back on.
-- **E** puts on the last garment that she dropped, one for each press, however long it's held.
-- **Escape** pauses or resumes, once for each press, however long it's held. Leaving the window
-  pauses too.
+- **↑**, **W** or **Space** hops.
+- **↓** or **S** peels off a layer, and **E** puts it back on.
+- **Escape** pauses or resumes.
 
-Pause and the sound button act once for each tap, as the finger lifts, whatever else is held.
+A tip on the screen says what to do next. Follow the tips to Lisbon:
 
-**The tap that starts a run never costs her a garment.** For the first half second of a new run, a touch
-or a click on the five buttons does nothing, and doesn't start the clock. A finger or the mouse that's
-still holding Back, Run or Hop then counts from that moment. The keys work at once, and resuming from a
-pause has no wait, even within that half second.
+1. Leave Lisbon chosen, in the suggested order, and press "Run for the gate".
+2. Hold → until she boards.
+3. At "Peel 1 layer ($18) to reach something that clings!", press ↓.
+4. At "She's 5 cm too wide for Security. Peel!", press ↓.
+5. At "Hold Hop", hold ↑.
+6. At "Peel 1 layer ($26) to reach something that glides!", let go of ↑ and press ↓.
+7. At "She's 11 cm too wide for Gate 7. Peel!", press ↓ three times.
 
-Slick things slide, wool clings to slopes and walls, padding bounces, skirts and dresses glide from
-the top of stairs, and cotton keeps her cooler. Running and hopping heat her, and faster the more
-she has on. At 100% she can't move until she peels a layer or is down to 60%, which takes under five
-seconds. The scanners and the plane's door are narrower than she is, so something always has to go.
+The report says "She made it!", with two stars and $90 dropped. For three, press "Change the order"
+and drag cheaper, bulkier things to the top.
 
-Put on takes back the last garment that she dropped in this run, and no other, even a nearer one. It
-becomes her outermost layer, costs nothing, and leaves the one before it as the last. It has to lie
-within 3 m of her feet, in a straight line, and she mustn't have wilted. Struggling into it heats her
-by all that peeling it can cool her, up to 100%, where she wilts. When she can't put anything on, the
-button is dimmed and a press does nothing, so it doesn't start the clock either.
-Heat over 100% is forgotten and each peel revives her, so Peel and Put on in turn can keep her going
-at full heat.
+## The rules
 
-**She's never past a doorway that's narrower than she is.** That must always hold, so once her middle
-has reached a doorway, she can't put on a garment that would make her too wide for it, however near it
-lies. Short of that she can, and the doorway nudges her back if she needs the room.
+### What must always hold
 
-The picture pulls back as she bounces or glides, to keep her and the floor below her between the tip
-and the buttons. Where a screen is too small for both, it keeps her and cuts off the floor.
-
-A hop throws wool off whatever it's climbing. So while Hop is held in wool, the tip on an escalator,
-an elevator or luggage says to let go, unless it says to peel or that she's too hot. No other fabric
-gets that tip, since hopping often helps them.
-
-Boarding earns one star. She gets two if what she dropped is worth less than twice the fee, and
-three if it's worth less than the fee. Stars that she hasn't earned are hollow. A garment that's
-peeled inside the plane's door is lost property like any other. A single flight's suggested order is good
-for two stars. Your orders and best boardings are kept in the browser. Every sum of $1,000 or more has
-its comma.
-
-**No message keeps you from setting off.** None covers "Run for the gate" or the run's five buttons. Where
-that button is at the foot of the window, messages go above it. The warning that changes couldn't be
-saved has a row of its own on each screen. In a run the picture makes room for it, and in a tiny window
-so does the card of her layers.
-
-The list of layers marks the last one that each doorway takes, with her width once it's off. If none
-need go, the doorway's forecast is "She fits."
-
-## The world tour
-
-The fourth tile is five connecting flights, where what she leaves behind stays lost. She boards at
-Dublin, Cairo, Mumbai, Tokyo and Lima, and flies home.
-
-- **Routes.** A tour's number, from 1 to 9999, alone settles its routes. Type one, or let "New tour"
-  draw another. Each airport has four different stretches, with a scanner between two of them, and
-  then the gate. No two airports of a tour have the same four. Each allows 80 seconds, and she starts
-  cool.
-- **Doorways.** The scanner is 10 cm narrower than she arrives, and the plane's door 25 cm narrower,
-  but neither is under 64 cm.
-- **Dressing.** You reorder just what she's still wearing. Dublin starts in the suggested order, and
-  later airports as she boarded. Undo stops at the last boarding or restart.
-- **Suggest** gives each stretch in turn its fabric, if she has that left in something worth $60 or
-  less, and gives the doorways what's cheapest for its bulk. Where a fabric is first needed after the
-  scanner, it leaves her one such garment past the scanner, even if dearer things go in its place. If
-  she couldn't fit with one of each of those fabrics on, the scanner just takes what's cheapest.
-- **Suggest's limits.** It doesn't look for the best order, or make one garment serve two stretches, and
-  it saves nothing for the routes to come, which you can read. It goes by the forecast, so a tip to peel
-  on the way, as when she's too hot, can still take a garment that it saved.
-- **Running.** Dropped shows the tour's total, and no tip offers a peel to reach a fabric for more
-  than $60. She's still told to peel, at any price, if she's too wide, too hot or too slippery.
-- **Boarding is final.** After a missed flight, Start over, Change the order or a reload in mid-run,
-  she's back at that airport in what she arrived in, and that attempt's drops are forgotten.
-- **Home.** The fee is $300. Stars go by all that she dropped, and come only after Lima. Each number
-  keeps its best finish, timed as the five boardings together. A finished tour stays on show, with
-  its photos, until it's restarted.
-- **Saving.** The browser keeps one tour, with its order. "Restart tour" or a change of number starts
-  again at Dublin, and asks first if she has boarded a flight and isn't home yet. A damaged tour starts
-  again at Dublin, under its own number, or as number 1 if it can't be read at all.
-- **Two tabs.** If another tab has boarded, restarted or changed the number since a run began, that
-  run's boarding changes nothing, and its report says so. Start over and "Run it again" then go back
-  to the tour as it now stands.
-
-These must always hold:
-
-- Each of the thirty garments is either worn or listed once, at the airport and spot where it fell.
-  What's listed for a boarded flight never changes.
-- No tour is a dead end. Whatever she arrives in, even the leotard alone, the flight can be caught.
-
-## The rules, and how they're checked
-
-The rules below are proved, for any order and any play, apart from what each calls only tested. They
-share two gaps:
-
-- **The page's use of a rule is only tested:** that it applies the rule at the right moment, to the
-  right order, flight or tour, and then shows and saves the answer. The two rules that begin "The page"
-  are the exceptions.
-- **The physics is only tested:** how she really moves, and where the floors, the doorways and the
-  plane are.
+- Only the outermost garment can come off, and it alone sets her grip and bounce. Once all thirty
+  are off, her leotard sets them.
+- Her width is 64 cm plus the bulk of the layers still on.
+- Every garment is either worn or listed once, at the airport and spot where it fell, even inside
+  the plane's door. What's listed for a boarded flight never changes.
+- She's never past a doorway that's narrower than she is.
+- No tour is a dead end. Whatever she arrives in, the flight can be caught.
+- The tap that starts a run never costs her a garment.
+- No message covers "Run for the gate" or the five buttons.
 
 ### Dressing
 
-- **She sets off in every garment that a tour hasn't lost,** once each, in the chosen order. Moving a
-  layer leaves the others in order. A single flight's order reads back from its saved names, with all
-  thirty.
-- **Undo takes back one change,** just when the order is still as that change left it. The earlier
-  changes can then be undone too.
-- **A doorway's forecast is the fewest layers that let her fit.** She's too wide with the marked layer
-  on, and fits without it. The forecast's price is only tested.
+- She sets off in everything that a tour hasn't lost, in the order that you chose.
+- A doorway's forecast gives the fewest layers that let her fit, or says "She fits." The list marks
+  the last of them, with her width once it's off.
+- Undo goes back through that flight's orders, as far as a change in another tab, a reload, or a
+  tour's last boarding or restart.
 
-### Running
+### Moving
 
-- **Only the outermost garment can come off,** and the rest stay in order. Nothing but Peel and Put on
-  changes what she's wearing during a run.
-- **Put on works just when all of these hold:** the run is under way, she hasn't wilted, the last
-  garment that she dropped in this run is within 3 m of her feet, and with it on she'd fit every doorway
-  that her middle has reached. Otherwise it changes nothing.
-- **A garment that she puts back on costs nothing.** It becomes her outermost, is listed nowhere, and
-  comes off the total dropped. Her other layers and drops stay as they were.
-- **The page peels or puts on only at a press** of Peel or Put on, and one layer at most for each
-  press. Which keys and buttons those are, and that a tap or a hold is just one press, are only tested.
-- **Her grip and bounce are those of the outermost garment,** or of her leotard once all thirty are off.
-  The inner layers affect her motion only through her width and whether she has wilted. More grip means
-  harder starts and stops, and more bounce means faster hops and rebounds. Just wool clings, just floaty
-  things glide, and just slick things have the high top speed. That's proved of the figures that the
-  physics is given.
-- **Her width is 64 cm plus the bulk of the layers still on,** and she moves as a ball of that width.
-  Every peel makes her narrower and changes her grip.
-- **Every garment is either worn or listed as dropped,** and never both or twice. It's listed at her
-  distance from the entrance when it came off, rounded down to a centimeter, and stays so unless she
-  puts it back on. That distance is proved for the first 10 km. That she stays inside the terminal, and
-  the name of the place, are only tested.
-- **Hopping heats her, and so does running outside the cold air,** at rates that rise with warmth. Put
-  on heats her too, up to 100%. She wilts at 100%, and the controls don't move her until she's down to
-  60% or peels a layer, which always cools her. All the amounts are only tested, including that Put on
-  heats her by as much as a peel can cool her. So are two things that these proofs assume: that her heat
-  stays from 0 to 100%, and that the game moves in steps of 1 to 50 ms.
-- **She boards just when she reaches the plane before the gate closes.** A run that's over never
-  changes, and a frame that takes no time doesn't change a run.
-- **A peel to reach a fabric is worth a tip** just when that fabric is one to three layers down, and on
-  a tour the layers over it cost $60 at most. That the tips go by this is only tested.
-- **The tip says to let go of Hop** just while Hop is held in wool, on an escalator, an elevator or
-  luggage, and Peel isn't called for. That assumes that none of those has a doorway, and none does.
-  Holding Hop never changes a tip to peel or that she's too hot, and never lights up Peel.
-- **Whenever the camera moves, it takes in** everything from 64 cm above her ball down to the floor below
-  her. That it moves with every frame, and that all this fits between the tip and the buttons, are only
+- Slick things slide, wool clings to slopes and walls, padding bounces, skirts and dresses glide
+  from the top of stairs, and cotton keeps her cooler.
+- More grip means harder starts and stops, and more bounce means faster hops and rebounds. She hops
+  at most four times a second.
+- Every doorway is narrower than she starts, unless she's in just her leotard. Every peel makes her
+  narrower and changes her grip.
+- She boards if she reaches the plane before the gate closes. A long gap between frames counts as a
+  tenth of a second.
+
+### Heat
+
+- She starts cool. Hopping heats her, and so does running outside a walkway's cold air, faster the
+  more warmth she has on.
+- At 100% she wilts. She can't move until she peels a layer, which always cools her, or is down to
+  60%, which takes under five seconds.
+- Putting a garment on heats her by all that peeling it can cool her, up to 100%. So Peel and Put on
+  in turn can keep her going at full heat.
+
+### Put on
+
+Put on takes back the last garment that she dropped in this run, and no other. That becomes her
+outermost, costs nothing, and leaves the one before it as the last. Three conditions have to hold,
+or else the button is dimmed and a press doesn't even start the clock:
+
+- The run is under way, and she hasn't wilted.
+- The garment lies within 3 m of her feet, in a straight line.
+- With it on, she'd fit every doorway that her middle has reached. One that's still ahead nudges her
+  back if she needs the room.
+
+### Stars and bests
+
+- Boarding a single flight, or a tour's fifth, earns one star. She gets two if all that she dropped
+  is worth less than twice the fee, and three if it's worth less than the fee. Unearned stars are
+  hollow.
+- The browser keeps your orders, and a best for each single flight and tour number. Only a run that
+  earns stars sets a best, by being cheaper, or as cheap and quicker. A tour's time is its five
+  boardings together.
+
+### Controls
+
+- Peel, Put on and Escape act once for each press, however long it's held. Leaving the window pauses
+  the run.
+- For a new run's first half second, the five buttons ignore a touch or a click, which doesn't start
+  the clock. One that's still holding Back, Run or Hop then counts from that moment. The keys work
+  at once. A pause ends the wait, and resuming has none.
+- Pause and the sound button act once for each tap, as the finger lifts, whatever else is held.
+- Another tab can't change a run that's under way. "Start over" and "Run it again" repeat its flight
+  and order.
+
+### Tips and the screen
+
+- A tip offers a peel to reach a fabric that's one to three layers down, and on a tour only for $60
+  or less. She's told to peel at any price if she's too wide, too hot or too slippery.
+- A hop throws wool off whatever it's climbing. So while Hop is held in wool, and no other fabric,
+  the tip on an escalator, an elevator or luggage says to let go, unless it says to peel or that
+  she's too hot.
+- The picture pulls back to keep her and the floor below her between the tip and the buttons. Where
+  a screen is too small for both, it cuts off the floor.
+- Where "Run for the gate" is at the foot of the window, messages go above it. The warning that
+  changes couldn't be saved has its own row on each screen. In a run the picture makes room for it,
+  and in a tiny window it takes the place of the card of her layers.
+- Every sum of $1,000 or more has its comma.
+
+### The world tour
+
+She boards at Dublin, Cairo, Mumbai, Tokyo and Lima, and flies home. What she leaves behind stays
+lost, and Dropped shows the tour's total against one $300 fee.
+
+- **A tour's number alone settles its routes.** Type one from 1 to 9999, or let "New tour" draw
+  another. Each airport allows 80 seconds for four different stretches, a scanner between two of
+  them, and the gate. No two airports of a tour have the same four.
+- **The scanner is 10 cm narrower than she arrives,** and the plane's door 25 cm, but neither is
+  under 64 cm.
+- **Dublin starts in the suggested order,** and later airports as she boarded.
+- **Suggest gives each stretch in turn its fabric,** if she has that in something worth $60 or less,
+  and gives the doorways what's cheapest for its bulk. It saves one such garment of each fabric
+  that's first needed after the scanner, even if dearer things go instead, unless she couldn't fit
+  in those together.
+- **Suggest doesn't look for the best order,** make one garment serve two stretches, or save for the
+  routes to come, which you can read. A tip to peel on the way can still take a garment that it
+  saved.
+- **Boarding is final.** After a missed flight, "Start over", "Change the order" or a reload in
+  mid-run, she's back at that airport in what she arrived in.
+- **The browser keeps one tour,** with its order, and shows a finished one's photos until it's
+  restarted. "Restart tour" or a change of number starts again at Dublin, and asks first if she's
+  partway, having boarded a flight without getting home.
+- **A damaged tour starts again at Dublin** without asking, under its own number, or as number 1 if
+  it can't be read at all.
+- **A tour has moved on** if another tab has boarded, restarted or changed the number since a run
+  began. That run's boarding changes nothing, and its report says so. "Start over" and "Run it
+  again" then go back to the tour as it stands.
+
+## What's proved and what's tested
+
+`stet prove` checks the proofs, and `stet test` runs the tests. The proofs hold for any order and
+any play, but share two gaps:
+
+- **The page's use of a rule is only tested:** that it applies the rule at the right moment, to the
+  right order, flight or tour, and then shows and saves the answer. The two entries that begin "The
+  page" are the exceptions, and rest on Stet's experimental model of a page.
+- **The physics is only tested:** how she really moves, and where the floors, the doorways and the
+  plane are.
+
+### Proved
+
+- **She sets off in the chosen order,** with each garment once. Moving a layer leaves the others in
+  order, and a single flight's order reads back from its saved names, with all thirty.
+- **Undo takes back one change,** just when the order is as that change left it, and earlier ones
+  can then be undone.
+- **A doorway's forecast and mark are exact.** Its price is only tested.
+- **Only the outermost garment comes off,** and the rest stay in order. Nothing but Peel and Put on
+  changes what she's wearing in a run.
+- **The physics is given the right width, grip and bounce,** and inner layers affect her motion only
+  through her width and wilting. In those figures, grip, bounce and a peel act as Moving says, and
+  just wool clings, just floaty things glide, and just slick things have the high top speed.
+- **Every garment is worn or listed once,** in a run and across a tour. Within the first 10 km it's
+  listed at her distance from the entrance, rounded down to a centimeter, and stays so unless she
+  puts it back on. The place's name, and that she stays inside the terminal, are only tested.
+- **Put on works just when its three conditions hold,** and otherwise changes nothing. The garment
+  becomes her outermost and leaves the list and the total, and her other layers and drops stay as
+  they were.
+- **The page peels or puts on only at a press** of Peel or Put on, and one layer at most. Which keys
+  and buttons those are, and that a tap or a hold is one press, are only tested.
+- **She heats, wilts at 100% and recovers at 60% or by a peel,** as Heat says. All other amounts are
+  only tested, including Put on's. So are two things that these proofs assume: that her heat stays
+  from 0 to 100%, and that the game moves in steps of 1 to 50 ms.
+- **She boards just when she reaches the plane in time.** A run that's over never changes, and a
+  frame that takes no time changes no run.
+- **A peel to reach a fabric is worth a tip** just within its limits of depth and price. That the
+  tips go by this is only tested.
+- **The tip to let go of Hop follows its rule,** assuming that no climb has a doorway, and none
+  does. Holding Hop never changes a tip to peel or that she's too hot, and never lights up Peel.
+- **Whenever the camera moves, it takes in** everything from 64 cm above her ball to the floor below
+  her. That it moves every frame, and that this fits between the tip and the buttons, are only
   tested.
-
-### Scoring
-
-- **Stars come only from boarding a single flight, or a tour's fifth.** That earns one. It's two just
-  when all that she dropped is worth less than twice the fee, and three just when it's worth less than
-  the fee.
-- **A best is replaced** just by a cheaper one, or one that's as cheap and quicker. A run can set a best
-  just when it earns stars. The price and the time that are entered for it are only tested.
-
-### The tour
-
-- **Every garment is either worn or listed at one airport,** and never both or twice. She boards at the
-  airports in order, and each boarding lists just that run's drops, which never change afterward.
-- **A boarding counts just when the tour hasn't moved on** since the run began: it has the same number,
-  airport, losses and count of restarts. Otherwise it changes nothing. That a missed flight never counts
-  as a boarding, and that the page counts every restart and goes by the newest saved tour, are only
+- **Stars are earned, and bests set or replaced, just when the rules say.** The price and time that
+  are entered are only tested.
+- **A tour boards at its airports in order,** and each boarding lists just that run's drops, for
+  good.
+- **A boarding counts just when the tour's number, airport, losses and count of restarts are as the
+  run found them,** and otherwise changes nothing. That a missed flight never counts, and that the
+  page counts every restart and goes by the newest saved tour, are only tested.
+- **A tour's doorways follow their rule.** That each airport goes by the right width for her is only
   tested.
-- **The scanner is 10 cm narrower than she arrives, and the door 25 cm,** down to 64 cm. That each
-  airport goes by the right width for her is only tested.
-- **A damaged tour is never patched up.** A save opens just as it's written, or else at Dublin in all
-  thirty, without asking. That's checked each time that one is opened. Which saves count as damaged,
-  and that a sound one never does, are only tested.
-- **The page restarts a tour for the player** only if it isn't partway, or after a yes. What counts as
-  partway is only tested.
-
-The two rules that begin "The page" rest on Stet's experimental model of a page. Only the rule about a
-damaged tour depends on a check at run time.
+- **A save opens just as it's written, or else at Dublin in all thirty.** This alone rests on a
+  check at run time, each time that one is opened. Which saves count as damaged, and that a sound
+  one never does, are only tested.
+- **The page restarts a tour for the player** only if it isn't partway, or after a yes. What counts
+  as partway is only tested.
 
 ### Only tested
 
-- The motion. Every garment's start, stop, hop and bounce is measured over several inner layers, and
-  reordering the inner layers leaves a run exactly the same.
-- Under generated steering, peeling and putting on, at any width and through whole runs, she stays out
-  of floors and walls to within a millimeter, and is never past a doorway that's narrower than she is.
-  Her heat stays between 0 and 100%, and what she wore and dropped agrees with a plain list.
-- Wherever she is, one tap on Hop is one hop at most, and a wilt lasts under five seconds.
-- Every doorway is narrower than she is at the start, unless she arrives in just her leotard. She
-  ducks for one that she only just fits, so that no part of her is drawn in the wall above it, in any
-  fabric and however she's turned.
-- The routes of all 9,999 tours have the right shape, and no two tours have the same ones.
-- No tour is a dead end. In her leotard she catches the flight on each of the 1,080 possible routes,
-  in under 73 seconds, and she can peel down to that at check-in. Suggest and the tips catch every
-  flight of tours 1 to 100.
-- For 10,000 drawn outfits and airports, Suggest leaves her the fabrics to come whenever she can fit the
-  scanner in them, and departs from the thriftiest order only for that.
-- Under generated steps from two tabs, a tour agrees with plain lists of what's worn and lost. Two
-  whole tours are played through the page, and a tour's first and last screens fit 320 px.
-- A simple autopilot catches each flight with two stars in the suggested order, and with three in a
-  better one. Given time, it crosses every terminal in the leotard alone. A player who does just what
-  the tips say gets two stars too, and in any wool loses no time by holding Hop until told to let go.
-- What the page shows and does: the list, the forecasts, the gauges, the drawing, the boarding photo
-  and its layout by her width, the lost property list, the keys, touch, pausing and saving. A
-  keyboard reaches all that the tooltips say, and a run starts with nothing covered at seven sizes
-  from 320 px up. At seven sizes, each of the five buttons is at least 48 px each way. At ten widths,
-  "Your best yet" is off her in every photo.
-- At 45 sizes from 320x320 up, three toasts and the warning about saving can all be read at once, and
-  none covers "Run for the gate". The warning covers nothing in a run, nor the report's buttons.
-- Under generated steering the camera keeps her in view and never jerks. Through Lisbon's bounces and
-  its glide, she and the floor are uncovered in every frame at 1280x800. Ten other sizes take turns
-  at those frames, and the five small ones need only show her. A tip or a gauge that changes doesn't
-  move the picture.
-- However a run begins, none of the five buttons takes a tap or a click in its first half second, and
-  the keys work.
-- Pause and the sound button act once for a finger, the mouse or Enter, with another finger, the mouse or
-  a key held, and whichever lifts first. Lifting presses nothing in the pause dialog.
-- A held Escape or Space neither opens nor closes the pause dialog by repeating, wherever the focus is.
-- A long gap between frames counts as a tenth of a second. A second tab can't change a run that's
-  under way, and "Run it again" and "Start over" repeat that run's flight and order, unless its tour
-  has moved on.
+Everything else is only tested.
 
-Nobody has listened to the sounds, and the time limits were set by the autopilot's times and not by
-watching people play.
+- Every garment's start, stop, hop and bounce is measured over several inner layers, and reordering
+  those leaves a run exactly the same. Wherever she is, one tap is one hop at most, and a wilt ends
+  in time.
+- In generated runs at any width, she stays out of floors and walls to within a millimeter, and
+  behind narrow doorways. Her heat stays in range, and her layers and drops agree with a plain list.
+- She ducks for a doorway that she only just fits, so none of her is drawn in its wall, in any
+  fabric and however she's turned.
+- An autopilot gets two stars on each single flight in the suggested order, and three in a better
+  one. Given time, it crosses every terminal in the leotard. Following the tips gets two stars too,
+  and no wool loses time by holding Hop until told to let go.
+- All 9,999 tours have routes of the right shape, and no two have the same ones. In her leotard,
+  which she can peel down to at check-in, she crosses each of the 1,080 routes in under 73 seconds.
+  Suggest and the tips catch every flight of tours 1 to 100.
+- For 10,000 drawn outfits and airports, Suggest saves the fabrics to come whenever they fit, and
+  departs from the thriftiest order only for that.
+- Under generated steps from two tabs, a tour agrees with plain lists. Two whole tours, and the
+  first flight above, are played through the page.
+- Tests read back the list, the forecasts, the gauges, the drawing, the reports, the photos and the
+  lost property, and try the keys, touch, pausing and saving. A keyboard reaches all that the
+  tooltips say.
+- At seven sizes from 320 px up, a run starts with nothing covered, and the five buttons are at
+  least 48 px each way. At ten widths, "Your best yet" is off her in every photo. A tour's first and
+  last screens fit 320 px.
+- At 45 sizes from 320x320 up, three toasts and the warning about saving can be read at once, clear
+  of "Run for the gate". The warning covers nothing in a run, nor the report's buttons.
+- In generated runs the camera keeps her in view and never jerks. Through Lisbon's bounces and
+  glide, she and the floor are uncovered in every frame at 1280x800. Ten other sizes take turns at
+  those frames, and the five small ones need only show her. A changing tip or gauge doesn't move the
+  picture.
+- The half second's wait is tried however a run begins. Pause and the sound button are tried by
+  finger, mouse and Enter, with another finger, the mouse or a key held, whichever lifts first.
+  Lifting presses nothing in the pause dialog, and a repeating Escape or Space neither opens nor
+  closes it, wherever the focus is.
+
+Nobody has listened to the sounds, and the time limits come from the autopilot and not from watching
+people play.
 
 ## The code
 
-It's all in site/src, with each file's tests beside it.
+It's all in site/src, and starts at `app.stet`. `stet release` writes the site to site/dist.
 
-- The rules have no vars or views. `garments`, `packing`, `history`, `outfit` and `trip` have those
-  above, `terminal` and `flights` have the routes, and `handling`, `body` and `heat` have the physics.
-- A `booking` is a single flight or one of a tour's. The tour's rules are in `airports`, `routes`,
-  `suggestion`, `tour` and `saved_tour`.
-- `coach` picks the tip, and `camera` and `pose` shape the picture. None of them affects the run.
+- The rules have no vars or views.
+  - `garments`, `packing`, `history` and `outfit` have her clothes, and `terminal` and `flights` the
+    routes.
+  - A `trip` is one run for a `booking`, with its physics in `handling`, `body` and `heat`.
+  - `input` has what's held down, and the half second's wait.
+  - `ending` has the ways that a run ends, `verdict` their words, and `score` the money and stars.
+  - `airports`, `routes`, `suggestion`, `tour` and `saved_tour` have the tour.
+  - `coach` picks the tip, and `camera` and `pose` shape the picture, without affecting the run.
 - The state is in `game`, `closet`, `logbook`, `records` and `sound`.
 - screens/ has the three screens, and art/ has the drawings.
+- Tests sit beside their files, and a trip's are in trips/, by subject. They share `autopilot`,
+  `touring` and `trip.tests`, and the page tests share `playing`, `hands` and `player`.
+
+Spec functions and models, such as `half_width` and `thriftiest`, must stay apart from the code that
+they check.
 
 The page uses Stet's look, sortable list, data table, tabs, dialog, toasts, notices, tooltips and
-icons. It leaves out widgets/shortcuts, which runs a command at each press, where steering has to know
-which keys are being held.
+icons. It leaves out widgets/shortcuts, which acts on presses, where steering has to know which keys
+are held.

@@ -1,10 +1,33 @@
-import test_tabs { css, open_tab, wait }
+import test_tabs { becomes_true, css, open_tab, wait }
 
 import ./screens/player { play }
-import ./screens/playing { open_tour, save_order, set_off_without }
+import ./screens/playing { open_tour, save_order, set_off_without, start_run, wait_for_tip }
 import ./touring { thrifty_drops, tour_after }
 
 with test_tabs
+
+test "the README's first flight runs as shown, for a quick player and a slow one" {
+  set_time_limit(120s)
+  reaction = each(0ms, 800ms)
+  tab = start_run()
+  tab.key_down("right")
+  for (words, peels) in [
+    ("Peel 1 layer ($18) to reach something that clings!", 1),
+    ("She's 5 cm too wide for Security. Peel!", 1),
+    ("Hold Hop", 0),
+    ("Peel 1 layer ($26) to reach something that glides!", 1),
+    ("She's 11 cm too wide for Gate 7. Peel!", 3),
+  ] {
+    wait_for_tip(tab, words)
+    wait(reaction)
+    if words == "Hold Hop" { tab.key_down("up") }
+    if words.contains("glides") { tab.key_up("up") }
+    for _ in 0..peels { tab.press("down") }
+  }
+
+  expect becomes_true(20s, () => tab.texts(css("h1")) == ["She made it! ★★☆"])
+  expect tab.is_visible("6 garments, worth $90")
+}
 
 test "every screen fits a phone" {
   set_time_limit(120s)

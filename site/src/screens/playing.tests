@@ -1,6 +1,6 @@
 // Steps and readings that the page tests share.
 import json
-import test_tabs { BrowserTab, css, open_tab, wait }
+import test_tabs { BrowserTab, becomes_true, css, open_tab, wait }
 
 import ../flights { Flight }
 import ../garments { Garment }
@@ -66,6 +66,10 @@ pub fn layers(tab: BrowserTab) -> Int { tab.count(css(".her .collar")) }
 
 // This is empty once the run has left the screen.
 pub fn tip(tab: BrowserTab) -> Text { tab.texts(css(".tip")).join("") }
+
+pub fn wait_for_tip(tab: BrowserTab, words: Str) {
+  expect becomes_true(20s, () => tip(tab).contains(words))
+}
 
 pub fn is_clock_waiting(tab: BrowserTab) -> Bool {
   tip(tab).contains("The clock starts when she does.")

@@ -1,7 +1,9 @@
-import test_tabs { BrowserTab, becomes_true, css, wait }
+import test_tabs { css, wait }
 
 import ../garments { Garment }
-import ./playing { drawn_at, gauges, her_x, hold, is_clock_waiting, layers, start_run, tip }
+import ./playing {
+  drawn_at, gauges, her_x, hold, is_clock_waiting, layers, start_run, tip, wait_for_tip,
+}
 
 with test_tabs
 
@@ -246,10 +248,6 @@ test "the sound stays off after a reload, and Space on its button hops and doesn
   tab.reload()
   tab.click("Run for the gate")
   expect tab.is_visible("Turn sound on")
-}
-
-fn wait_for_tip(tab: BrowserTab, words: Str) {
-  expect becomes_true(20s, () => tip(tab).contains(words))
 }
 
 test "whoever is told to hold Hop at the Tour group is told to let go on the escalator" {
