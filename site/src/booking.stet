@@ -31,7 +31,12 @@ pub fn Booking.journey(self) -> Journey {
   }
 }
 
-pub fn Booking.fee(self) -> Int { @journey().fee() }
+pub fn Booking.fee(self) -> Int {
+  // A trip's stars and their claim both go by this, so it's pinned to the flight's own figure.
+  claim if self is :single(flight) { result == flight.fee }
+
+  @journey().fee()
+}
 
 // The terminal that she meets if she arrives in `packing`.
 pub fn Booking.terminal(self, packing: Packing) -> Terminal {
